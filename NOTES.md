@@ -1,0 +1,15 @@
+# Notes
+
+## Open questions about the spec
+- **What is a "useful" aim, and what makes it "forgiving"?** Here an aim is useful if it makes a match. The most forgiving one lets the finger stray furthest to both sides and still match the same berries. So an easy small match beats a hard large one.
+- **What if the caller's board has berries that are already cut off?** The board is accepted, and the next throw drops them, even if it matches nothing.
+- **What if a berry would stick below the last row?** The throw is refused and changes nothing, even if it would have matched. Whether that ends the game is up to the caller.
+- **How wide can a board be?** The spec gives no size. A row is one machine word, so it's 2 to 64 columns.
+
+## Rules that must always hold
+1. My berry lands in the cell that the preview showed.
+2. After my throw, every berry that's left hangs from the branch, and none that still hung from it has dropped.
+3. No berry appears or vanishes: those before my throw, plus the one I threw, are those left, matched and dropped.
+4. My berry sticks in an empty cell, against the first thing that it touches.
+5. A match takes the whole group of my berry's color that it joins, if that's large enough, and nothing else.
+6. A hint does what it promises anywhere within its margin, no aim has a wider margin, and I get a hint whenever a match can be made.
