@@ -1,0 +1,15 @@
+// Sets of cells. A set is a list with one mask for each row.
+import ./grid { Cell }
+
+// Some of the cells in one row. Bit n stands for column n.
+pub type Mask = u64
+
+pub inline fn bit(column: Int) -> Mask {
+  require 0 <= column < 64
+
+  u64(1) << column
+}
+
+pub inline fn has(set: [Mask], cell: Cell) -> Bool { set[cell.row] & bit(cell.column) != 0 }
+
+pub fn count(set: [Mask]) -> Int { set.sum(mask => mask.count_ones()) }

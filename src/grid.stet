@@ -1,0 +1,51 @@
+// The staggered grid: which cells there are, which are neighbors, and where each is drawn.
+//
+//     0 1 2 3    Row 0 hangs from the branch.
+//      0 1 2     An odd row is one cell shorter, and sits half a cell to the right.
+//     0 1 2 3
+
+// The distance between the centers of two rows, which is half the square root of 3.
+pub const row_height = 0.8660254037844386
+
+// A row has to fit in one word, and an odd row needs at least one cell.
+pub type ColumnCount = Int where 2 <= it <= 64
+
+// A flight stores a row's number in 32 bits.
+pub type RowCount = Int where 1 <= it < 1 << 32
+
+// The size of a board. Its rows include the empty ones between the cluster and the launcher.
+pub data Grid { columns: ColumnCount, rows: RowCount }
+
+// Rows count down from the branch, and columns from the left wall. Both start at 0.
+pub data Cell { row: Int, column: Int }
+
+// A position in berry diameters, with x from the left wall and y down from the branch.
+pub data Point { x: F64, y: F64 }
+
+// The six sides of a cell, with how far away the neighbor on each is.
+pub table Side | rows_down: Int | halves_right: Int {
+  lower_left   | 1              | -1
+  lower_right  | 1              | 1
+  left         | 0              | -2
+  right        | 0              | 2
+  upper_left   | -1             | -1
+  upper_right  | -1             | 1
+}
+
+pub fn Grid.columns_in(self, row: Int) -> Int { @columns - (row & 1) }
+
+pub fn Grid.has(self, cell: Cell) -> Bool {
+  0 <= cell.row < @rows and 0 <= cell.column < @columns_in(cell.row)
+}
+
+pub fn Cell.center(self) -> Point {
+  Point { x: 0.5 + 0.5 * F64(@halves()), y: 0.5 + row_height * F64(@row) }
+}
+
+// Returns the next cell on that side, which may be off the board.
+pub fn neighbor(cell: Cell, side: Side) -> Cell {
+  Cell { row: cell.row + side.rows_down, column: (cell.halves() + side.halves_right) >> 1 }
+}
+
+// Returns how many half cells this is to the right of row 0's first cell.
+fn Cell.halves(self) -> Int { 2 * @column + (@row & 1) }

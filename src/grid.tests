@@ -1,0 +1,22 @@
+test "odd rows are one cell shorter" {
+  grid = Grid { columns: 4, rows: 2 }
+  expect grid.has(Cell { row: 0, column: 3 }) and grid.has(Cell { row: 1, column: 2 })
+
+  (row, column) = each((0, 4), (1, 3), (2, 0), (-1, 0), (0, -1))
+  expect not grid.has(Cell { row, column })
+}
+
+test "the first cell touches the branch and the left wall" {
+  expect Cell { row: 0, column: 0 }.center() == Point { x: 0.5, y: 0.5 }
+}
+
+test "a cell has six different neighbors, each one diameter away" {
+  cell = Cell { row: each(0..4), column: each(0..3) }
+  neighbors = Side.all.map(side => neighbor(cell, side))
+  expect Set.of(neighbors).size == 6
+
+  for other in neighbors {
+    distance = (other.center().x - cell.center().x).hypot(other.center().y - cell.center().y)
+    expect (distance - 1.0).abs() < 1e-12
+  }
+}
