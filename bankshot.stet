@@ -13,3 +13,4 @@ pub type Point = grid.Point
 
 pub type Board = board.Board
 pub type Color = board.Color
+pub type DrawingError = board.DrawingError

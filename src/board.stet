@@ -1,4 +1,6 @@
 // The berries that hang from the branch, stored so that a whole row can be tested at once.
+part drawing
+
 import ./grid { Cell, Grid }
 import ./cell_set { Mask }
 
