@@ -13,3 +13,17 @@ pub inline fn bit(column: Int) -> Mask {
 pub inline fn has(set: [Mask], cell: Cell) -> Bool { set[cell.row] & bit(cell.column) != 0 }
 
 pub fn count(set: [Mask]) -> Int { set.sum(mask => mask.count_ones()) }
+
+// Lists the cells from the top row down, and from left to right in each.
+pub fn cells(set: [Mask]) -> List<Cell> {
+  var found = List<Cell>()
+  for row, mask in set {
+    var remaining = mask
+    while remaining != 0 {
+      found.push(Cell { row, column: remaining.trailing_zeros() })
+      remaining &= remaining - 1
+    }
+  }
+
+  found
+}

@@ -1,0 +1,50 @@
+import random
+import ./grid { Cell, Side }
+
+fn flooded(within: [Mask], seed_row: Int, seeds: Mask) -> List<Mask> {
+  var reached = List.filled(within.size, u64.max_value())  // What it held mustn't matter.
+  flood(edit reached, within, seed_row, seeds)
+  reached
+}
+
+// The plain version visits one cell at a time.
+fn plain_flood(within: [Mask], seed_row: Int, seeds: Mask) -> Set<Cell> {
+  allowed = Set.of(cell_set.cells(within))
+  var reached = Set<Cell>()
+  var waiting = cell_set.cells([seeds]).map(seed => Cell { ..seed, row: seed_row })
+  while waiting.pop() is some(cell) {
+    if not allowed.has(cell) or reached.has(cell) { continue }
+    reached.add(cell)
+    for side in Side.all { waiting.push(grid.neighbor(cell, side)) }
+  }
+
+  reached
+}
+
+test fill_runs {
+  0b0000_0100, 0b1110_1110 => 0b0000_1110
+  0b0100_1010, 0b1110_1110 => 0b1110_1110
+  0b0001_0001, 0b1110_1110 => 0
+  1 << 63, u64.max_value() => u64.max_value()
+  1, u64.max_value()       => u64.max_value()
+}
+
+test "a flood doesn't wrap from one wall to the other" {
+  expect flooded([1 | (1 << 63), 1 << 62, 1], 0, 1) == [1, 0, 0]
+  expect flooded([1 | (1 << 63), 1 << 62, 1], 0, 1 << 63) == [1 << 63, 1 << 62, 0]
+}
+
+test "a flood follows a hook back upward" {
+  hook: List<Mask> = [0b00001, 0b1001, 0b10001, 0b1111]
+  expect flooded(hook, 0, 1) == hook
+}
+
+// With half of the cells filled, groups are at their most winding.
+test "it reaches the same cells as the plain version" (seed: u32) {
+  var rng = random.new(seed)
+  within = List.filled_by(1 + rng.below(12), _ => rng.next())
+  seed_row = rng.below(within.size)
+  seeds = rng.next() & rng.next() & rng.next() & rng.next()
+  expect Set.of(cell_set.cells(flooded(within, seed_row, seeds)))
+    == plain_flood(within, seed_row, seeds)
+}
