@@ -42,6 +42,11 @@ pub fn Cell.center(self) -> Point {
   Point { x: 0.5 + 0.5 * F64(@halves()), y: 0.5 + row_height * F64(@row) }
 }
 
+pub fn Point.squared_distance(self, other: Point) -> F64 {
+  (across, down) = (other.x - @x, other.y - @y)
+  across * across + down * down
+}
+
 // Returns the next cell on that side, which may be off the board.
 pub fn neighbor(cell: Cell, side: Side) -> Cell {
   Cell { row: cell.row + side.rows_down, column: (cell.halves() + side.halves_right) >> 1 }

@@ -1,0 +1,103 @@
+// The geometry of one throw, whatever is on the board.
+//
+// A ray that bounces between two walls is a straight line through mirror images of the board, laid
+// side by side. So nothing here steps along the ray, and a low throw that bounces thousands of
+// times costs no more to trace than a straight one.
+import ./grid { Cell, Grid, Point, Side }
+
+// Hundredths of a degree from straight up, so 30_00 is 30 degrees to the right, and -30_00 is 30 to
+// the left. A level throw would never arrive.
+pub type Angle = Int where -90_00 < it < 90_00
+
+// How close two berries' centers have to come for them to stick, in diameters. Below 1, a berry can
+// slip through a gap of its own width. A cell's corner is 0.58 from its center, so with less reach
+// than that, a berry could fly into a cell that's taken.
+pub type Reach = F64 where 0.6 <= it <= 1.0
+
+// It's worked out as if it went right, and `sign` mirrors it, so that left and right round alike.
+pub type Ray { grid: Grid, start: Point, sign: F64, sin: F64, cos: F64 }
+
+// Every throw starts midway between the walls, one diameter below the last row.
+pub fn Ray.new(grid: Grid, angle: Angle) -> Ray {
+  last_row = Cell { row: grid.rows - 1, column: 0 }.center().y
+  radians = (F64(angle.abs()) / 100.0).to_radians()
+  Ray {
+    grid,
+    start: Point { x: F64(grid.columns) / 2.0, y: last_row + 1.0 },
+    sign: if angle < 0 { -1.0 } else { 1.0 },
+    sin: radians.sin(),
+    cos: radians.cos(),
+  }
+}
+
+// Returns where the berry's center is once it has flown this far.
+pub fn Ray.point_at(self, distance: F64) -> Point {
+  sideways = distance * @sin
+  bounces = (sideways / @span() + 0.5).floor()
+  heading = if bounces % 2.0 == 0.0 { @sign } else { -@sign }
+  Point { x: @start.x + heading * (sideways - bounces * @span()), y: @start.y - distance * @cos }
+}
+
+// Returns where the berry's center is at each bounce before it has flown this far.
+pub fn Ray.bounces(self, distance: F64) -> List<Point> {
+  var points = List<Point>(), sideways = @span() / 2.0
+  while sideways < distance * @sin {
+    points.push(@point_at(sideways / @sin))
+    sideways += @span()
+  }
+
+  points
+}
+
+pub fn Ray.distance_to_branch(self) -> F64 { (@start.y - 0.5) / @cos }
+
+// Returns how far the berry flies before it first comes within reach of a cell, if it ever does.
+pub fn Ray.distance_to(self, cell: Cell, reach: Reach) -> F64? {
+  center = cell.center()
+  sideways = @sign * (center.x - @start.x)
+  height = @start.y - center.y
+  distance = min(
+    @distance_to_images(sideways, height, reach),
+    @distance_to_images(@span() - sideways, height, reach),
+  )
+  if distance <= @distance_to_branch() { distance } else { none }
+}
+
+// Returns where the berry sticks if it reaches the branch. A tie goes to the left.
+pub fn Ray.branch_cell(self) -> Cell {
+  column =
+    @point_at(@distance_to_branch()).x.ceil().to_int() else panic("a ray stays between the walls")
+  Cell { row: 0, column: column - 1 }
+}
+
+// Returns which neighbor of a cell is nearest to the berry at this distance. A tie goes to the
+// left.
+pub fn Ray.nearest_side(self, cell: Cell, distance: F64) -> Side {
+  point = @point_at(distance)
+  var nearest = Side.lower_left, least = F64.infinity()
+  for side in Side.all {
+    other = grid.neighbor(cell, side)
+    gap = point.squared_distance(other.center())
+    if gap < least and other.row >= 0 and 0 <= other.column < @grid.columns_in(other.row) {
+      (nearest, least) = (side, gap)
+    }
+  }
+
+  nearest
+}
+
+// How far the berry's center can move from one wall to the other.
+fn Ray.span(self) -> F64 { F64(@grid.columns - 1) }
+
+// A point has an image after every two spans. Returns how far the ray goes before it comes within
+// reach of one, or infinity.
+inline fn Ray.distance_to_images(self, sideways: F64, height: F64, reach: F64) -> F64 {
+  period = 2.0 * @span()
+  near_edge = (height * @sin - reach) / @cos
+  first = sideways + period * (((near_edge - sideways) / period).floor() + 1.0)
+  miss = first * @cos - height * @sin
+  if miss >= reach { return F64.infinity() }
+
+  // Rounding can put a grazed image just out of reach. It has to count, or it would hide the next.
+  first * @sin + height * @cos - max(reach * reach - miss * miss, 0.0).sqrt()
+}
