@@ -4,6 +4,8 @@ pub module
 
 import ./src/board
 import ./src/grid
+import ./src/launcher
+import ./src/ray
 
 pub type Grid = grid.Grid
 pub type ColumnCount = grid.ColumnCount
@@ -14,3 +16,9 @@ pub type Point = grid.Point
 pub type Board = board.Board
 pub type Color = board.Color
 pub type DrawingError = board.DrawingError
+
+pub type Launcher = launcher.Launcher
+pub type Angle = ray.Angle
+pub type Rules = launcher.Rules
+pub type Reach = ray.Reach
+pub type Preview = launcher.Preview

@@ -22,14 +22,14 @@ pub data Cell { row: Int, column: Int }
 // A position in berry diameters, with x from the left wall and y down from the branch.
 pub data Point { x: F64, y: F64 }
 
-// The six sides of a cell, with how far away the neighbor on each is.
+// The six sides of a cell from left to right, with how far away the neighbor on each is.
 pub table Side | rows_down: Int | halves_right: Int {
-  lower_left   | 1              | -1
-  lower_right  | 1              | 1
   left         | 0              | -2
-  right        | 0              | 2
+  lower_left   | 1              | -1
   upper_left   | -1             | -1
+  lower_right  | 1              | 1
   upper_right  | -1             | 1
+  right        | 0              | 2
 }
 
 pub fn Grid.columns_in(self, row: Int) -> Int { @columns - (row & 1) }

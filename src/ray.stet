@@ -5,6 +5,9 @@
 // times costs no more to trace than a straight one.
 import ./grid { Cell, Grid, Point, Side }
 
+// Lengths that are closer than this count as equal, so that rounding doesn't decide a tie.
+const tie_tolerance = 1e-9
+
 // Hundredths of a degree from straight up, so 30_00 is 30 degrees to the right, and -30_00 is 30 to
 // the left. A level throw would never arrive.
 pub type Angle = Int where -90_00 < it < 90_00
@@ -14,7 +17,7 @@ pub type Angle = Int where -90_00 < it < 90_00
 // than that, a berry could fly into a cell that's taken.
 pub type Reach = F64 where 0.6 <= it <= 1.0
 
-// It's worked out as if it went right, and `sign` mirrors it, so that left and right round alike.
+// It's worked out as if it went to the right, and a `sign` of -1 mirrors it.
 pub type Ray { grid: Grid, start: Point, sign: F64, sin: F64, cos: F64 }
 
 // Every throw starts midway between the walls, one diameter below the last row.
@@ -65,9 +68,9 @@ pub fn Ray.distance_to(self, cell: Cell, reach: Reach) -> F64? {
 
 // Returns where the berry sticks if it reaches the branch. A tie goes to the left.
 pub fn Ray.branch_cell(self) -> Cell {
-  column =
-    @point_at(@distance_to_branch()).x.ceil().to_int() else panic("a ray stays between the walls")
-  Cell { row: 0, column: column - 1 }
+  x = @point_at(@distance_to_branch()).x - tie_tolerance
+  column = x.floor().to_int() else panic("a ray stays between the walls")
+  Cell { row: 0, column }
 }
 
 // Returns which neighbor of a cell is nearest to the berry at this distance. A tie goes to the
@@ -78,7 +81,9 @@ pub fn Ray.nearest_side(self, cell: Cell, distance: F64) -> Side {
   for side in Side.all {
     other = grid.neighbor(cell, side)
     gap = point.squared_distance(other.center())
-    if gap < least and other.row >= 0 and 0 <= other.column < @grid.columns_in(other.row) {
+    if gap < least - tie_tolerance
+        and other.row >= 0
+        and 0 <= other.column < @grid.columns_in(other.row) {
       (nearest, least) = (side, gap)
     }
   }

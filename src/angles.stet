@@ -1,0 +1,30 @@
+// The angles that a game allows, and which of them each aim of the player's selects.
+import ./ray { Angle }
+
+// They're in order from left to right, with no repeats.
+pub type Angles { pub readonly values: List<Angle> } where values.size > 0
+
+pub fn Angles.new(allowed: [Angle]) -> Angles {
+  require allowed.size > 0
+
+  var values = allowed.sorted()
+  values.dedup()
+  Angles { values }
+}
+
+// Returns the index of the nearest angle. A tie goes to the left.
+pub fn Angles.nearest(self, aim: Int) -> Int {
+  right = @values.partition_point(angle => angle < aim)
+  if right > 0 and (right == @values.size or aim <= @last_aim(right - 1)) {
+    right - 1
+  } else {
+    right
+  }
+}
+
+// Returns the rightmost aim that selects this angle, without going past the last angle.
+fn Angles.last_aim(self, index: Int) -> Int {
+  angle = @values[index]
+  next = @values.get(index + 1) else return angle
+  (angle + next).floor_div(2)
+}

@@ -1,0 +1,66 @@
+// A slow and obvious version of the game, which shares no code with the package. It flies a berry
+// from wall to wall, and keeps the cluster in a Map.
+import bankshot { Cell, Color, Grid, Point, Rules }
+
+pub data Game { grid: Grid, rules: Rules, berries: Map<Cell, Color> }
+
+pub fn center(cell: Cell) -> Point {
+  indent = if cell.row % 2 == 0 { 0.5 } else { 1.0 }
+  Point { x: indent + F64(cell.column), y: 0.5 + F64(cell.row) * F64(0.75).sqrt() }
+}
+
+pub fn distance(a: Point, b: Point) -> F64 { (a.x - b.x).hypot(a.y - b.y) }
+
+pub fn Game.path(self, angle: Int) -> List<Point> {
+  radians = (F64(angle) / 100.0).to_radians()
+  width = F64(@grid.columns)
+  var at = Point { x: width / 2.0, y: center(Cell { row: @grid.rows - 1, column: 0 }).y + 1.0 }
+  var heading = Point { x: radians.sin(), y: -radians.cos() }
+  var points: List<Point> = [at]
+  loop {
+    wall = if heading.x > 0.0 { width - 0.5 } else { 0.5 }
+    to_wall = if angle == 0 { F64.infinity() } else { (wall - at.x) / heading.x }
+    to_contact = @distance_to_contact(at, heading)
+    leg = min(to_wall, to_contact)
+    at = Point { x: at.x + leg * heading.x, y: at.y + leg * heading.y }
+    points.push(at)
+    if to_contact <= to_wall { return points }
+    heading.x = -heading.x
+  }
+}
+
+fn Game.distance_to_contact(self, at: Point, heading: Point) -> F64 {
+  var least = (0.5 - at.y) / heading.y
+  for cell, _ in @berries {
+    (x, y) = (center(cell).x - at.x, center(cell).y - at.y)
+    ahead = x * heading.x + y * heading.y
+    aside = x * heading.y - y * heading.x
+    if ahead > 0.0 and aside.abs() < @rules.reach {
+      least = min(least, ahead - (@rules.reach * @rules.reach - aside * aside).sqrt())
+    }
+  }
+
+  least
+}
+
+// The berry takes the empty cell that's nearest to where it stops, or the left one of two.
+pub fn Game.landing(self, angle: Int) -> Cell? {
+  stop = @path(angle).last() else panic("a path has an end")
+  var nearest: Cell? = none, least = F64.infinity()
+  for row in 0..=@grid.rows {
+    for column in 0..@grid.columns - row % 2 {
+      cell = Cell { row, column }
+      gap = distance(center(cell), Point { ..stop, x: stop.x - 1e-12 })
+      if gap < least and not @berries.has(cell) {
+        least = gap
+        nearest = if row < @grid.rows { cell } else { none }
+      }
+    }
+  }
+
+  nearest
+}
+
+pub fn nearest_angle(allowed: [Int], aim: Int) -> Int {
+  allowed.min_by(angle => ((angle - aim).abs(), angle)) else panic("an angle is allowed")
+}

@@ -1,0 +1,32 @@
+// Random games, for comparing the package with the plain version.
+import bankshot { Angle, Board, Cell, Grid, Rules }
+import random { Rng }
+import ./plain { Game }
+
+// The cluster may be empty, ragged, solid or down to the last row, and parts of it may be cut off.
+pub fn game(edit rng: Rng) -> Game {
+  grid = Grid { columns: [2, 3, 5, 8, 11, 64][rng.below(6)], rows: 1 + rng.below(9) }
+  rules = Rules { reach: [0.6, 0.8, 1.0][rng.below(3)] }
+  var sample = Game { grid, rules, berries: Map() }
+  density = [0.2, 0.6, 0.8, 1.0][rng.below(4)]
+  for row in 0..rng.below(grid.rows + 1) {
+    for column in 0..grid.columns - row % 2 {
+      if rng.chance(density) { sample.berries[Cell { row, column }] = color(edit rng) }
+    }
+  }
+
+  sample
+}
+
+// An empty cell's color bits are 0, and the others differ from that in just one bit.
+pub fn color(edit rng: Rng) -> u8 { [u8(0), 1, 128][rng.below(3)] }
+
+pub fn angles(edit rng: Rng, count: Size) -> List<Angle> {
+  List.filled_by(count, _ => Angle(rng.below(179_99) - 89_99))
+}
+
+pub fn board_of(sample: Game) -> Board {
+  var board = Board(sample.grid)
+  for cell, berry in sample.berries { board.set(cell, berry) }
+  board
+}
