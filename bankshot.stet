@@ -5,7 +5,9 @@ pub module
 import ./src/board
 import ./src/grid
 import ./src/launcher
+import ./src/outcome
 import ./src/ray
+import ./src/settle
 
 pub type Grid = grid.Grid
 pub type ColumnCount = grid.ColumnCount
@@ -15,10 +17,15 @@ pub type Point = grid.Point
 
 pub type Board = board.Board
 pub type Color = board.Color
+pub type Berry = board.Berry
 pub type DrawingError = board.DrawingError
 
 pub type Launcher = launcher.Launcher
 pub type Angle = ray.Angle
 pub type Rules = launcher.Rules
 pub type Reach = ray.Reach
+pub type MatchSize = settle.MatchSize
 pub type Preview = launcher.Preview
+pub type Outcome = outcome.Outcome
+pub type Effect = outcome.Effect
+pub type NoRoom = launcher.NoRoom

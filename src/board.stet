@@ -9,6 +9,8 @@ const color_bits = 8
 // What each color means is up to the game. A letter such as 'R' will do.
 pub type Color = u8
 
+pub data Berry { cell: Cell, color: Color }
+
 // The colors of one row. Mask n has the cells whose color has bit n set, so no cell can have two
 // colors. An empty cell's bits are kept clear, so that boards that look the same are equal.
 type ColorPlanes = [Mask; color_bits]
@@ -26,7 +28,7 @@ pub Board is Equal
 pub fn Board.new(grid: Grid) -> Board {
   Board {
     grid,
-    occupied: List.filled(grid.rows, u64(0)),
+    occupied: cell_set.empty(grid.rows),
     colors: List.filled(grid.rows, [u64(0); color_bits]),
   }
 }
@@ -36,10 +38,7 @@ pub fn Board.berry_count(self) -> Int { cell_set.count(@occupied) }
 // Returns none if the cell is empty or off the board.
 pub fn Board.get(self, cell: Cell) -> Color? {
   if not @grid.has(cell) or not cell_set.has(@occupied, cell) { return none }
-
-  var color: Color = 0
-  for n in 0..color_bits { color |= u8((@colors[cell.row][n] >> cell.column) & 1) << n }
-  color
+  @color_at(cell)
 }
 
 // Puts a berry in a cell, or empties it. Nothing matches or drops until the next throw.
@@ -51,6 +50,31 @@ pub fn Board.set(edit self, cell: Cell, berry: Color?) {
   color = berry else return
   @occupied[cell.row] |= bit
   for n in 0..color_bits { @colors[cell.row][n] |= bit & plane_of(color, n) }
+}
+
+// Returns the cells that hold a berry of this color.
+internal fn Board.with_color(self, color: Color) -> List<Mask> {
+  List.filled_by(@grid.rows, row => {
+    var same = @occupied[row]
+    for n in 0..color_bits { same &= ~(@colors[row][n] ^ plane_of(color, n)) }
+    same
+  })
+}
+
+// Empties these cells, and returns the berries that they held, in reading order.
+internal fn Board.remove_all(edit self, cells: [Mask]) -> List<Berry> {
+  require cells.size == @grid.rows
+
+  taken = List.filled_by(@grid.rows, row => cells[row] & @occupied[row])
+  berries = cell_set.cells(taken).map(cell => Berry { cell, color: @color_at(cell) })
+  for row, mask in taken { @clear(row, mask) }
+  berries
+}
+
+fn Board.color_at(self, cell: Cell) -> Color {
+  var color: Color = 0
+  for n in 0..color_bits { color |= u8((@colors[cell.row][n] >> cell.column) & 1) << n }
+  color
 }
 
 fn Board.clear(edit self, row: Int, cells: Mask) {

@@ -4,6 +4,8 @@ import ./grid { Cell }
 // Some of the cells in one row. Bit n stands for column n.
 pub type Mask = u64
 
+pub fn empty(rows: Size) -> List<Mask> { List.filled(rows, u64(0)) }
+
 pub inline fn bit(column: Int) -> Mask {
   require 0 <= column < 64
 

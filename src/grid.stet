@@ -52,5 +52,11 @@ pub fn neighbor(cell: Cell, side: Side) -> Cell {
   Cell { row: cell.row + side.rows_down, column: (cell.halves() + side.halves_right) >> 1 }
 }
 
+// Returns the square of the distance between two cells' centers, which is always a whole number.
+pub fn squared_spacing(a: Cell, b: Cell) -> Int {
+  (halves, rows) = (b.halves() - a.halves(), b.row - a.row)
+  (halves * halves + 3 * rows * rows) / 4
+}
+
 // Returns how many half cells this is to the right of row 0's first cell.
 fn Cell.halves(self) -> Int { 2 * @column + (@row & 1) }

@@ -1,15 +1,21 @@
 // What a game calls: previews, throws and hints, all from one table of flights.
 import ./angles { Angles }
-import ./board { Board }
+import ./board { Berry, Board, Color }
 import ./flight { Flight }
 import ./grid { Cell, Grid, Point }
+import ./outcome { Outcome }
 import ./ray { Angle, Reach }
+import ./settle { MatchSize, settle }
 
-pub data Rules { reach: Reach = 0.8 }
+pub data Rules { reach: Reach = 0.8, match_size: MatchSize = 3 }
 
 // It holds no berries, so one launcher serves every board that has its grid.
-pub type Launcher { pub readonly grid: Grid, angles: Angles, flights: List<Flight> }
-  where flights.size == angles.values.size
+pub type Launcher {
+  pub readonly grid: Grid,
+  match_size: MatchSize,
+  angles: Angles,
+  flights: List<Flight>,
+} where flights.size == angles.values.size
 
 pub data Preview {
   // The allowed angle that the aim selects.
@@ -20,13 +26,20 @@ pub data Preview {
   landing: Cell?,
 }
 
+// The berry would have stuck below the last row.
+pub data NoRoom {}
+
+pub NoRoom is Shown {
+  fn text(self) -> Text { "there's no room on the board for that throw" }
+}
+
 // Precomputes a flight for each allowed angle. They may be in any order.
 pub fn Launcher.new(grid: Grid, allowed: [Angle], rules: Rules = Rules {}) -> Launcher {
   require allowed.size > 0
 
   angles = Angles(allowed)
   flights = angles.values.map(angle => Flight(grid, angle, rules.reach))
-  Launcher { grid, angles, flights }
+  Launcher { grid, match_size: rules.match_size, angles, flights }
 }
 
 // Returns the cell that a berry would land in, or none if there's no room. An aim is in the same
@@ -48,4 +61,25 @@ pub fn Launcher.preview(self, board: Board, aim: Int) -> Preview {
     path: @flights[index].path(board.occupied),
     landing: @landing(board, aim),
   }
+}
+
+// Throws a berry, and removes what it matches and whatever no longer hangs from the branch.
+pub fn Launcher.throw(self, edit board: Board, aim: Int, color: Color) -> Outcome fails NoRoom {
+  require board.grid == @grid
+
+  // The berry lands where the preview showed. If that showed no room, nothing changes.
+  tested claim @preview(old board, aim).landing
+    == if succeeds { some(result.landing) } else { none }
+  tested claim if fails { board == old board }
+
+  // No berry appears or vanishes.
+  tested claim if succeeds {
+    (old board).berry_count() + 1
+      == board.berry_count() + result.matched_count() + result.dropped_count()
+  }
+
+  Preview { path, landing, .. } = @preview(board, aim)
+  cell = landing else fail NoRoom {}
+  thrown = Berry { cell, color }
+  Outcome(path[1..path.size - 1], thrown, settle(edit board, thrown, @match_size))
 }

@@ -1,6 +1,6 @@
 // A slow and obvious version of the game, which shares no code with the package. It flies a berry
 // from wall to wall, and keeps the cluster in a Map.
-import bankshot { Cell, Color, Grid, Point, Rules }
+import bankshot { Berry, Cell, Color, Effect, Grid, Point, Rules }
 
 pub data Game { grid: Grid, rules: Rules, berries: Map<Cell, Color> }
 
@@ -63,4 +63,49 @@ pub fn Game.landing(self, angle: Int) -> Cell? {
 
 pub fn nearest_angle(allowed: [Int], aim: Int) -> Int {
   allowed.min_by(angle => ((angle - aim).abs(), angle)) else panic("an angle is allowed")
+}
+
+// Returns the effects that follow the bounces, or none if there's no room.
+pub fn Game.throw(edit self, angle: Int, color: Color) -> List<Effect>? {
+  landing = try @landing(angle)
+  @berries[landing] = color
+  var effects: List<Effect> = [:stuck(Berry { cell: landing, color })]
+
+  group = connected([landing], @cells().filter(cell => @berries.get(cell) == color))
+  if group.size >= @rules.match_size {
+    for cell in group.sorted_by(cell => (distance(center(cell), center(landing)) * 1e4).round()) {
+      effects.push(:matched(@pick(cell)))
+    }
+  }
+
+  for cell in @loose().sorted_by(cell => -cell.row) { effects.push(:dropped(@pick(cell))) }
+  effects
+}
+
+fn Game.loose(self) -> List<Cell> {
+  hanging = Set.of(connected(@cells().filter(cell => cell.row == 0), @cells()))
+  @cells().filter(cell => not hanging.has(cell))
+}
+
+fn Game.cells(self) -> List<Cell> { @berries.keys().sorted_by(cell => (cell.row, cell.column)) }
+
+fn Game.pick(edit self, cell: Cell) -> Berry {
+  Berry { cell, color: @berries.swap_remove(cell) else panic("the cell has a berry") }
+}
+
+// Returns the cells that a chain of touching cells links to one of the starts.
+fn connected(starts: [Cell], cells: [Cell]) -> List<Cell> {
+  var unreached = Set.of(cells), waiting = copy starts
+  while waiting.pop() is some(cell) {
+    if not unreached.has(cell) { continue }
+    _ = unreached.swap_remove(cell)
+    for row in cell.row - 1..=cell.row + 1 {
+      for column in cell.column - 1..=cell.column + 1 {
+        other = Cell { row, column }
+        if distance(center(cell), center(other)) < 1.01 { waiting.push(other) }
+      }
+    }
+  }
+
+  cells.filter(cell => not unreached.has(cell))
 }

@@ -6,7 +6,7 @@ import ./plain { Game }
 // The cluster may be empty, ragged, solid or down to the last row, and parts of it may be cut off.
 pub fn game(edit rng: Rng) -> Game {
   grid = Grid { columns: [2, 3, 5, 8, 11, 64][rng.below(6)], rows: 1 + rng.below(9) }
-  rules = Rules { reach: [0.6, 0.8, 1.0][rng.below(3)] }
+  rules = Rules { reach: [0.6, 0.8, 1.0][rng.below(3)], match_size: 2 + rng.below(3) }
   var sample = Game { grid, rules, berries: Map() }
   density = [0.2, 0.6, 0.8, 1.0][rng.below(4)]
   for row in 0..rng.below(grid.rows + 1) {

@@ -1,0 +1,30 @@
+// What a throw did, in the order that a game would show it.
+import ./board { Berry }
+import ./grid { Cell, Point }
+import ./settle { Removal }
+
+pub type Effect = bounced(Point) | stuck(Berry) | matched(Berry) | dropped(Berry)
+
+pub data Outcome {
+  landing: Cell,
+  // First come the bounces, and the berry sticks. Then a match spreads outward from that berry, and
+  // what's cut off drops, lowest first. Ties are in reading order.
+  effects: List<Effect>,
+}
+
+internal fn Outcome.new(bounces: [Point], thrown: Berry, take removal: Removal) -> Outcome {
+  var matched = removal.matched, dropped = removal.dropped
+  matched.sort_by_int(berry => grid.squared_spacing(thrown.cell, berry.cell))
+  dropped.sort_by_int(berry => -berry.cell.row)
+
+  var effects = bounces.map(point => Effect.bounced(point))
+  effects.push(:stuck(thrown))
+  for berry in matched { effects.push(:matched(berry)) }
+  for berry in dropped { effects.push(:dropped(berry)) }
+  Outcome { landing: thrown.cell, effects }
+}
+
+// A match includes the berry that was thrown.
+pub fn Outcome.matched_count(self) -> Int { @effects.count(effect => effect is :matched(_)) }
+
+pub fn Outcome.dropped_count(self) -> Int { @effects.count(effect => effect is :dropped(_)) }

@@ -1,0 +1,42 @@
+// What happens once a berry has landed: its group may match, and what that cuts off drops.
+import ./board { Berry, Board }
+import ./cell_set { Mask }
+import ./flood { flood }
+import ./grid { Cell }
+
+// How many berries of one color make a match, counting the one that's thrown.
+pub type MatchSize = Int where it >= 2
+
+// Both lists are in reading order.
+pub data Removal { matched: List<Berry>, dropped: List<Berry> }
+
+pub fn settle(edit board: Board, thrown: Berry, match_size: MatchSize) -> Removal {
+  require board.grid.has(thrown.cell) and not cell_set.has(board.occupied, thrown.cell)
+
+  var same_color = board.with_color(thrown.color), group = cell_set.empty(board.grid.rows)
+  is_match = find_group(edit group, edit same_color, thrown.cell) >= match_size
+  board.set(thrown.cell, thrown.color)
+  matched = if is_match { board.remove_all(group) } else { [] }
+  Removal { matched, dropped: drop_loose(edit board) }
+}
+
+// Sets `group` to the landing cell and the cells of `same_color` that it joins, and returns its
+// size. `same_color` mustn't have the landing cell, and is left as it was.
+pub fn find_group(edit group: [Mask], edit same_color: [Mask], landing: Cell) -> Int {
+  seed = cell_set.bit(landing.column)
+  same_color[landing.row] |= seed
+  flood(edit group, same_color, landing.row, seed)
+  same_color[landing.row] &= ~seed
+  cell_set.count(group)
+}
+
+// Sets `hanging` to the occupied cells that are connected to the branch.
+pub fn find_hanging(edit hanging: [Mask], occupied: [Mask]) {
+  flood(edit hanging, occupied, 0, u64.max_value())
+}
+
+fn drop_loose(edit board: Board) -> List<Berry> {
+  var hanging = cell_set.empty(board.grid.rows)
+  find_hanging(edit hanging, board.occupied)
+  board.remove_all(hanging.map(mask => ~mask))
+}

@@ -1,0 +1,79 @@
+import bankshot { Board, Cell, Effect, Grid, Launcher, NoRoom, Outcome, Rules }
+import random
+import ./plain
+import ./samples
+
+const grid = Grid { columns: 5, rows: 6 }
+
+fn story(outcome: Outcome) -> Text {
+  outcome.effects
+    .map(effect => match effect {
+      :bounced(point) => "bounced {point.x.to_fixed(1)}"
+      :stuck(berry) => "stuck {describe(berry)}"
+      :matched(berry) => "matched {describe(berry)}"
+      :dropped(berry) => "dropped {describe(berry)}"
+    })
+    .join(", ")
+}
+
+fn describe(berry: bankshot.Berry) -> Text {
+  "{Char(berry.color)}{berry.cell.row}{berry.cell.column}"
+}
+
+test "a match spreads outward, and then what hung from it drops, lowest first" {
+  var board = Board.parse(grid, "Y . R\n . . R\n. . G\n . . B")
+  outcome = Launcher(grid, [30_00]).throw(edit board, 30_00, 'R')
+  expect story(outcome)
+    == "bounced 4.5, stuck R13, matched R13, matched R12, matched R02, dropped B32, dropped G22"
+  expect outcome.matched_count() == 3 and outcome.dropped_count() == 2
+  expect board == Board.parse(grid, "Y")
+}
+
+test "a group that's too small stays, and so does one that wasn't joined" {
+  var board = Board.parse(grid, "G R . . .\n G\nG G")
+  expect story(Launcher(grid, [0]).throw(edit board, 0, 'R')) == "stuck R02"
+  expect board.berry_count() == 6
+}
+
+test "the rules say how large a match is" {
+  var board = Board.parse(grid, ". R . R")
+  (match_size, remaining) = each((3, 0), (4, 3))
+  _ = Launcher(grid, [0], Rules { match_size }).throw(edit board, 0, 'R')
+  expect board.berry_count() == remaining
+}
+
+test "a berry that sticks to a loose one drops with it" {
+  var board = Board.parse(grid, "\n\n. . G")
+  expect story(Launcher(grid, [0]).throw(edit board, 0, 'R'))
+    == "stuck R31, dropped R31, dropped G22"
+}
+
+test "a throw with no room changes nothing, even if it would match" {
+  full = Board.parse(grid, "R R R R\n".repeat(6))
+  var board = copy full
+  expect Launcher(grid, [0]).throw(edit board, 0, 'R') fails NoRoom {}
+  expect board == full
+}
+
+test "a whole game goes as the plain version's does" (seed: u32) {
+  var rng = random.new(seed), game = samples.game(edit rng), board = samples.board_of(game)
+  allowed = samples.angles(edit rng, 20)
+  launcher = Launcher(game.grid, allowed, game.rules)
+  for aim in samples.angles(edit rng, 20) {
+    color = samples.color(edit rng)
+    preview = launcher.preview(board, aim)
+    bounces = preview.path[1..preview.path.size - 1].map(point => Effect.bounced(point))
+    count = board.berry_count()
+    if game.throw(plain.nearest_angle(allowed, aim), color) is some(effects) {
+      outcome = launcher.throw(edit board, aim, color)
+      expect outcome.effects == bounces + effects
+      expect outcome.landing == preview.landing
+      expect count + 1 == board.berry_count() + outcome.matched_count() + outcome.dropped_count()
+    } else {
+      expect launcher.throw(edit board, aim, color) fails NoRoom {}
+      expect preview.landing is none
+    }
+
+    expect board == samples.board_of(game)
+  }
+}
