@@ -4,6 +4,7 @@ pub module
 
 import ./src/board
 import ./src/grid
+import ./src/hint
 import ./src/launcher
 import ./src/outcome
 import ./src/ray
@@ -29,3 +30,4 @@ pub type Preview = launcher.Preview
 pub type Outcome = outcome.Outcome
 pub type Effect = outcome.Effect
 pub type NoRoom = launcher.NoRoom
+pub type Hint = hint.Hint

@@ -22,6 +22,25 @@ pub fn Angles.nearest(self, aim: Int) -> Int {
   }
 }
 
+// Of the angles from `first` to `last`, returns the index of the one that an aim can stray furthest
+// from and still select one of them, and how far that is. A tie goes to the straighter angle.
+pub fn Angles.safest(self, first: Int, last: Int) -> (Int, Int) {
+  require 0 <= first <= last < @values.size
+
+  leftmost = if first == 0 { @values[0] } else { @last_aim(first - 1) + 1 }
+  rightmost = @last_aim(last)
+  var best = first, widest = -1
+  for index in first..=last {
+    angle = @values[index]
+    margin = min(angle - leftmost, rightmost - angle)
+    if margin > widest or (margin == widest and angle.abs() < @values[best].abs()) {
+      (best, widest) = (index, margin)
+    }
+  }
+
+  (best, widest)
+}
+
 // Returns the rightmost aim that selects this angle, without going past the last angle.
 fn Angles.last_aim(self, index: Int) -> Int {
   angle = @values[index]

@@ -3,6 +3,7 @@ import ./angles { Angles }
 import ./board { Berry, Board, Color }
 import ./flight { Flight }
 import ./grid { Cell, Grid, Point }
+import ./hint { Hint, best_hint }
 import ./outcome { Outcome }
 import ./ray { Angle, Reach }
 import ./settle { MatchSize, settle }
@@ -82,4 +83,11 @@ pub fn Launcher.throw(self, edit board: Board, aim: Int, color: Color) -> Outcom
   cell = landing else fail NoRoom {}
   thrown = Berry { cell, color }
   Outcome(path[1..path.size - 1], thrown, settle(edit board, thrown, @match_size))
+}
+
+// Tries every allowed angle, and returns the most forgiving one that makes a match, if any does.
+pub fn Launcher.hint(self, board: Board, color: Color) -> Hint? {
+  require board.grid == @grid
+
+  best_hint(board, color, @match_size, @angles, index => @flights[index].landing(board.occupied))
 }
