@@ -12,9 +12,18 @@ pub inline fn bit(column: Int) -> Mask {
   u64(1) << column
 }
 
-pub inline fn has(set: [Mask], cell: Cell) -> Bool { set[cell.row] & bit(cell.column) != 0 }
+// Any rows below the set's last one are empty.
+pub inline fn has(set: [Mask], cell: Cell) -> Bool {
+  cell.row < set.size and set[cell.row] & bit(cell.column) != 0
+}
 
 pub fn count(set: [Mask]) -> Int { set.sum(mask => mask.count_ones()) }
+
+// Returns the set without the empty rows at its bottom.
+pub fn trimmed(set: [Mask]) -> [Mask] {
+  last = set.find_last_where(mask => mask != 0) else return set[..0]
+  set[..last + 1]
+}
 
 // Lists the cells from the top row down, and from left to right in each.
 pub fn cells(set: [Mask]) -> List<Cell> {

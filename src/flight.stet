@@ -26,6 +26,7 @@ pub fn Flight.new(grid: Grid, angle: Angle, reach: Reach) -> Flight {
 }
 
 // Returns where the berry sticks. That's just below the board if the last row is in its way.
+// `occupied` may leave out the empty rows at the bottom.
 pub fn Flight.landing(self, occupied: [Mask]) -> Cell {
   contact = @first_contact(occupied) else return @branch_cell
   contact.landing()
@@ -47,9 +48,9 @@ pub fn Flight.path(self, occupied: [Mask]) -> List<Point> {
 // One test passes each row that's clear. Then the order of the contacts decides, since a berry in a
 // higher row can be touched first.
 inline fn Flight.first_contact(self, occupied: [Mask]) -> Contact? {
-  require occupied.size == @lanes.size
+  require occupied.size <= @lanes.size
 
-  for row, lane in reverse @lanes {
+  for row, lane in reverse @lanes[..occupied.size] {
     if lane.passed & occupied[row] == 0 { continue }
     return @contacts[lane.first_contact..].first_where(
       contact => cell_set.has(occupied, contact.cell())

@@ -1,6 +1,7 @@
 // What a game calls: previews, throws and hints, all from one table of flights.
 import ./angles { Angles }
 import ./board { Berry, Board, Color }
+import ./cell_set
 import ./flight { Flight }
 import ./grid { Cell, Grid, Point }
 import ./hint { Hint, best_hint }
@@ -89,5 +90,7 @@ pub fn Launcher.throw(self, edit board: Board, aim: Int, color: Color) -> Outcom
 pub fn Launcher.hint(self, board: Board, color: Color) -> Hint? {
   require board.grid == @grid
 
-  best_hint(board, color, @match_size, @angles, index => @flights[index].landing(board.occupied))
+  // This skips the empty rows once, and not once for each flight.
+  cluster = cell_set.trimmed(board.occupied)
+  best_hint(board, color, @match_size, @angles, index => @flights[index].landing(cluster))
 }
