@@ -1,10 +1,18 @@
 // Finds connected cells, a whole row at a time.
+part proofs/flood
+
 import ./cell_set { Mask }
+import ./connection { is_connected, is_island, is_subset, next_to, surround }
 
 // Sets `reached` to the cells of `within` that are connected to the seeds, which are in one row.
 // The caller owns `reached`, so that a search can use one list for all of its floods.
 pub fn flood(edit reached: [Mask], within: [Mask], seed_row: Int, seeds: Mask) {
   require reached.size == within.size, 0 <= seed_row < within.size
+
+  claim is_subset(reached, within)
+  claim seeds & within[seed_row] & ~reached[seed_row] == 0
+  claim is_island(reached, within)
+  claim is_connected(reached, seed_row, seeds)
 
   reached.fill(0)
 
@@ -12,12 +20,34 @@ pub fn flood(edit reached: [Mask], within: [Mask], seed_row: Int, seeds: Mask) {
   // back only where a group hooks upward, so most rows are visited once.
   var row = seed_row, last = seed_row
   while row <= last and row < within.size {
-    touched = touched_in(reached, row) | if row == seed_row { seeds } else { 0 }
+    invariant 0 <= row and seed_row <= last and is_subset(reached, within)
+    invariant row <= seed_row or seeds & within[seed_row] & ~reached[seed_row] == 0
+    invariant every other in 0..within.size { are_runs(reached[other], within[other]) }
+
+    invariant every other in 0..within.size {
+      row <= other <= last or is_done(reached, within, other)
+    }
+
+    invariant is_connected(reached, seed_row, seeds)
+
+    spec before = reached
+    own_seeds = if row == seed_row { seeds } else { 0 }
+    touched = touched_in(reached, row) | own_seeds
     found = fill_runs(touched & ~reached[row], within[row])
     reached[row] |= found
     if found != 0 { last = max(last, row + 1) }
 
     hooks_upward = row > 0 and across(found, row - 1) & within[row - 1] & ~reached[row - 1] != 0
+
+    proof growth_stays_connected(before, row, within[row], seed_row, seeds)
+    proof filled_row_is_done(before[row], touched_in(before, row), own_seeds, found, within[row])
+    prove is_done(reached, within, row) by { next_to_in_parts(reached, row) }
+    prove every other in 0..within.size {
+      if other < row - Int(hooks_upward) or other > last { is_done(reached, within, other) }
+    } by {
+      other_row_stays_done(before, within, row, found, other)
+    }
+
     row += if hooks_upward { -1 } else { 1 }
   }
 }
@@ -38,6 +68,9 @@ inline fn across(cells: Mask, row: Int) -> Mask {
 
 // Returns each unbroken run of `within` that has a seed in it.
 inline fn fill_runs(seeds: Mask, within: Mask) -> Mask {
+  claim result & ~within == 0 and seeds & within & ~result == 0 by bits
+  claim are_runs(result, within) by bits
+
   fill_leftward(seeds, within) | fill_rightward(seeds, within)
 }
 

@@ -1,0 +1,39 @@
+// What it means for cells to be connected. These definitions are only for claims.
+import ./cell_set { Mask }
+
+// The cells of a row that are next to one of the set's cells.
+pub spec fn next_to(set: [Mask], row: Int) -> Mask {
+  surround(set.get(row - 1) else 0, set.get(row) else 0, set.get(row + 1) else 0, row % 2 == 0)
+}
+
+pub spec fn surround(above: Mask, same: Mask, below: Mask, is_even: Bool) -> Mask {
+  claim every column in 0..64 {
+    has_bit(result, column)
+      == (has_bit(same, column - 1)
+        or has_bit(same, column + 1)
+        or has_bit(above | below, column)
+        or has_bit(above | below, if is_even { column - 1 } else { column + 1 }))
+  } by bits
+
+  near = above | below
+  (same <<% 1) | (same >> 1) | near | if is_even { near <<% 1 } else { near >> 1 }
+}
+
+pub spec fn is_subset(some_cells: [Mask], set: [Mask]) -> Bool {
+  some_cells.size == set.size and every row in 0..set.size { some_cells[row] & ~set[row] == 0 }
+}
+
+// None of the set's other cells is next to the island.
+pub spec fn is_island(island: [Mask], set: [Mask]) -> Bool {
+  island.size == set.size
+    and every row in 0..set.size { next_to(island, row) & set[row] & ~island[row] == 0 }
+}
+
+// There's no gap that separates some of the set from the seeds.
+pub spec fn is_connected(set: [Mask], seed_row: Int, seeds: Mask) -> Bool {
+  0 <= seed_row < set.size and every island: List<Mask> {
+    if is_island(island, set) and seeds & set[seed_row] & ~island[seed_row] == 0 {
+      is_subset(set, island)
+    }
+  }
+}

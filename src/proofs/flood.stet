@@ -1,0 +1,127 @@
+// Why one step of the flood keeps its invariants.
+part of flood
+
+spec fn sideways(cells: Mask) -> Mask { (cells <<% 1) | (cells >> 1) }
+
+// The cells are whole runs of `within`.
+spec fn are_runs(cells: Mask, within: Mask) -> Bool { sideways(cells) & within & ~cells == 0 }
+
+// This row has nothing new that's next to a cell that's been reached.
+spec fn is_done(reached: [Mask], within: [Mask], row: Int) -> Bool {
+  reached.size == within.size
+    and 0 <= row < within.size
+    and next_to(reached, row) & within[row] & ~reached[row] == 0
+}
+
+proof fn next_to_in_parts(set: [Mask], row: Int) {
+  require 0 <= row < set.size <= 1 << 48
+  claim next_to(set, row) == sideways(set[row]) | touched_in(set, row)
+}
+
+proof fn filled_row_is_done(had: Mask, touched: Mask, seeds: Mask, found: Mask, within: Mask) {
+  require are_runs(had, within), are_runs(found, within)
+  require (touched | seeds) & ~had & within & ~found == 0
+  claim are_runs(had | found, within) by bits
+  claim (sideways(had | found) | touched) & within & ~(had | found) == 0 by bits
+}
+
+proof fn other_row_stays_done(before: [Mask], within: [Mask], row: Int, found: Mask, other: Int) {
+  require 0 <= row < before.size <= 1 << 48, is_done(before, within, other), other != row
+  require other != row + 1 or found == 0
+  require other != row - 1 or across(found, other) & within[other] & ~before[other] == 0
+  claim is_done(before.with_item_at(row, before[row] | found), within, other)
+
+  if other == row - 1 {
+    row_above_stays_done(
+      before.get(other - 1) else 0,
+      before[other],
+      before[row],
+      found,
+      within[other],
+      other,
+    )
+  }
+}
+
+proof fn row_above_stays_done(
+  above: Mask,
+  same: Mask,
+  below: Mask,
+  found: Mask,
+  within: Mask,
+  row: Size,
+) {
+  require surround(above, same, below, row % 2 == 0) & within & ~same == 0
+  require across(found, row) & within & ~same == 0
+  claim surround(above, same, below | found, row % 2 == 0) & within & ~same == 0 by bits
+}
+
+// A run has no gap, so an island that has its seed has all of it.
+proof fn runs_are_connected(seeds: Mask, within: Mask, island: Mask) {
+  spec runs = fill_runs(seeds, within)
+  claim if (seeds | sideways(island)) & runs & ~island == 0 { runs & ~island == 0 } by bits
+}
+
+proof fn growth_touches_island(before: [Mask], row: Int, seeds: Mask, found: Mask, island: [Mask]) {
+  require 0 <= row < before.size <= 1 << 48, is_subset(before, island)
+  require next_to(island, row) & (before[row] | found) & ~island[row] == 0
+  require seeds & (before[row] | found) & ~island[row] == 0
+
+  spec fresh = (touched_in(before, row) | seeds) & ~before[row]
+  claim (fresh | sideways(island[row])) & found & ~island[row] == 0
+
+  next_to_in_parts(island, row)
+  across_keeps_subset(
+    before.get(row - 1) else 0,
+    before.get(row + 1) else 0,
+    island.get(row - 1) else 0,
+    island.get(row + 1) else 0,
+    row,
+  )
+  prove touched_in(before, row) & ~touched_in(island, row) == 0
+}
+
+proof fn across_keeps_subset(
+  above: Mask,
+  below: Mask,
+  more_above: Mask,
+  more_below: Mask,
+  row: Size,
+) {
+  require above & ~more_above == 0, below & ~more_below == 0
+  claim across(above | below, row) & ~across(more_above | more_below, row) == 0 by bits
+}
+
+proof fn growth_stays_connected(
+  before: [Mask],
+  row: Int,
+  within: Mask,
+  seed_row: Int,
+  seeds: Mask,
+) {
+  require 0 <= row < before.size <= 1 << 48, is_connected(before, seed_row, seeds)
+
+  spec own_seeds = if row == seed_row { seeds } else { 0 }
+  spec fresh = (touched_in(before, row) | own_seeds) & ~before[row]
+  spec found = fill_runs(fresh, within)
+  spec after = before.with_item_at(row, before[row] | found)
+  claim is_connected(after, seed_row, seeds)
+
+  prove every island: List<Mask> {
+    if is_island(island, after) and seeds & after[seed_row] & ~island[seed_row] == 0 {
+      is_subset(after, island)
+    }
+  } by {
+    prove is_island(island, before)
+    prove seeds & before[seed_row] & ~island[seed_row] == 0
+    growth_touches_island(before, row, own_seeds, found, island)
+    runs_are_connected(fresh, within, island[row])
+    prove found & ~island[row] == 0
+    grown_subset(before, row, found, island)
+  }
+}
+
+proof fn grown_subset(before: [Mask], row: Int, found: Mask, set: [Mask]) {
+  require 0 <= row < before.size, is_subset(before, set), found & ~set[row] == 0
+  claim is_subset(before.with_item_at(row, before[row] | found), set)
+}
