@@ -44,6 +44,9 @@ pub fn Board.get(self, cell: Cell) -> Color? {
 // Puts a berry in a cell, or empties it. Nothing matches or drops until the next throw.
 pub fn Board.set(edit self, cell: Cell, berry: Color?) {
   require @grid.has(cell)
+  claim @grid == old @grid and cell_set.gains_only(old @occupied, @occupied, cell)
+  claim @berry_count()
+    == (old self).berry_count() + Int(berry is not none) - Int(cell_set.has(old @occupied, cell))
 
   bit = cell_set.bit(cell.column)
   @clear(cell.row, bit)
@@ -64,10 +67,24 @@ internal fn Board.with_color(self, color: Color) -> List<Mask> {
 // Empties these cells, and returns the berries that they held, in reading order.
 internal fn Board.remove_all(edit self, cells: [Mask]) -> List<Berry> {
   require cells.size == @grid.rows
+  claim @grid == old @grid
+  claim every row in 0..@grid.rows { @occupied[row] == (old @occupied)[row] & ~cells[row] }
+  claim @berry_count() + result.size == (old self).berry_count()
 
   taken = List.filled_by(@grid.rows, row => cells[row] & @occupied[row])
   berries = cell_set.cells(taken).map(cell => Berry { cell, color: @color_at(cell) })
-  for row, mask in taken { @clear(row, mask) }
+  for row, mask in taken {
+    invariant every other in 0..@grid.rows {
+      @occupied[other]
+        == if other < row { (old @occupied)[other] & ~cells[other] } else { (old @occupied)[other] }
+    }
+
+    invariant @berry_count() + cell_set.count(taken[..row]) == (old self).berry_count()
+
+    proof cell_set.count_splits(@occupied[row], cells[row])
+    @clear(row, mask)
+  }
+
   berries
 }
 

@@ -27,14 +27,31 @@ pub fn trimmed(set: [Mask]) -> [Mask] {
 
 // Lists the cells from the top row down, and from left to right in each.
 pub fn cells(set: [Mask]) -> List<Cell> {
+  claim result.size == count(set)
+
   var found = List<Cell>()
   for row, mask in set {
+    invariant found.size == count(set[..row])
+
     var remaining = mask
     while remaining != 0 {
+      invariant found.size + remaining.count_ones() == count(set[..row]) + mask.count_ones()
+
       found.push(Cell { row, column: remaining.trailing_zeros() })
       remaining &= remaining - 1
     }
   }
 
   found
+}
+
+pub proof fn count_splits(mask: Mask, cut: Mask) {
+  claim (cut & mask).count_ones() + (mask & ~cut).count_ones() == mask.count_ones() by bits
+}
+
+// Apart from this cell, `after` has nothing that `before` didn't.
+pub spec fn gains_only(before: [Mask], after: [Mask], cell: Cell) -> Bool {
+  before.size == after.size and 0 <= cell.column < 64 and every row in 0..after.size {
+    after[row] & ~before[row] & ~(if row == cell.row { bit(cell.column) } else { u64(0) }) == 0
+  }
 }

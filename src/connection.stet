@@ -37,3 +37,17 @@ pub spec fn is_connected(set: [Mask], seed_row: Int, seeds: Mask) -> Bool {
     }
   }
 }
+
+// Every cell in the top row touches the branch.
+pub spec fn hangs_from_branch(set: [Mask]) -> Bool { is_connected(set, 0, u64.max_value()) }
+
+// This checks the definitions from the player's side: nothing hangs below an empty row.
+pub proof fn nothing_hangs_below_a_gap(set: List<Mask>, gap: Int, row: Int) {
+  require hangs_from_branch(set), 0 <= gap < row < set.size, set[gap] == 0
+  claim set[row] == 0
+
+  spec upper =
+    range_list(0, set.size).map(other => if other < gap { set.get(other) else 0 } else { u64(0) })
+  prove is_island(upper, set)
+  prove is_subset(set, upper)
+}

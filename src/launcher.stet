@@ -2,6 +2,7 @@
 import ./angles { Angles }
 import ./board { Berry, Board, Color }
 import ./cell_set
+import ./connection { hangs_from_branch }
 import ./flight { Flight }
 import ./grid { Cell, Grid, Point }
 import ./hint { Hint, best_hint }
@@ -70,12 +71,22 @@ pub fn Launcher.throw(self, edit board: Board, aim: Int, color: Color) -> Outcom
   require board.grid == @grid
 
   // The berry lands where the preview showed. If that showed no room, nothing changes.
-  tested claim @preview(old board, aim).landing
-    == if succeeds { some(result.landing) } else { none }
-  tested claim if fails { board == old board }
+  claim @preview(old board, aim).landing == if succeeds { some(result.landing) } else { none }
+  claim if succeeds {
+    result.effects.has(:stuck(Berry { cell: result.landing, color }))
+  }
+
+  claim if succeeds {
+    cell_set.gains_only((old board).occupied, board.occupied, result.landing)
+  }
+
+  claim if fails { board == old board }
+
+  // No berry is left floating.
+  claim if succeeds { hangs_from_branch(board.occupied) }
 
   // No berry appears or vanishes.
-  tested claim if succeeds {
+  claim if succeeds {
     (old board).berry_count() + 1
       == board.berry_count() + result.matched_count() + result.dropped_count()
   }

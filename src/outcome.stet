@@ -13,6 +13,10 @@ pub data Outcome {
 }
 
 internal fn Outcome.new(bounces: [Point], thrown: Berry, take removal: Removal) -> Outcome {
+  claim result.landing == thrown.cell and result.effects.has(:stuck(thrown))
+  claim result.matched_count() == (old removal).matched.size
+  claim result.dropped_count() == (old removal).dropped.size
+
   var matched = removal.matched, dropped = removal.dropped
   matched.sort_by_int(berry => grid.squared_spacing(thrown.cell, berry.cell))
   dropped.sort_by_int(berry => -berry.cell.row)

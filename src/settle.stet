@@ -1,6 +1,7 @@
 // What happens once a berry has landed: its group may match, and what that cuts off drops.
 import ./board { Berry, Board }
 import ./cell_set { Mask }
+import ./connection { hangs_from_branch, is_island, is_subset }
 import ./flood { flood }
 import ./grid { Cell }
 
@@ -12,12 +13,20 @@ pub data Removal { matched: List<Berry>, dropped: List<Berry> }
 
 pub fn settle(edit board: Board, thrown: Berry, match_size: MatchSize) -> Removal {
   require board.grid.has(thrown.cell) and not cell_set.has(board.occupied, thrown.cell)
+  claim cell_set.gains_only((old board).occupied, board.occupied, thrown.cell)
+  claim hangs_from_branch(board.occupied)
+  claim (old board).berry_count() + 1
+    == board.berry_count() + result.matched.size + result.dropped.size
 
   var same_color = board.with_color(thrown.color), group = cell_set.empty(board.grid.rows)
   is_match = find_group(edit group, edit same_color, thrown.cell) >= match_size
   board.set(thrown.cell, thrown.color)
   matched = if is_match { board.remove_all(group) } else { [] }
-  Removal { matched, dropped: drop_loose(edit board) }
+  spec unmatched = board.occupied
+  prove cell_set.gains_only((old board).occupied, unmatched, thrown.cell)
+  dropped = drop_loose(edit board)
+  proof removal_gains_nothing((old board).occupied, unmatched, board.occupied, thrown.cell)
+  Removal { matched, dropped }
 }
 
 // Sets `group` to the landing cell and the cells of `same_color` that it joins, and returns its
@@ -36,7 +45,22 @@ pub fn find_hanging(edit hanging: [Mask], occupied: [Mask]) {
 }
 
 fn drop_loose(edit board: Board) -> List<Berry> {
+  claim hangs_from_branch(board.occupied)
+  claim is_subset(board.occupied, (old board).occupied)
+  claim board.berry_count() + result.size == (old board).berry_count()
+
+  // Nothing drops that touches the branch, or a berry that stays.
+  claim board.occupied[0] == (old board).occupied[0]
+  claim is_island(board.occupied, (old board).occupied)
+
   var hanging = cell_set.empty(board.grid.rows)
   find_hanging(edit hanging, board.occupied)
-  board.remove_all(hanging.map(mask => ~mask))
+  dropped = board.remove_all(hanging.map(mask => ~mask))
+  prove board.occupied == hanging
+  dropped
+}
+
+proof fn removal_gains_nothing(before: [Mask], during: [Mask], after: [Mask], cell: Cell) {
+  require cell_set.gains_only(before, during, cell), is_subset(after, during)
+  claim cell_set.gains_only(before, after, cell)
 }
