@@ -19,6 +19,9 @@ pub data Hint {
   dropped_count: Int,
 }
 
+// How a landing compares with the window that's open.
+type Verdict = no_match | same_match | new_match
+
 // All of its sets are allocated once, however many angles there are.
 type Search {
   angles: read Angles,
@@ -28,6 +31,9 @@ type Search {
   // The first angle of the window that's open, and the berries on the board that it matches.
   window_start: Int? = none,
   window_group: List<Mask>,
+  // Low angles keep coming back to a few cells, so their verdicts are remembered.
+  window_landings: List<Mask>,
+  misses: List<Mask>,
   remaining: List<Mask>,
   hanging: List<Mask>,
   best: Hint? = none,
@@ -48,6 +54,8 @@ pub fn best_hint(
     same_color: board.with_color(color),
     group: cell_set.empty(rows),
     window_group: cell_set.empty(rows),
+    window_landings: cell_set.empty(rows),
+    misses: cell_set.empty(rows),
     remaining: cell_set.empty(rows),
     hanging: cell_set.empty(rows),
   }
@@ -58,28 +66,41 @@ pub fn best_hint(
     if landing == previous { continue }
     previous = landing
 
-    is_match = landing.row < rows and search.find_match(landing, match_size)
-    if is_match and search.window_start is not none and search.group == search.window_group {
-      continue
+    match search.classify(landing, match_size) {
+      :no_match => search.close_window(index - 1, landing_of)
+      :same_match => {}
+      :new_match => {
+        search.close_window(index - 1, landing_of)
+        search.open_window(index)
+      }
     }
-
-    search.close_window(index - 1, landing_of)
-    if is_match { search.open_window(index) }
   }
 
   search.close_window(angles.values.size - 1, landing_of)
   search.best
 }
 
-// Leaves the berries that would be matched in `group`, without the one that's thrown.
-fn Search.find_match(edit self, landing: Cell, match_size: MatchSize) -> Bool {
-  size = settle.find_group(edit @group, edit @same_color, landing)
-  @group[landing.row] &= ~cell_set.bit(landing.column)
-  size >= match_size
+// For a new match, it leaves the berries in `group`, without the one that's thrown.
+fn Search.classify(edit self, landing: Cell, match_size: MatchSize) -> Verdict {
+  if landing.row == @occupied.size or cell_set.has(@misses, landing) { return :no_match }
+  is_open = @window_start is not none
+  if is_open and cell_set.has(@window_landings, landing) { return :same_match }
+
+  landing_bit = cell_set.bit(landing.column)
+  if settle.find_group(edit @group, edit @same_color, landing) < match_size {
+    @misses[landing.row] |= landing_bit
+    return :no_match
+  }
+
+  @group[landing.row] &= ~landing_bit
+  if not is_open or @group != @window_group { return :new_match }
+  @window_landings[landing.row] |= landing_bit
+  :same_match
 }
 
 fn Search.open_window(edit self, first: Int) {
   @window_start = first
+  @window_landings.fill(0)
   swap(edit @group, edit @window_group)
 }
 
