@@ -74,14 +74,8 @@ internal fn Board.remove_all(edit self, cells: [Mask]) -> List<Berry> {
   taken = List.filled_by(@grid.rows, row => cells[row] & @occupied[row])
   berries = cell_set.cells(taken).map(cell => Berry { cell, color: @color_at(cell) })
   for row, mask in taken {
-    invariant every other in 0..@grid.rows {
-      @occupied[other]
-        == if other < row { (old @occupied)[other] & ~cells[other] } else { (old @occupied)[other] }
-    }
-
     invariant @berry_count() + cell_set.count(taken[..row]) == (old self).berry_count()
 
-    proof cell_set.count_splits(@occupied[row], cells[row])
     @clear(row, mask)
   }
 

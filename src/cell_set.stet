@@ -45,10 +45,6 @@ pub fn cells(set: [Mask]) -> List<Cell> {
   found
 }
 
-pub proof fn count_splits(mask: Mask, cut: Mask) {
-  claim (cut & mask).count_ones() + (mask & ~cut).count_ones() == mask.count_ones() by bits
-}
-
 // Apart from this cell, `after` has nothing that `before` didn't.
 pub spec fn gains_only(before: [Mask], after: [Mask], cell: Cell) -> Bool {
   before.size == after.size and 0 <= cell.column < 64 and every row in 0..after.size {

@@ -9,6 +9,7 @@ import ./connection { is_connected, is_island, is_subset, next_to, surround }
 pub fn flood(edit reached: [Mask], within: [Mask], seed_row: Int, seeds: Mask) {
   require reached.size == within.size, 0 <= seed_row < within.size
 
+  // It reaches all that's connected to the seeds, and nothing else.
   claim is_subset(reached, within)
   claim seeds & within[seed_row] & ~reached[seed_row] == 0
   claim is_island(reached, within)

@@ -23,7 +23,6 @@ pub fn settle(edit board: Board, thrown: Berry, match_size: MatchSize) -> Remova
   board.set(thrown.cell, thrown.color)
   matched = if is_match { board.remove_all(group) } else { [] }
   spec unmatched = board.occupied
-  prove cell_set.gains_only((old board).occupied, unmatched, thrown.cell)
   dropped = drop_loose(edit board)
   proof removal_gains_nothing((old board).occupied, unmatched, board.occupied, thrown.cell)
   Removal { matched, dropped }

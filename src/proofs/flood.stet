@@ -116,12 +116,5 @@ proof fn growth_stays_connected(
     prove seeds & before[seed_row] & ~island[seed_row] == 0
     growth_touches_island(before, row, own_seeds, found, island)
     runs_are_connected(fresh, within, island[row])
-    prove found & ~island[row] == 0
-    grown_subset(before, row, found, island)
   }
-}
-
-proof fn grown_subset(before: [Mask], row: Int, found: Mask, set: [Mask]) {
-  require 0 <= row < before.size, is_subset(before, set), found & ~set[row] == 0
-  claim is_subset(before.with_item_at(row, before[row] | found), set)
 }
