@@ -29,6 +29,12 @@ test "nor at any angle, on the narrowest boards" {
   }
 }
 
+test "nor on a tall board, where rounding is at its worst" {
+  field = Grid { columns: each(2, 64), rows: 1000 }
+  flight = Flight(field, each(-89_99, 0, 30_00, 60_00, 89_99), each(0.6, 1.0))
+  expect lands_only_where_it_passed(field, flight)
+}
+
 test "the masks find the same contact as a search of them all" (angle: Angle, seed: u32) {
   var rng = random.new(seed)
   flight = Flight(Grid { columns: 9, rows: 12 }, angle, 1.0)

@@ -48,3 +48,14 @@ test "it reaches the same cells as the plain version" (seed: u32) {
   expect Set.of(cell_set.cells(flooded(within, seed_row, seeds)))
     == plain_flood(within, seed_row, seeds)
 }
+
+test "a flood follows one strand that winds down and up a tall board" {
+  rows = 1001
+  var strand = List.filled(rows, u64(0x1111_1111_1111_1111))
+  strand[0] |= 0x00e0_e0e0_e0e0_e0e0
+  strand[rows - 1] |= 0x0e0e_0e0e_0e0e_0e0e
+  expect flooded(strand, 0, 1) == strand
+
+  strand[500] &= ~cell_set.bit(0)
+  expect cell_set.count(flooded(strand, 0, 1)) == 500
+}
