@@ -13,3 +13,13 @@
 4. My berry sticks in an empty cell, against the first thing that it touches.
 5. A match takes the whole group of my berry's color that it joins, if that's large enough, and nothing else.
 6. A hint does what it promises anywhere within its margin, no aim has a wider margin, and I get a hint whenever a match can be made.
+
+## Other rules
+- A berry bounces when its edge meets a wall, and takes the cell that's nearest to its center when it first touches something.
+- A tie goes to the left, both between two cells and between two allowed angles.
+- Allowed angles may come in any order, and repeats are ignored.
+- Only the group that the thrown berry joins can match, however large any other group is.
+- A berry that sticks only to berries that are cut off drops with them, unless it matches.
+- A hint's margin ends at the outermost allowed angles.
+- Of hints with equal margins, the one that clears the most berries wins, then the straightest, and then the left one.
+- A drawing is refused if it has a cell outside the grid, even an empty one.

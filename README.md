@@ -1,3 +1,84 @@
 # bankshot
 
-A Stet package for games about throwing sticky berries into a hanging hexagonal cluster.
+A Stet package for games about throwing sticky berries into a hanging hexagonal cluster. You supply the board, the colors and the allowed angles. It returns where each throw lands, what matches and drops, and the most forgiving aim that makes a match. It does no input or output.
+
+## Start here
+Add the package with `stet add PATH/TO/THIS/FOLDER games/bankshot`.
+
+```stet
+import games/bankshot { Angle, Board, Grid, Launcher }
+
+const level = """
+  R R G G B B Y
+   . R . . . Y
+  . . B . . . .
+  """
+
+fn main() {
+  grid = Grid { columns: 7, rows: 8 }
+  var board = Board.parse(grid, level)
+
+  // Make the launcher once. This one allows each degree from 70 left to 70 right.
+  launcher = Launcher(grid, List.filled_by(141, step => Angle(1_00 * step - 70_00)))
+
+  hint = launcher.hint(board, 'R') else return
+  preview = launcher.preview(board, hint.angle)
+  Console.print("Aim at {hint.angle}, along a line with {preview.path.size} points")
+
+  outcome = launcher.throw(edit board, hint.angle, 'R')
+  for effect in outcome.effects {
+    match effect {
+      :bounced(point) => Console.print("Bounce at x = {point.x.to_fixed(1)}")
+      :stuck(berry) => Console.print("Stick at {berry.cell}")
+      :matched(berry) => Console.print("Pop {berry.cell}")
+      :dropped(berry) => Console.print("Drop {berry.cell}")
+    }
+  }
+
+  Console.print("{board}")
+}
+```
+
+demo/main.stet plays a whole level, and draws each flight. Build it with `stet build demo/main.stet -o tmp/demo`, and run `tmp/demo`.
+
+## Calls
+| Call | What it does |
+|-|-|
+| `Board(grid)`, `Board.parse(grid, drawing)` | Makes an empty board, or reads one. `"{board}"` draws it again. |
+| `board.get(cell)`, `board.set(cell, color)`, `board.berry_count()` | Reads or edits the berries. A color is any byte, and `none` empties the cell. |
+| `cell.center()` | Says where to draw a cell. |
+| `Launcher(grid, angles, rules)` | Precomputes the flights. It serves any board that has that grid. |
+| `launcher.landing(board, aim)` | Returns the landing cell, or none if the berry would stick below the last row. |
+| `launcher.preview(board, aim)` | Returns that cell, the angle that the aim selects, and the line to draw. |
+| `launcher.throw(edit board, aim, color)` | Plays the throw, and returns its effects in order. If there's no landing cell, it fails with `NoRoom`. |
+| `launcher.hint(board, color)` | Returns the angle that you can miss by the most and still match the same berries, with that margin and what it clears. It's none if no angle makes a match. |
+
+- **The grid** has 2 to 64 columns. Row 0 hangs from the branch, and odd rows are one cell shorter. The launcher is centered just below the last row, so count the empty rows too.
+- **Points** are in berry diameters, from the left wall and down from the branch.
+- **Angles** are hundredths of a degree from straight up, and positive to the right. An aim can be any Int, and selects the nearest allowed angle.
+- **Rules** are optional. By default, a match takes three berries (`match_size`), and berries stick when their centers come within 0.8 diameters (`reach`, from 0.6 to 1).
+- **Effects** come in this order: the bounces, the berry sticking, the match from that berry outward, and the drops from the lowest row up.
+- **A caller's mistake panics:** no angles, a board whose grid isn't the launcher's, or setting a cell that's off the board.
+
+## Speed
+Each row of the board is one word. A flight has a mask of the cells that it passes in each row, so one AND rules out a row. Floods fill whole runs of a row with a carry, and shift them to the staggered rows above and below.
+
+bench/main.stet measured these on one core of an x86-64 server, with half-full boards. It hasn't been timed on a phone. A frame at 60 Hz is 16,700 µs.
+
+| Grid | Angles | Precomputing | Hint | Preview | Throw |
+|-|-:|-:|-:|-:|-:|
+| 11 by 16, four colors | 1,601 | 4 ms | 10 µs | 0.1 µs | 0.4 µs |
+| 64 by 64, four colors | 17,999 | 0.6 s | 500 µs | 0.1 µs | 0.9 µs |
+| 64 by 1,000, one color | 17,999 | 9 s | 1,300 µs | 0.6 µs | 800 µs |
+
+A launcher takes about 50 bytes for each row of each flight, which is 900 MB for that last one.
+
+## What's proved
+These hold for every throw that returns:
+- It lands in the cell that the preview shows, and no other cell gains a berry. It's refused exactly when the preview shows no room, and then the board is unchanged.
+- Afterward, every remaining berry is connected to the branch.
+- The berries before it, plus the one thrown, equal those remaining, matched and dropped.
+
+The flood that finds groups and hanging berries is also proved to reach all of the connected cells, and no others.
+
+That the landing cell is empty is checked on every throw. The rest is only tested, mostly against a plain version of the game in tests/: the flights and first contacts, colors, which berries match and drop, the order of effects, hints, drawings, and that calls finish without a panic.
