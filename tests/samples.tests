@@ -18,6 +18,26 @@ pub fn game(edit rng: Rng) -> Game {
   sample
 }
 
+// A cluster in the middle of a level, with a ragged edge and strands that hang far below it. At a
+// reach of 0.866, the berries on both sides of a gap just close it.
+pub fn large_game(edit rng: Rng) -> Game {
+  grid = Grid { columns: [2, 4, 9, 12, 17, 33, 64][rng.below(7)], rows: 10 + rng.below(51) }
+  reach = [0.6, 0.8, 0.8, F64(0.75).sqrt(), 1.0, 0.6 + 0.4 * rng.float()][rng.below(6)]
+  var sample = Game { grid, rules: Rules { reach, match_size: 2 + rng.below(4) }, berries: Map() }
+  for column in 0..grid.columns {
+    depth = grid.rows / 3 + rng.below(if rng.chance(0.2) { grid.rows / 2 } else { 3 })
+    for row in 0..depth {
+      cell = Cell { row, column }
+      if grid.has(cell) and rng.chance(0.9) { sample.berries[cell] = color(edit rng) }
+    }
+  }
+
+  sample
+}
+
+// These run along the grid's own lines, where ties are likeliest.
+pub const round_angles: List<Angle> = [-60_00, -45_00, -30_00, 0, 30_00, 45_00, 60_00]
+
 // An empty cell's color bits are 0, and the others differ from that in just one bit.
 pub fn color(edit rng: Rng) -> u8 { [u8(0), 1, 128][rng.below(3)] }
 

@@ -1,0 +1,102 @@
+// The plain game agrees with the package only up to rounding. This pins the last bit of each point,
+// and each tie that rounding decides, by trying every berry with the first version's arithmetic.
+import bankshot { Angle, Cell, Grid, Launcher, Point, Preview }
+import random
+import ./plain { Game }
+import ./samples
+
+type Line { grid: Grid, start: Point, span: F64, sign: F64, sin: F64, cos: F64 }
+
+fn Line.new(grid: Grid, angle: Angle) -> Line {
+  last_row = Cell { row: grid.rows - 1, column: 0 }.center().y
+  radians = (F64(angle.abs()) / 100.0).to_radians()
+  Line {
+    grid,
+    start: Point { x: F64(grid.columns) / 2.0, y: last_row + 1.0 },
+    span: F64(grid.columns - 1),
+    sign: if angle < 0 { -1.0 } else { 1.0 },
+    sin: radians.sin(),
+    cos: radians.cos(),
+  }
+}
+
+fn Line.point_at(self, distance: F64) -> Point {
+  sideways = distance * @sin
+  bounces = (sideways / @span + 0.5).floor()
+  heading = if bounces % 2.0 == 0.0 { @sign } else { -@sign }
+  Point { x: @start.x + heading * (sideways - bounces * @span), y: @start.y - distance * @cos }
+}
+
+fn Line.distance_to(self, cell: Cell, reach: F64) -> F64 {
+  direct = @sign * (cell.center().x - @start.x)
+  height = @start.y - cell.center().y
+  (period, near_edge) = (2.0 * @span, (height * @sin - reach) / @cos)
+  var least = F64.infinity()
+  for sideways in [direct, @span - direct] {
+    first = sideways + period * (((near_edge - sideways) / period).floor() + 1.0)
+    miss = first * @cos - height * @sin
+    if miss >= reach { continue }
+    least = min(least, first * @sin + height * @cos - max(reach * reach - miss * miss, 0.0).sqrt())
+  }
+
+  least
+}
+
+// They're listed from left to right.
+fn neighbors(grid: Grid, cell: Cell) -> List<Cell> {
+  (row, left) = (cell.row, cell.column - 1 + cell.row % 2)
+  [
+    Cell { row, column: cell.column - 1 },
+    Cell { row: row + 1, column: left },
+    Cell { row: row - 1, column: left },
+    Cell { row: row + 1, column: left + 1 },
+    Cell { row: row - 1, column: left + 1 },
+    Cell { row, column: cell.column + 1 },
+  ].filter(other => other.row >= 0 and 0 <= other.column < grid.columns_in(other.row))
+}
+
+fn nearest(cells: [Cell], point: Point) -> Cell {
+  var best = cells[0]
+  for cell in cells {
+    gap = point.squared_distance(cell.center())
+    if gap < point.squared_distance(best.center()) - 1e-9 { best = cell }
+  }
+
+  best
+}
+
+fn exact_preview(game: Game, angle: Angle) -> Preview {
+  line = Line(game.grid, angle)
+  to_branch = (line.start.y - 0.5) / line.cos
+  contact = game.berries
+    .map((cell, _) => (line.distance_to(cell, game.rules.reach), cell))
+    .filter(((distance, _)) => distance <= to_branch)
+    .min_by(((distance, cell)) => (distance, -cell.row, cell.column))
+  flown = contact.map(((distance, _)) => distance) else to_branch
+  end = line.point_at(flown)
+
+  var path: List<Point> = [line.point_at(0.0)], sideways = line.span / 2.0
+  while sideways < flown * line.sin {
+    path.push(line.point_at(sideways / line.sin))
+    sideways += line.span
+  }
+
+  path.push(end)
+  landing = match contact {
+    some((_, cell)) => nearest(neighbors(game.grid, cell), end)
+    none => Cell { row: 0, column: (end.x - 1e-9).floor().to_int() else panic("x is finite") }
+  }
+
+  Preview { angle, path, landing: if landing.row < game.grid.rows { landing } else { none } }
+}
+
+test "a preview is exactly what a search of every berry finds" (seed: u32) {
+  var rng = random.new(seed)
+  game = if rng.chance(0.5) { samples.game(edit rng) } else { samples.large_game(edit rng) }
+  board = samples.board_of(game)
+  allowed = samples.angles(edit rng, 1 << rng.below(11)) + samples.round_angles
+  launcher = Launcher(game.grid, allowed, game.rules)
+  for angle in allowed.last_items(30) {
+    expect launcher.preview(board, angle) == exact_preview(game, angle)
+  }
+}
