@@ -2,15 +2,18 @@
 import ./ray { Angle }
 
 // They're in order from left to right, with no repeats.
-pub type Angles { pub readonly values: List<Angle> } where values.size > 0
+pub type Angles { pub readonly size: Size, values: List<Angle> }
+  where size == values.size and size > 0
 
 pub fn Angles.new(allowed: [Angle]) -> Angles {
   require allowed.size > 0
 
   var values = allowed.sorted()
   values.dedup()
-  Angles { values }
+  Angles { size: values.size, values }
 }
+
+pub fn Angles.at(self, index: Int) -> Angle { @values[index] }
 
 // Returns the index of the nearest angle. A tie goes to the left.
 pub fn Angles.nearest(self, aim: Int) -> Int {

@@ -1,94 +1,90 @@
-// The cells that one throw passes, worked out ahead of time. Finding its first contact on a board
-// then takes only masks.
+// The cells that the flights pass, worked out ahead of time. Masks then find the few berries that a
+// flight can touch, and only those are measured.
+import ./angles { Angles }
+import ./beam { Row }
 import ./cell_set { Mask }
-import ./grid { Cell, Grid, Point, Side }
-import ./ray { Angle, Ray, Reach }
+import ./grid { Cell, Grid, Point }
+import ./ray { Ray, Reach }
 
-// A cell that the berry comes within reach of, and the side that it sticks on if the cell is taken.
-type Contact { row: u32, column: u8, side: Side }
+// With more flights than this, neighbors share their masks.
+const most_beams = 128
 
-// A flight's way through one row. No contact before `first_contact` is in this row or above it.
-type Lane { passed: Mask, first_contact: Size }
+// Mask n has the first n columns.
+const first_columns = List.filled_by(65, count => u64((i128(1) << count) - 1))
 
-// The contacts are in the order that the berry makes them, and there's a lane for each row.
-pub type Flight {
-  ray: Ray,
+pub type Flights {
+  pub readonly angles: Angles,
+  grid: Grid,
   reach: Reach,
-  contacts: List<Contact>,
-  lanes: List<Lane>,
-  branch_cell: Cell,
+  upward: Ray,
+  beam_shift: Int where 0 <= it < 16,
+  // For each beam, the set of cells that its flights pass within reach of.
+  passed: List<Mask>,
 }
 
-pub fn Flight.new(grid: Grid, angle: Angle, reach: Reach) -> Flight {
-  ray = Ray(grid, angle)
-  contacts = contacts_in_order(grid, ray, reach)
-  Flight { ray, reach, lanes: lanes_for(grid, contacts), contacts, branch_cell: ray.branch_cell() }
+// Where a berry first touches something. The branch is in row -1.
+pub data Contact { distance: F64, cell: Cell }
+
+pub fn Flights.new(grid: Grid, take angles: Angles, reach: Reach) -> Flights {
+  beam_shift = beam.shift_for(angles, most_beams)
+  passed = cells_passed(grid, beam.split(angles, beam_shift), reach)
+  Flights { angles, grid, reach, upward: Ray(grid, 0), beam_shift, passed }
+}
+
+pub inline fn Flights.ray(self, index: Int) -> Ray { @upward.turned_to(@angles.at(index)) }
+
+pub fn Flights.landing(self, index: Int, occupied: [Mask]) -> Cell {
+  ray = @ray(index)
+  @first_contact(index, ray, occupied).landing(ray)
+}
+
+// `occupied` may leave out the empty rows at the bottom. Of two berries that are touched at once,
+// the lower one counts, and then the left one.
+pub inline fn Flights.first_contact(self, index: Int, ray: Ray, occupied: [Mask]) -> Contact {
+  passed = @passed[(index >> @beam_shift) * @grid.rows..][..occupied.size]
+  var nearest = F64.infinity(), place = 0
+  for row in reverse 0..occupied.size {
+    var berries = passed[row] & occupied[row]
+    if berries == 0 { continue }
+
+    crossing = ray.crossing(row, @reach)
+    while berries != 0 {
+      column = berries.trailing_zeros()
+      distance = crossing.distance_to(ray, Cell { row, column }, @reach)
+      if distance < nearest { (nearest, place) = (distance, 64 * row + column) }
+      berries &= berries - 1
+    }
+
+    // A berry in a higher row can still be touched first, unless it's out of reach until then.
+    if ray.stays_below(row - 1, nearest, @reach) { break }
+  }
+
+  to_branch = ray.distance_to_branch()
+  if nearest > to_branch { (nearest, place) = (to_branch, -64) }
+  Contact { distance: nearest, cell: Cell { row: place >> 6, column: place & 63 } }
 }
 
 // Returns where the berry sticks. That's just below the board if the last row is in its way.
-// `occupied` may leave out the empty rows at the bottom.
-pub fn Flight.landing(self, occupied: [Mask]) -> Cell {
-  contact = @first_contact(occupied) else return @branch_cell
-  contact.landing()
+pub inline fn Contact.landing(self, ray: Ray) -> Cell {
+  if @cell.row < 0 { ray.branch_cell() } else { ray.nearest_neighbor(@cell, @distance) }
 }
 
-// Returns where the berry starts, each of its bounces, and where it first touches something.
-pub fn Flight.path(self, occupied: [Mask]) -> List<Point> {
-  distance = match @first_contact(occupied) {
-    some(contact) => @ray.distance_to(contact.cell(), @reach) else panic("a contact is on its ray")
-    none => @ray.distance_to_branch()
-  }
+simd fn cells_passed(grid: Grid, beams: [beam.Beam], reach: Reach) -> List<Mask> {
+  var passed = cell_set.empty(beams.size * grid.rows)
+  var firsts = [u8(0); most_beams], ends = [u8(0); most_beams]
+  reaches = beams.map(it => it.widest_reach(reach))
+  for number in 0..grid.rows {
+    row = Row(grid, number)
+    for index, it in beams {
+      (firsts[index], ends[index]) =
+        row.columns_near(it.slope, reaches[index] + it.spread * row.height)
+    }
 
-  var points: List<Point> = [@ray.point_at(0.0)]
-  points.append(@ray.bounces(distance))
-  points.push(@ray.point_at(distance))
-  points
-}
-
-// One test passes each row that's clear. Then the order of the contacts decides, since a berry in a
-// higher row can be touched first.
-inline fn Flight.first_contact(self, occupied: [Mask]) -> Contact? {
-  require occupied.size <= @lanes.size
-
-  for row, lane in reverse @lanes[..occupied.size] {
-    if lane.passed & occupied[row] == 0 { continue }
-    return @contacts[lane.first_contact..].first_where(
-      contact => cell_set.has(occupied, contact.cell())
-    )
-  }
-
-  none
-}
-
-fn Contact.cell(self) -> Cell { Cell { row: @row, column: @column } }
-
-fn Contact.landing(self) -> Cell { grid.neighbor(@cell(), @side) }
-
-fn contacts_in_order(grid: Grid, ray: Ray, reach: Reach) -> List<Contact> {
-  var touches = List<(F64, Contact)>()
-  for row in reverse 0..grid.rows {
-    for column in 0..grid.columns_in(row) {
-      cell = Cell { row, column }
-      distance = ray.distance_to(cell, reach) else continue
-      side = ray.nearest_side(cell, distance)
-      touches.push((distance, Contact { row: u32(row), column: u8(column), side }))
+    for index in 0..beams.size {
+      passed[index * grid.rows + number] =
+        first_columns[ends[index]] & ~first_columns[firsts[index]]
     }
   }
 
-  touches.sort_by(((distance, _)) => distance)
-  touches.map(((_, contact)) => contact)
-}
-
-fn lanes_for(grid: Grid, contacts: [Contact]) -> List<Lane> {
-  var lanes = List.filled(grid.rows, Lane { passed: 0, first_contact: contacts.size })
-  var highest_row: Int = grid.rows
-  for index, contact in contacts {
-    lanes[contact.row].passed |= cell_set.bit(contact.column)
-    while highest_row > contact.row {
-      highest_row -= 1
-      lanes[highest_row].first_contact = index
-    }
-  }
-
-  lanes
+  passed
 }

@@ -1,15 +1,31 @@
 import random
+import ./ray { Angle }
 
-// Whichever contact stops the berry, it sticks in a cell that it had already found empty.
-fn lands_only_where_it_passed(grid: Grid, flight: Flight) -> Bool {
-  var passed = List.filled(grid.rows, u64(0))
-  for contact in flight.contacts {
-    landing = contact.landing()
-    if landing.row != grid.rows and not cell_set.has(passed, landing) { return false }
-    passed[contact.row] |= cell_set.bit(contact.column)
+fn contacts_in_order(field: Grid, ray: Ray, reach: Reach) -> List<Contact> {
+  var contacts = List<Contact>()
+  for row in reverse 0..field.rows {
+    for column in 0..field.columns_in(row) {
+      cell = Cell { row, column }
+      if ray.distance_to(cell, reach) is some(distance) {
+        contacts.push(Contact { distance, cell })
+      }
+    }
   }
 
-  cell_set.has(passed, flight.branch_cell)
+  contacts.sorted_by(contact => contact.distance)
+}
+
+// Whichever contact stops the berry, it sticks in a cell that it had already found empty.
+fn lands_only_where_it_passed(field: Grid, angle: Angle, reach: Reach) -> Bool {
+  ray = Ray(field, angle)
+  var passed = cell_set.empty(field.rows)
+  for contact in contacts_in_order(field, ray, reach) {
+    landing = contact.landing(ray)
+    if landing.row != field.rows and not cell_set.has(passed, landing) { return false }
+    passed[contact.cell.row] |= cell_set.bit(contact.cell.column)
+  }
+
+  cell_set.has(passed, ray.branch_cell())
 }
 
 test "no board could make a berry land on another" (
@@ -18,29 +34,32 @@ test "no board could make a berry land on another" (
   reach: Reach,
 ) {
   field = Grid { columns, rows: each(1, 2, 9) }
-  expect lands_only_where_it_passed(field, Flight(field, angle, reach))
+  expect lands_only_where_it_passed(field, angle, reach)
 }
 
 test "nor at any angle, on the narrowest boards" {
   field = Grid { columns: each(2, 3), rows: 4 }
   reach = each(0.6, 1.0)
-  for angle in -89_99..=89_99 {
-    expect lands_only_where_it_passed(field, Flight(field, angle, reach))
-  }
+  for angle in -89_99..=89_99 { expect lands_only_where_it_passed(field, angle, reach) }
 }
 
 test "nor on a tall board, where rounding is at its worst" {
   field = Grid { columns: each(2, 64), rows: 1000 }
-  flight = Flight(field, each(-89_99, 0, 30_00, 60_00, 89_99), each(0.6, 1.0))
-  expect lands_only_where_it_passed(field, flight)
+  expect lands_only_where_it_passed(field, each(-89_99, 0, 30_00, 60_00, 89_99), each(0.6, 1.0))
 }
 
 test "the masks find the same contact as a search of them all" (angle: Angle, seed: u32) {
   var rng = random.new(seed)
-  flight = Flight(Grid { columns: 9, rows: 12 }, angle, 1.0)
+  field = Grid { columns: 9, rows: 12 }
+  flights = Flights(field, Angles([angle]), 1.0)
+  contacts = contacts_in_order(field, Ray(field, angle), 1.0)
   for _ in 0..50 {
-    occupied = List.filled_by(12, _ => rng.next() & rng.next() & rng.next())
-    expect flight.first_contact(occupied)
-      == flight.contacts.first_where(contact => cell_set.has(occupied, contact.cell()))
+    occupied = List.filled_by(12, row => {
+      rng.next() & rng.next() & rng.next() & (cell_set.bit(field.columns_in(row)) - 1)
+    })
+
+    found = flights.first_contact(0, flights.ray(0), occupied)
+    expect (if found.cell.row < 0 { none } else { some(found) })
+      == contacts.first_where(contact => cell_set.has(occupied, contact.cell))
   }
 }

@@ -59,4 +59,4 @@ pub fn squared_spacing(a: Cell, b: Cell) -> Int {
 }
 
 // Returns how many half cells this is to the right of row 0's first cell.
-fn Cell.halves(self) -> Int { 2 * @column + (@row & 1) }
+internal fn Cell.halves(self) -> Int { 2 * @column + (@row & 1) }

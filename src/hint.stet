@@ -61,7 +61,7 @@ pub fn best_hint(
   }
 
   var previous: Cell? = none
-  for index in 0..angles.values.size {
+  for index in 0..angles.size {
     landing = landing_of(index)
     if landing == previous { continue }
     previous = landing
@@ -76,7 +76,7 @@ pub fn best_hint(
     }
   }
 
-  search.close_window(angles.values.size - 1, landing_of)
+  search.close_window(angles.size - 1, landing_of)
   search.best
 }
 
@@ -111,7 +111,7 @@ fn Search.close_window(edit self, last: Int, landing_of: fn(Int) -> Cell) {
   // Most windows lose on their margin alone, and so need no flood from the branch.
   if @best is some(best) and margin < best.margin { return }
   hint = Hint {
-    angle: @angles.values[index],
+    angle: @angles.at(index),
     margin,
     landing: landing_of(index),
     matched_count: cell_set.count(@window_group) + 1,

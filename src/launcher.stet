@@ -3,7 +3,7 @@ import ./angles { Angles }
 import ./board { Berry, Board, Color }
 import ./cell_set
 import ./connection { hangs_from_branch }
-import ./flight { Flight }
+import ./flight { Flights }
 import ./grid { Cell, Grid, Point }
 import ./hint { Hint, best_hint }
 import ./outcome { Outcome }
@@ -13,12 +13,7 @@ import ./settle { MatchSize, settle }
 pub data Rules { reach: Reach = 0.8, match_size: MatchSize = 3 }
 
 // It holds no berries, so one launcher serves every board that has its grid.
-pub type Launcher {
-  pub readonly grid: Grid,
-  match_size: MatchSize,
-  angles: Angles,
-  flights: List<Flight>,
-} where flights.size == angles.values.size
+pub type Launcher { pub readonly grid: Grid, match_size: MatchSize, flights: Flights }
 
 pub data Preview {
   // The allowed angle that the aim selects.
@@ -40,9 +35,11 @@ pub NoRoom is Shown {
 pub fn Launcher.new(grid: Grid, allowed: [Angle], rules: Rules = Rules {}) -> Launcher {
   require allowed.size > 0
 
-  angles = Angles(allowed)
-  flights = angles.values.map(angle => Flight(grid, angle, rules.reach))
-  Launcher { grid, match_size: rules.match_size, angles, flights }
+  Launcher {
+    grid,
+    match_size: rules.match_size,
+    flights: Flights(grid, Angles(allowed), rules.reach),
+  }
 }
 
 // Returns the cell that a berry would land in, or none if there's no room. An aim is in the same
@@ -50,20 +47,18 @@ pub fn Launcher.new(grid: Grid, allowed: [Angle], rules: Rules = Rules {}) -> La
 pub fn Launcher.landing(self, board: Board, aim: Int) -> Cell? {
   require board.grid == @grid
 
-  cell = @flights[@angles.nearest(aim)].landing(board.occupied)
-  if cell.row == @grid.rows { none } else { cell }
+  @on_board(@flights.landing(@flights.angles.nearest(aim), board.occupied))
 }
 
 // Returns what a game needs to draw the aiming line.
 pub fn Launcher.preview(self, board: Board, aim: Int) -> Preview {
   require board.grid == @grid
 
-  index = @angles.nearest(aim)
-  Preview {
-    angle: @angles.values[index],
-    path: @flights[index].path(board.occupied),
-    landing: @landing(board, aim),
-  }
+  index = @flights.angles.nearest(aim)
+  ray = @flights.ray(index)
+  contact = @flights.first_contact(index, ray, board.occupied)
+  landing = @on_board(contact.landing(ray))
+  Preview { angle: @flights.angles.at(index), path: ray.path(contact.distance), landing }
 }
 
 // Throws a berry, and removes what it matches and whatever no longer hangs from the branch.
@@ -71,22 +66,23 @@ pub fn Launcher.throw(self, edit board: Board, aim: Int, color: Color) -> Outcom
   require board.grid == @grid
 
   // The berry lands where the preview showed. If that showed no room, nothing changes.
-  claim @preview(old board, aim).landing == if succeeds { some(result.landing) } else { none }
-  claim if succeeds {
+  tested claim @preview(old board, aim).landing
+    == if succeeds { some(result.landing) } else { none }
+  tested claim if succeeds {
     result.effects.has(:stuck(Berry { cell: result.landing, color }))
   }
 
-  claim if succeeds {
+  tested claim if succeeds {
     cell_set.gains_only((old board).occupied, board.occupied, result.landing)
   }
 
-  claim if fails { board == old board }
+  tested claim if fails { board == old board }
 
   // No berry is left floating.
-  claim if succeeds { hangs_from_branch(board.occupied) }
+  tested claim if succeeds { hangs_from_branch(board.occupied) }
 
   // No berry appears or vanishes.
-  claim if succeeds {
+  tested claim if succeeds {
     (old board).berry_count() + 1
       == board.berry_count() + result.matched_count() + result.dropped_count()
   }
@@ -103,5 +99,9 @@ pub fn Launcher.hint(self, board: Board, color: Color) -> Hint? {
 
   // This skips the empty rows once, and not once for each flight.
   cluster = cell_set.trimmed(board.occupied)
-  best_hint(board, color, @match_size, @angles, index => @flights[index].landing(cluster))
+  best_hint(board, color, @match_size, @flights.angles, index => @flights.landing(index, cluster))
+}
+
+inline fn Launcher.on_board(self, landing: Cell) -> Cell? {
+  if landing.row == @grid.rows { none } else { landing }
 }

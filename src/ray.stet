@@ -3,10 +3,15 @@
 // A ray that bounces between two walls is a straight line through mirror images of the board, laid
 // side by side. So nothing here steps along the ray, and a low throw that bounces thousands of
 // times costs no more to trace than a straight one.
+import hint
 import ./grid { Cell, Grid, Point, Side }
 
 // Lengths that are closer than this count as equal, so that rounding doesn't decide a tie.
 const tie_tolerance = 1e-9
+
+// This is far more than rounding can move a length, even on the tallest grid. A shortcut leaves any
+// call that's closer to the full formula, so that both always give the same answer.
+const close_call = 1e-4
 
 // Hundredths of a degree from straight up, so 30_00 is 30 degrees to the right, and -30_00 is 30 to
 // the left. A level throw would never arrive.
@@ -17,42 +22,60 @@ pub type Angle = Int where -90_00 < it < 90_00
 // than that, a berry could fly into a cell that's taken.
 pub type Reach = F64 where 0.6 <= it <= 1.0
 
-// It's worked out as if it went to the right, and a `sign` of -1 mirrors it.
-pub type Ray { grid: Grid, start: Point, sign: F64, sin: F64, cos: F64 }
+data Direction { sin: F64, cos: F64 }
+
+const directions = List.filled_by(90_00, angle => {
+  radians = (F64(angle) / 100.0).to_radians()
+  Direction { sin: radians.sin(), cos: radians.cos() }
+})
+
+// Returns how far a flight goes to the right as it rises by one diameter.
+pub fn slope_of(angle: Angle) -> F64 {
+  Direction { sin, cos } = directions[angle.abs()]
+  (sin / cos).copysign(F64(angle))
+}
+
+// It's worked out as if it went to the right, and a `sign` of -1 mirrors it. The span is how far
+// the berry's center can move from one wall to the other.
+pub type Ray { grid: Grid, start: Point, span: F64, sign: F64, sin: F64, cos: F64 }
 
 // Every throw starts midway between the walls, one diameter below the last row.
 pub fn Ray.new(grid: Grid, angle: Angle) -> Ray {
   last_row = Cell { row: grid.rows - 1, column: 0 }.center().y
-  radians = (F64(angle.abs()) / 100.0).to_radians()
-  Ray {
-    grid,
-    start: Point { x: F64(grid.columns) / 2.0, y: last_row + 1.0 },
-    sign: if angle < 0 { -1.0 } else { 1.0 },
-    sin: radians.sin(),
-    cos: radians.cos(),
-  }
+  start = Point { x: F64(grid.columns) / 2.0, y: last_row + 1.0 }
+  Ray { grid, start, span: F64(grid.columns - 1), sign: 1.0, sin: 0.0, cos: 1.0 }.turned_to(angle)
+}
+
+pub inline fn Ray.turned_to(self, angle: Angle) -> Ray {
+  Direction { sin, cos } = directions[angle.abs()]
+  Ray { ..self, sign: if angle < 0 { -1.0 } else { 1.0 }, sin, cos }
 }
 
 // Returns where the berry's center is once it has flown this far.
-pub fn Ray.point_at(self, distance: F64) -> Point {
+pub inline fn Ray.point_at(self, distance: F64) -> Point {
   sideways = distance * @sin
-  bounces = (sideways / @span() + 0.5).floor()
-  heading = if bounces % 2.0 == 0.0 { @sign } else { -@sign }
-  Point { x: @start.x + heading * (sideways - bounces * @span()), y: @start.y - distance * @cos }
+  bounces = (sideways / @span + 0.5).floor()
+  Point {
+    x: @start.x + @heading(bounces) * (sideways - bounces * @span),
+    y: @start.y - distance * @cos,
+  }
 }
 
-// Returns where the berry's center is at each bounce before it has flown this far.
-pub fn Ray.bounces(self, distance: F64) -> List<Point> {
-  var points = List<Point>(), sideways = @span() / 2.0
+// Returns where the berry's center is at the start, at each bounce, and once it has flown this far.
+pub inline fn Ray.path(self, distance: F64) -> List<Point> {
+  var points = List<Point>(), sideways = @span / 2.0
+  points.reserve((distance * @sin / @span).to_int_clamped(0, 1 << 50) + 3)
+  points.push(@start)
   while sideways < distance * @sin {
     points.push(@point_at(sideways / @sin))
-    sideways += @span()
+    sideways += @span
   }
 
+  points.push(@point_at(distance))
   points
 }
 
-pub fn Ray.distance_to_branch(self) -> F64 { (@start.y - 0.5) / @cos }
+pub inline fn Ray.distance_to_branch(self) -> F64 { (@start.y - 0.5) / @cos }
 
 // Returns how far the berry flies before it first comes within reach of a cell, if it ever does.
 pub fn Ray.distance_to(self, cell: Cell, reach: Reach) -> F64? {
@@ -61,7 +84,7 @@ pub fn Ray.distance_to(self, cell: Cell, reach: Reach) -> F64? {
   height = @start.y - center.y
   distance = min(
     @distance_to_images(sideways, height, reach),
-    @distance_to_images(@span() - sideways, height, reach),
+    @distance_to_images(@span - sideways, height, reach),
   )
   if distance <= @distance_to_branch() { distance } else { none }
 }
@@ -75,7 +98,7 @@ pub fn Ray.branch_cell(self) -> Cell {
 
 // Returns which neighbor of a cell is nearest to the berry at this distance. A tie goes to the
 // left.
-pub fn Ray.nearest_side(self, cell: Cell, distance: F64) -> Side {
+fn Ray.nearest_side(self, cell: Cell, distance: F64) -> Side {
   point = @point_at(distance)
   var nearest = Side.lower_left, least = F64.infinity()
   for side in Side.all {
@@ -91,13 +114,76 @@ pub fn Ray.nearest_side(self, cell: Cell, distance: F64) -> Side {
   nearest
 }
 
-// How far the berry's center can move from one wall to the other.
-fn Ray.span(self) -> F64 { F64(@grid.columns - 1) }
+// Returns the cell on the nearest side. Away from a tie, two signs and one comparison say which.
+pub inline fn Ray.nearest_neighbor(self, cell: Cell, distance: F64) -> Cell {
+  (point, center) = (@point_at(distance), cell.center())
+  (across, down) = (point.x - center.x, point.y - center.y)
+  slant = down.abs() * (2.0 * grid.row_height) - across.abs()
+  is_slanted = Int(slant > 0.0)
+  row = cell.row + is_slanted * (2 * Int(down > 0.0) - 1)
+  column = (cell.halves() + (2 - is_slanted) * (2 * Int(across > 0.0) - 1)) >> 1
+  if (slant * across).abs() > close_call and 0 <= column < @grid.columns_in(row) {
+    return Cell { row, column }
+  }
+
+  hint.cold_path()
+  grid.neighbor(cell, @nearest_side(cell, distance))
+}
+
+// Says whether a row is well out of reach until the berry has flown this far.
+pub inline fn Ray.stays_below(self, row: Int, distance: F64, reach: Reach) -> Bool {
+  distance * @cos < @height_of(row) - (reach + close_call)
+}
+
+// The mirror image of a row that the ray is in as that row comes within reach. `first` and `wall`
+// are how far sideways its column 0 and its far wall are.
+pub type Crossing { height: F64, first: F64, heading: F64, wall: F64 }
+
+pub inline fn Ray.crossing(self, row: Int, reach: Reach) -> Crossing {
+  height = @height_of(row)
+  bounces = ((height - reach) * (@sin / (@cos * @span))).round_half_even()
+  heading = @heading(bounces)
+  Crossing {
+    height,
+    first: bounces * @span + heading * (Cell { row, column: 0 }.center().x - @start.x),
+    heading,
+    wall: (bounces + 0.5) * @span,
+  }
+}
+
+// Returns exactly what the ray's `distance_to` does, or infinity for none, without dividing. Of a
+// cell's images, the ray can only touch this one or the next one first.
+pub inline fn Crossing.distance_to(self, ray: Ray, cell: Cell, reach: Reach) -> F64 {
+  here = @first + @heading * F64(cell.column)
+  var least = F64.infinity()
+  for sideways in [here, 2.0 * @wall - here] {
+    miss = sideways * ray.cos - @height * ray.sin
+    overlap = reach * reach - miss * miss
+    if overlap < -close_call { continue }
+    if overlap < close_call {
+      hint.cold_path()
+      return ray.distance_to(cell, reach) else F64.infinity()
+    }
+
+    distance = sideways * ray.sin + @height * ray.cos - overlap.sqrt()
+    if distance < least { least = distance }
+  }
+
+  least
+}
+
+inline fn Ray.height_of(self, row: Int) -> F64 { @start.y - Cell { row, column: 0 }.center().y }
+
+// Returns 1 if the berry flies to the right after this many bounces, and -1 if to the left.
+inline fn Ray.heading(self, bounces: F64) -> F64 {
+  half = 0.5 * bounces
+  @sign - 4.0 * @sign * (half - half.floor())
+}
 
 // A point has an image after every two spans. Returns how far the ray goes before it comes within
 // reach of one, or infinity.
 inline fn Ray.distance_to_images(self, sideways: F64, height: F64, reach: F64) -> F64 {
-  period = 2.0 * @span()
+  period = 2.0 * @span
   near_edge = (height * @sin - reach) / @cos
   first = sideways + period * (((near_edge - sideways) / period).floor() + 1.0)
   miss = first * @cos - height * @sin
