@@ -20,7 +20,9 @@ pub type Board {
   // The cells that hold a berry: bit `column` of `occupied[row]`.
   pub readonly occupied: List<Mask>,
   colors: List<ColorPlanes>,
-} where occupied.size == grid.rows and colors.size == grid.rows
+  // How many rows there are down to the lowest berry.
+  depth: Size = 0,
+} where occupied.size == grid.rows and colors.size == grid.rows and depth <= grid.rows
 
 pub Board is Equal
 
@@ -50,10 +52,14 @@ pub fn Board.set(edit self, cell: Cell, berry: Color?) {
 
   bit = cell_set.bit(cell.column)
   @clear(cell.row, bit)
-  color = berry else return
+  color = berry else return @trim()
+  @depth = max(@depth, cell.row + 1)
   @occupied[cell.row] |= bit
   for n in 0..color_bits { @colors[cell.row][n] |= bit & plane_of(color, n) }
 }
+
+// Returns the occupied cells, without the empty rows at the bottom.
+internal inline fn Board.cluster(self) -> [Mask] { @occupied[..@depth] }
 
 // Returns the cells that hold a berry of this color.
 internal fn Board.with_color(self, color: Color) -> List<Mask> {
@@ -79,8 +85,11 @@ internal fn Board.remove_all(edit self, cells: [Mask]) -> List<Berry> {
     @clear(row, mask)
   }
 
+  @trim()
   berries
 }
+
+fn Board.trim(edit self) { @depth = cell_set.trimmed(@cluster()).size }
 
 fn Board.color_at(self, cell: Cell) -> Color {
   var color: Color = 0

@@ -19,6 +19,7 @@ test "a board holds the same berries as a Map" (edits: List<(Corner, Color?)>) {
     }
 
     expect board.berry_count() == model.size
+    expect board.cluster() == cell_set.trimmed(board.occupied)
     for other in Corner.all { expect board.get(other.cell) == model.get(other.cell) }
   }
 }

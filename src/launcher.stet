@@ -47,7 +47,7 @@ pub fn Launcher.new(grid: Grid, allowed: [Angle], rules: Rules = Rules {}) -> La
 pub fn Launcher.landing(self, board: Board, aim: Int) -> Cell? {
   require board.grid == @grid
 
-  @on_board(@flights.landing(@flights.angles.nearest(aim), board.occupied))
+  @on_board(@flights.landing(@flights.angles.nearest(aim), board.cluster()))
 }
 
 // Returns what a game needs to draw the aiming line.
@@ -56,7 +56,7 @@ pub fn Launcher.preview(self, board: Board, aim: Int) -> Preview {
 
   index = @flights.angles.nearest(aim)
   ray = @flights.ray(index)
-  contact = @flights.first_contact(index, ray, board.occupied)
+  contact = @flights.first_contact(index, ray, board.cluster())
   landing = @on_board(contact.landing(ray))
   Preview { angle: @flights.angles.at(index), path: ray.path(contact.distance), landing }
 }
@@ -97,8 +97,7 @@ pub fn Launcher.throw(self, edit board: Board, aim: Int, color: Color) -> Outcom
 pub fn Launcher.hint(self, board: Board, color: Color) -> Hint? {
   require board.grid == @grid
 
-  // This skips the empty rows once, and not once for each flight.
-  cluster = cell_set.trimmed(board.occupied)
+  cluster = board.cluster()
   best_hint(board, color, @match_size, @flights.angles, index => @flights.landing(index, cluster))
 }
 
