@@ -73,7 +73,7 @@ pub fn Angles.safest(self, first: Int, last: Int) -> (Int, Int) {
 }
 
 // Returns the leftmost aim that selects this angle, without going past the first angle.
-inline fn Angles.first_aim(self, index: Int) -> Int {
+pub inline fn Angles.first_aim(self, index: Int) -> Int {
   if index == 0 { @first } else { @last_aim(index - 1) + 1 }
 }
 

@@ -15,7 +15,7 @@ const first_columns = List.filled_by(65, count => u64((i128(1) << count) - 1))
 pub type Flights {
   pub readonly angles: Angles,
   grid: Grid,
-  reach: Reach,
+  pub readonly reach: Reach,
   upward: Ray,
   beam_shift: Int where 0 <= it < 16,
   // For each beam, the set of cells that its flights pass within reach of.

@@ -23,8 +23,9 @@ pub data Hint {
 type Verdict = no_match | same_match | new_match
 
 // All of its sets are allocated once, however many angles there are.
-type Search {
+internal type Search {
   angles: read Angles,
+  match_size: MatchSize,
   occupied: [Mask],
   same_color: List<Mask>,
   group: List<Mask>,
@@ -36,20 +37,22 @@ type Search {
   misses: List<Mask>,
   remaining: List<Mask>,
   hanging: List<Mask>,
-  best: Hint? = none,
+  best: Choice? = none,
 }
 
-// `landing_of` gives the cell that each angle lands in, by its index.
-pub fn best_hint(
+// A window's safest angle, and what a throw there does.
+type Choice { index: Int, margin: Int, matched_count: Int, dropped_count: Int }
+
+internal fn Search.new(
   board: Board,
   color: Color,
   match_size: MatchSize,
   angles: Angles,
-  landing_of: fn(Int) -> Cell,
-) -> Hint? {
+) -> Search {
   rows = board.grid.rows
-  var search = Search {
+  Search {
     angles,
+    match_size,
     occupied: board.occupied,
     same_color: board.with_color(color),
     group: cell_set.empty(rows),
@@ -59,35 +62,56 @@ pub fn best_hint(
     remaining: cell_set.empty(rows),
     hanging: cell_set.empty(rows),
   }
+}
 
-  var previous: Cell? = none
-  for index in 0..angles.size {
-    landing = landing_of(index)
-    if landing == previous { continue }
-    previous = landing
-
-    match search.classify(landing, match_size) {
-      :no_match => search.close_window(index - 1, landing_of)
-      :same_match => {}
-      :new_match => {
-        search.close_window(index - 1, landing_of)
-        search.open_window(index)
-      }
+// Takes in the next angle's landing. Angles that would change nothing may be left out.
+internal fn Search.visit(edit self, index: Int, landing: Cell) {
+  match @classify(landing) {
+    :no_match => @close_window(index - 1)
+    :same_match => {}
+    :new_match => {
+      @close_window(index - 1)
+      @open_window(index)
     }
   }
+}
 
-  search.close_window(angles.size - 1, landing_of)
-  search.best
+internal fn Search.is_unchanged_by(edit self, landing: Cell) -> Bool {
+  @classify(landing) == if @window_start is none { :no_match } else { :same_match }
+}
+
+// Returns the angle that the open window, or else one that starts at `next`, has to reach if it's
+// to be as wide as the best.
+internal fn Search.must_reach(self, next: Int) -> Int {
+  best = @best else return next
+  @angles.nearest(@angles.first_aim(@window_start else next) + 2 * best.margin)
+}
+
+// Says whether these angles are too few to hold the best window, when none is open.
+internal fn Search.is_hopeless(self, first: Int, last: Int) -> Bool {
+  @window_start is none and @must_reach(first) > last
+}
+
+// `landing_of` gives the cell that an angle lands in, by its index.
+internal fn Search.finish(self, landing_of: fn(Int) -> Cell) -> Hint? {
+  Choice { index, margin, matched_count, dropped_count } = try @best
+  Hint {
+    angle: @angles.at(index),
+    margin,
+    landing: landing_of(index),
+    matched_count,
+    dropped_count,
+  }
 }
 
 // For a new match, it leaves the berries in `group`, without the one that's thrown.
-fn Search.classify(edit self, landing: Cell, match_size: MatchSize) -> Verdict {
+fn Search.classify(edit self, landing: Cell) -> Verdict {
   if landing.row == @occupied.size or cell_set.has(@misses, landing) { return :no_match }
   is_open = @window_start is not none
   if is_open and cell_set.has(@window_landings, landing) { return :same_match }
 
   landing_bit = cell_set.bit(landing.column)
-  if settle.find_group(edit @group, edit @same_color, landing) < match_size {
+  if settle.find_group(edit @group, edit @same_color, landing) < @match_size {
     @misses[landing.row] |= landing_bit
     return :no_match
   }
@@ -104,22 +128,21 @@ fn Search.open_window(edit self, first: Int) {
   swap(edit @group, edit @window_group)
 }
 
-fn Search.close_window(edit self, last: Int, landing_of: fn(Int) -> Cell) {
+internal fn Search.close_window(edit self, last: Int) {
   first = @window_start.take() else return
   (index, margin) = @angles.safest(first, last)
 
   // Most windows lose on their margin alone, and so need no flood from the branch.
   if @best is some(best) and margin < best.margin { return }
-  hint = Hint {
-    angle: @angles.at(index),
+  choice = Choice {
+    index,
     margin,
-    landing: landing_of(index),
     matched_count: cell_set.count(@window_group) + 1,
     dropped_count: @count_dropped(),
   }
 
-  if @best is some(best) and rank(hint) <= rank(best) { return }
-  @best = hint
+  if @best is some(best) and @rank(choice) <= @rank(best) { return }
+  @best = choice
 }
 
 fn Search.count_dropped(edit self) -> Int {
@@ -128,7 +151,8 @@ fn Search.count_dropped(edit self) -> Int {
   cell_set.count(@remaining) - cell_set.count(@hanging)
 }
 
-// The widest margin wins, then the most berries cleared, and then the straightest throw.
-fn rank(hint: Hint) -> (Int, Int, Int) {
-  (hint.margin, hint.matched_count + hint.dropped_count, -hint.angle.abs())
+// The widest margin wins, then the most berries cleared, the straightest throw, and the left one.
+fn Search.rank(self, choice: Choice) -> (Int, Int, Int, Int) {
+  angle = @angles.at(choice.index)
+  (choice.margin, choice.matched_count + choice.dropped_count, -angle.abs(), -angle)
 }

@@ -6,7 +6,10 @@ test "a cell that belonged to an earlier window doesn't widen a later one" {
     (Cell { row: 0, column: 2 }, Cell { row: 1, column: 0 }, Cell { row: 0, column: 6 })
   landings = [left, under_left, right, right, right, under_left, under_left]
   allowed = Angles(List.filled_by(landings.size, index => Angle(1_00 * index)))
-  hint = best_hint(board, 'R', 3, allowed, index => landings[index])
+  var search = Search(board, 'R', 3, allowed)
+  for index, landing in landings { search.visit(index, landing) }
+  search.close_window(landings.size - 1)
+  hint = search.finish(index => landings[index])
   expect hint
     == Hint { angle: 3_00, margin: 1_49, landing: right, matched_count: 3, dropped_count: 0 }
 }

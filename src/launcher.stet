@@ -5,10 +5,11 @@ import ./cell_set
 import ./connection { hangs_from_branch }
 import ./flight { Flights }
 import ./grid { Cell, Grid, Point }
-import ./hint { Hint, best_hint }
+import ./hint { Hint }
 import ./outcome { Outcome }
 import ./ray { Angle, Reach }
 import ./settle { MatchSize, settle }
+import ./sweep { best_hint }
 
 pub data Rules { reach: Reach = 0.8, match_size: MatchSize = 3 }
 
@@ -97,8 +98,7 @@ pub fn Launcher.throw(self, edit board: Board, aim: Int, color: Color) -> Outcom
 pub fn Launcher.hint(self, board: Board, color: Color) -> Hint? {
   require board.grid == @grid
 
-  cluster = board.cluster()
-  best_hint(board, color, @match_size, @flights.angles, index => @flights.landing(index, cluster))
+  best_hint(@flights, board, color, @match_size)
 }
 
 inline fn Launcher.on_board(self, landing: Cell) -> Cell? {

@@ -54,7 +54,7 @@ pub inline fn Ray.turned_to(self, angle: Angle) -> Ray {
 // Returns where the berry's center is once it has flown this far.
 pub inline fn Ray.point_at(self, distance: F64) -> Point {
   sideways = distance * @sin
-  bounces = (sideways / @span + 0.5).floor()
+  bounces = @bounces_at(distance)
   Point {
     x: @start.x + @heading(bounces) * (sideways - bounces * @span),
     y: @start.y - distance * @cos,
@@ -171,6 +171,32 @@ pub inline fn Crossing.distance_to(self, ray: Ray, cell: Cell, reach: Reach) -> 
 
   least
 }
+
+// One of a cell's mirror images, by how many half cells it is to the right of the launcher.
+pub data Image { row: Int, halves: Int }
+
+// An image counts as being beside itself.
+pub inline fn Image.is_beside(self, other: Image) -> Bool {
+  ((@row - other.row).abs() <= 1) & ((@halves - other.halves).abs() <= 2)
+}
+
+// Returns the cell's image in the copy of the board that the berry is in at this distance.
+pub inline fn Ray.image_of(self, cell: Cell, distance: F64) -> Image {
+  copies = (@sign * @bounces_at(distance)).to_int() else panic("a flight is finite")
+  halves = cell.halves() - (@grid.columns - 1)
+  Image {
+    row: cell.row,
+    halves: 2 * copies * (@grid.columns - 1) + (1 - 2 * (copies & 1)) * halves,
+  }
+}
+
+// Returns where an image is from the launcher, with y along the ray and x to the right of it.
+pub inline fn Ray.view_of(self, image: Image) -> Point {
+  (right, up, sin) = (0.5 * F64(image.halves), @height_of(image.row), @sign * @sin)
+  Point { x: right * @cos - up * sin, y: right * sin + up * @cos }
+}
+
+inline fn Ray.bounces_at(self, distance: F64) -> F64 { (distance * @sin / @span + 0.5).floor() }
 
 inline fn Ray.height_of(self, row: Int) -> F64 { @start.y - Cell { row, column: 0 }.center().y }
 

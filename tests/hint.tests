@@ -1,4 +1,4 @@
-import bankshot { Angle, Board, Cell, Color, Grid, Hint, Launcher }
+import bankshot { Angle, Board, Cell, Color, Effect, Grid, Hint, Launcher }
 import random
 import ./plain { Game }
 import ./samples
@@ -43,9 +43,15 @@ test "a lone angle has no margin" {
 data Trial { matched: Set<Cell> = Set(), dropped_count: Int = 0 }
 
 fn try_throw(game: Game, angle: Int, color: Color) -> Trial {
-  var after = copy game, trial = Trial {}
-  for effect in after.throw(angle, color) else [] {
-    if effect is :matched(berry) and game.berries.has(berry.cell) { trial.matched.add(berry.cell) }
+  landing = game.landing(angle) else return Trial {}
+  var after = copy game
+  trial_of(after.throw(angle, color) else [], landing)
+}
+
+fn trial_of(effects: [Effect], landing: Cell) -> Trial {
+  var trial = Trial {}
+  for effect in effects {
+    if effect is :matched(berry) and berry.cell != landing { trial.matched.add(berry.cell) }
     if effect is :dropped(_) { trial.dropped_count += 1 }
   }
 
@@ -75,6 +81,10 @@ fn plain_hint(game: Game, allowed: [Angle], color: Color) -> Hint? {
     })
   }
 
+  best_of(hints)
+}
+
+fn best_of(hints: [Hint]) -> Hint? {
   hints.max_by(
     hint => (hint.margin, hint.matched_count + hint.dropped_count, -hint.angle.abs(), -hint.angle)
   )
@@ -93,6 +103,61 @@ test "the hint is the best that the plain version can find" (seed: u32, is_even:
 
   hint = Launcher(game.grid, allowed, game.rules).hint(samples.board_of(game), color)
   expect hint == plain_hint(game, allowed, color)
+}
+
+// This is quick enough for thousands of angles. It asks the package for every angle's landing and
+// throws once into each cell, so it checks only the search.
+fn hint_from_throws(thrower: Launcher, board: Board, allowed: [Angle], color: Color) -> Hint? {
+  var trials: List<Trial> = [Trial {}], trial_at = Map<Cell, Int>()
+  numbers = allowed.map(angle => {
+    cell = thrower.landing(board, angle) else return 0
+    trial_at.get_or_insert_by(cell, () => {
+      var after = copy board
+      effects = (thrower.throw(edit after, angle, color).effects) catch _ { panic("it has room") }
+      trial = trial_of(effects, cell)
+      trials.push_unique(trial)
+      trials.find(trial) else panic("it was just added")
+    })
+  })
+
+  var hints = List<Hint>(), first = 0
+  for last, number in numbers {
+    if numbers.get(last + 1) == number { continue }
+    leftmost = if first == 0 {
+      allowed[0]
+    } else {
+      (allowed[first - 1] + allowed[first]).floor_div(2) + 1
+    }
+
+    rightmost = (allowed[last] + (allowed.get(last + 1) else allowed[last])).floor_div(2)
+    for angle in allowed[first..last + 1] {
+      if trials[number].matched.size == 0 { break }
+      hints.push(Hint {
+        angle,
+        margin: min(angle - leftmost, rightmost - angle),
+        landing: thrower.landing(board, angle) else panic("a berry that matched has landed"),
+        matched_count: trials[number].matched.size + 1,
+        dropped_count: trials[number].dropped_count,
+      })
+    }
+
+    first = last + 1
+  }
+
+  best_of(hints)
+}
+
+test "the angles that a hint skips never hide a better one" (seed: u32) {
+  var rng = random.new(seed)
+  game = if rng.chance(0.5) { samples.game(edit rng) } else { samples.large_game(edit rng) }
+  allowed = samples.dense_angles(edit rng)
+  thrower = Launcher(game.grid, allowed, game.rules)
+  var board = samples.board_of(game)
+  for aim in samples.angles(edit rng, 3) {
+    color = samples.color(edit rng)
+    expect thrower.hint(board, color) == hint_from_throws(thrower, board, allowed, color)
+    _ = thrower.throw(edit board, aim, color) catch _ { return }
+  }
 }
 
 test "a throw anywhere in the margin does what the hint promised" (seed: u32) {

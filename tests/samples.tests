@@ -45,6 +45,15 @@ pub fn angles(edit rng: Rng, count: Size) -> List<Angle> {
   List.filled_by(count, _ => Angle(rng.below(179_99) - 89_99))
 }
 
+// Hundreds of angles in order, evenly spaced or not.
+pub fn dense_angles(edit rng: Rng) -> List<Angle> {
+  count = 100 + rng.below(1500)
+  if rng.chance(0.3) { return Set.of(angles(edit rng, count)).keys().sorted() }
+  step = if rng.chance(0.3) { 1 + rng.below(10) } else { 179_98 / count }
+  first = rng.below(179_99 - step * count) - 89_99
+  List.filled_by(count, index => Angle(first + step * index))
+}
+
 pub fn board_of(sample: Game) -> Board {
   var board = Board(sample.grid)
   for cell, berry in sample.berries { board.set(cell, berry) }
