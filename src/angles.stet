@@ -15,6 +15,9 @@ type Spacing = even(Step) | listed(List<Angle>)
 // To divide by a step's size, multiply by its inverse and drop 32 bits.
 type Step { size: Int where 0 < it < 180_00, inverse: Int where 0 < it <= 1 << 32 }
 
+// Some neighboring angles, by their indexes.
+pub data Span { first: Int, last: Int }
+
 pub fn Angles.new(allowed: [Angle]) -> Angles {
   require allowed.size > 0
 
@@ -55,6 +58,12 @@ pub inline fn Angles.nearest(self, aim: Int) -> Int {
   }
 }
 
+// Returns how many of the angles are at this aim or to its left.
+pub inline fn Angles.count_up_to(self, aim: Int) -> Int {
+  index = @nearest(aim)
+  index + Int(@at(index) <= aim)
+}
+
 // Of the angles from `first` to `last`, returns the index of the one that an aim can stray furthest
 // from and still select one of them, and how far that is. A tie goes to the straighter angle.
 pub fn Angles.safest(self, first: Int, last: Int) -> (Int, Int) {
@@ -78,7 +87,7 @@ pub inline fn Angles.first_aim(self, index: Int) -> Int {
 }
 
 // Returns the rightmost aim that selects this angle, without going past the last angle.
-inline fn Angles.last_aim(self, index: Int) -> Int {
+pub inline fn Angles.last_aim(self, index: Int) -> Int {
   (@at(index) + @at(min(index + 1, @size - 1))) >> 1
 }
 

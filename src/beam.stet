@@ -1,18 +1,25 @@
 // Neighboring flights pass nearly the same cells, so their masks are worked out together.
-import ./angles { Angles }
 import ./grid { Grid }
-import ./ray { Angle, slope_of }
+import ./ray { Angle, Reach, slope_of }
 
-// Masks are worked out in 32-bit floats. These margins are far wider than their rounding, both near
-// the launcher and in proportion far from it, so a mask never leaves out a cell.
+// Masks are worked out in 32-bit floats. These margins are wider than their rounding, both near the
+// launcher and in proportion far from it, so a mask only ever errs on the safe side.
 const margin: F32 = 0.001
 const slope_margin: F32 = 0.000_002
 
+// A cell is a hexagon. Its side corners are this far above and below its center, and its top and
+// bottom twice as far. It's rounded up.
+const corner_height: F32 = 0.2888
+
 // A fan of flights. A slope is how far a flight goes to the right as it rises by one diameter, and
 // theirs are all within `spread` of `slope`.
-pub data Beam { slope: F32, spread: F32 }
+pub type Beam { slope: F32, spread: F32 }
 
-pub fn Beam.new(leftmost: Angle, rightmost: Angle) -> Beam {
+// A band through the board's mirror images. At a height h above the launcher, its middle is
+// `offset + slope * h` to the right, and it reaches `radius + growth * h` to each side of that.
+pub type Strip { slope: F32, offset: F32 = 0.0, radius: F32, growth: F32 }
+
+pub inline fn Beam.new(leftmost: Angle, rightmost: Angle) -> Beam {
   (low, high) = (F32(slope_of(leftmost)), F32(slope_of(rightmost)))
   Beam {
     slope: (low + high) / 2.0,
@@ -20,43 +27,66 @@ pub fn Beam.new(leftmost: Angle, rightmost: Angle) -> Beam {
   }
 }
 
-// Returns the least shift that turns each angle's index into one of this many beams.
-pub fn shift_for(angles: Angles, most_beams: Int) -> Int {
-  u64((angles.size - 1) / most_beams).bit_width()
+// This holds the center of each cell that any of the flights comes within reach of.
+pub inline fn Beam.passed(self, reach: Reach) -> Strip {
+  radius = F32(reach) * length_of(@slope.abs() + @spread)
+  Strip { slope: @slope, radius: radius + margin, growth: @spread }
 }
 
-pub fn split(angles: Angles, shift: Int) -> List<Beam> {
-  List.filled_by(angles.size.ceil_div(1 << shift), beam => {
-    Beam(angles.at(beam << shift), angles.at(min((beam + 1) << shift, angles.size) - 1))
-  })
+// This holds the center of each cell that any of the flights goes through.
+pub inline fn Beam.crossed(self) -> Strip {
+  drift = corner_height * (@slope.abs() + @spread)
+  Strip { slope: @slope, radius: max(0.5, drift) + drift + margin, growth: @spread }
 }
 
-// Returns how far along a row, at most, a flight is within reach to each side of where it crosses.
-pub inline fn Beam.widest_reach(self, reach: F64) -> F32 {
-  slope = @slope.abs() + @spread
-  F32(reach) * (1.0 + slope * slope).sqrt() + margin
-}
+// A berry whose center is in here stops all of the flights before they're as high as any part of a
+// cell in the row above. It's for a beam that goes to the right.
+pub inline fn Beam.stopped_by(self, reach: Reach) -> Strip {
+  (radius, slope) = (F32(reach), max(@slope - @spread, 0.0))
+  ceiling = F32(grid.row_height) - 2.0 * corner_height
+  left = radius * length_of(slope)
 
-// Where a row is, as the beams need it.
-pub type Row { pub readonly height: F32, indent: F32, span: F32, periods_per_diameter: F32 }
+  // A flight would graze a berry on its right too high up, so that one has to be nearer.
+  grazes_low = radius * slope <= ceiling * length_of(slope)
+  right = if grazes_low {
+    left
+  } else {
+    (radius * radius - ceiling * ceiling).sqrt() + slope * ceiling
+  }
 
-pub inline fn Row.new(field: Grid, row: Int) -> Row {
-  span = F32(field.columns - 1)
-  Row {
-    height: F32(1.0 + grid.row_height * F64(field.rows - 1 - row)),
-    indent: 0.5 * F32(row & 1),
-    span,
-    periods_per_diameter: 0.5 / span,
+  Strip {
+    slope: @slope,
+    offset: (right - left) / 2.0,
+    radius: (right + left) / 2.0 - margin,
+    growth: -@spread,
   }
 }
 
-// Returns the first column within `radius` of where a slope crosses the row, and the one after the
-// last. One range covers any number of bounces, since no mirror image is nearer than the cell.
-pub inline fn Row.columns_near(self, slope: F32, radius: F32) -> (u8, u8) {
-  unfolded = 0.5 * @span + slope * @height
-  periods = (unfolded * @periods_per_diameter).round_half_even()
-  crossing = (unfolded - 2.0 * @span * periods).abs() - @indent
-  (column_from(crossing - radius), column_from(crossing + radius))
+// Returns how far a flight goes as it rises by one diameter.
+inline fn length_of(slope: F32) -> F32 { (1.0 + slope * slope).sqrt() }
+
+// Finds the first column of a row that's in each strip, and the one after the last. One range
+// covers any number of bounces, since no mirror image is nearer to a point than the cell itself is.
+pub simd fn find_columns(
+  field: Grid,
+  row: Int,
+  strips: [Strip],
+  edit firsts: [u8],
+  edit ends: [u8],
+) {
+  require strips.size <= firsts.size, strips.size <= ends.size
+
+  height = F32(1.0 + grid.row_height * F64(field.rows - 1 - row))
+  (span, indent) = (F32(field.columns - 1), 0.5 * F32(row & 1))
+  periods_per_diameter = 0.5 / span
+  for index, strip in strips {
+    unfolded = 0.5 * span + strip.offset + strip.slope * height
+    periods = (unfolded * periods_per_diameter).round_half_even()
+    middle = (unfolded - 2.0 * span * periods).abs() - indent
+    radius = strip.radius + strip.growth * height
+    firsts[index] = column_from(middle - radius)
+    ends[index] = column_from(middle + radius)
+  }
 }
 
 inline fn column_from(position: F32) -> u8 { u8(position.ceil().to_int_clamped(0, 64)) }

@@ -61,9 +61,10 @@ pub fn Board.set(edit self, cell: Cell, berry: Color?) {
 // Returns the occupied cells, without the empty rows at the bottom.
 internal inline fn Board.cluster(self) -> [Mask] { @occupied[..@depth] }
 
-// Returns the cells that hold a berry of this color.
+// Returns the cells that hold a berry of this color, down to the lowest row that a berry can land
+// in.
 internal fn Board.with_color(self, color: Color) -> List<Mask> {
-  List.filled_by(@grid.rows, row => {
+  List.filled_by(min(@depth + 1, @grid.rows), row => {
     var same = @occupied[row]
     for n in 0..color_bits { same &= ~(@colors[row][n] ^ plane_of(color, n)) }
     same

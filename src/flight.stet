@@ -1,7 +1,7 @@
 // The cells that the flights pass, worked out ahead of time. Masks then find the few berries that a
 // flight can touch, and only those are measured.
 import ./angles { Angles }
-import ./beam { Row }
+import ./beam { Beam, Strip }
 import ./cell_set { Mask }
 import ./grid { Cell, Grid, Point }
 import ./ray { Ray, Reach }
@@ -26,8 +26,13 @@ pub type Flights {
 pub data Contact { distance: F64, cell: Cell }
 
 pub fn Flights.new(grid: Grid, take angles: Angles, reach: Reach) -> Flights {
-  beam_shift = beam.shift_for(angles, most_beams)
-  passed = cells_passed(grid, beam.split(angles, beam_shift), reach)
+  beam_shift = u64((angles.size - 1) / most_beams).bit_width()
+  strips = List.filled_by(angles.size.ceil_div(1 << beam_shift), index => {
+    end = min((index + 1) << beam_shift, angles.size)
+    Beam(angles.at(index << beam_shift), angles.at(end - 1)).passed(reach)
+  })
+
+  passed = cells_in(grid, strips)
   Flights { angles, grid, reach, upward: Ray(grid, 0), beam_shift, passed }
 }
 
@@ -69,20 +74,14 @@ pub inline fn Contact.landing(self, ray: Ray) -> Cell {
   if @cell.row < 0 { ray.branch_cell() } else { ray.nearest_neighbor(@cell, @distance) }
 }
 
-simd fn cells_passed(grid: Grid, beams: [beam.Beam], reach: Reach) -> List<Mask> {
-  var passed = cell_set.empty(beams.size * grid.rows)
+// Returns a set of cells for each strip, one after another.
+fn cells_in(grid: Grid, strips: [Strip]) -> List<Mask> {
+  var passed = cell_set.empty(strips.size * grid.rows)
   var firsts = [u8(0); most_beams], ends = [u8(0); most_beams]
-  reaches = beams.map(it => it.widest_reach(reach))
-  for number in 0..grid.rows {
-    row = Row(grid, number)
-    for index, it in beams {
-      (firsts[index], ends[index]) =
-        row.columns_near(it.slope, reaches[index] + it.spread * row.height)
-    }
-
-    for index in 0..beams.size {
-      passed[index * grid.rows + number] =
-        first_columns[ends[index]] & ~first_columns[firsts[index]]
+  for row in 0..grid.rows {
+    beam.find_columns(grid, row, strips, edit firsts, edit ends)
+    for index in 0..strips.size {
+      passed[index * grid.rows + row] = first_columns[ends[index]] & ~first_columns[firsts[index]]
     }
   }
 

@@ -63,12 +63,12 @@ inline fn touched_in(set: [Mask], row: Int) -> Mask {
 }
 
 // Returns the cells of `row` that touch these cells of the next row up or down.
-inline fn across(cells: Mask, row: Int) -> Mask {
+pub inline fn across(cells: Mask, row: Int) -> Mask {
   cells | if row & 1 == 0 { cells <<% 1 } else { cells >> 1 }
 }
 
 // Returns each unbroken run of `within` that has a seed in it.
-inline fn fill_runs(seeds: Mask, within: Mask) -> Mask {
+pub inline fn fill_runs(seeds: Mask, within: Mask) -> Mask {
   claim result & ~within == 0 and seeds & within & ~result == 0 by bits
   claim are_runs(result, within) by bits
 

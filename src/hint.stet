@@ -1,13 +1,18 @@
 // The search for the most forgiving aim that makes a match.
 //
 // Neighboring angles that match the same berries form a window, even if they land in different
-// cells, since each of them leaves the same board.
-import ./angles { Angles }
+// cells, since each of them leaves the same board. The search accounts for every angle, but flies
+// only a few. Shadows rule out most, and the spans that are left are tried from the widest down.
+import ./angles { Span }
 import ./board { Board, Color }
 import ./cell_set { Mask }
+import ./flight { Flights }
 import ./grid { Cell }
+import ./matcher { Matcher, Targets }
 import ./ray { Angle }
 import ./settle { MatchSize }
+import ./shadow { Shadows }
+import ./stop { Stop, Turn }
 
 pub data Hint {
   angle: Angle,
@@ -19,140 +24,109 @@ pub data Hint {
   dropped_count: Int,
 }
 
-// How a landing compares with the window that's open.
-type Verdict = no_match | same_match | new_match
+// The index of a window's safest angle, its margin, and one of the cells that the window lands in.
+type Window { safest: Int, margin: Int, cell: Cell }
 
-// All of its sets are allocated once, however many angles there are.
-internal type Search {
-  angles: read Angles,
-  match_size: MatchSize,
-  occupied: [Mask],
-  same_color: List<Mask>,
-  group: List<Mask>,
-  // The first angle of the window that's open, and the berries on the board that it matches.
-  window_start: Int? = none,
-  window_group: List<Mask>,
-  // Low angles keep coming back to a few cells, so their verdicts are remembered.
-  window_landings: List<Mask>,
-  misses: List<Mask>,
-  remaining: List<Mask>,
-  hanging: List<Mask>,
-  best: Choice? = none,
-}
+type Search { flights: read Flights, cluster: [Mask], matcher: Matcher, best: Window? = none }
 
-// A window's safest angle, and what a throw there does.
-type Choice { index: Int, margin: Int, matched_count: Int, dropped_count: Int }
-
-internal fn Search.new(
+pub fn best_hint(
+  flights: Flights,
+  shadows: Shadows,
   board: Board,
   color: Color,
   match_size: MatchSize,
-  angles: Angles,
-) -> Search {
-  rows = board.grid.rows
-  Search {
-    angles,
-    match_size,
-    occupied: board.occupied,
-    same_color: board.with_color(color),
-    group: cell_set.empty(rows),
-    window_group: cell_set.empty(rows),
-    window_landings: cell_set.empty(rows),
-    misses: cell_set.empty(rows),
-    remaining: cell_set.empty(rows),
-    hanging: cell_set.empty(rows),
+) -> Hint? {
+  targets = Targets(board, color, match_size)
+  var spans = shadows.spans_toward(targets.cells, board.occupied, flights.angles)
+  if spans.is_empty() { return none }
+
+  var search = Search { flights, cluster: board.cluster(), matcher: Matcher(board, targets) }
+  while spans.find_max_by(span => span.last - span.first) is some(widest) {
+    span = spans.swap_remove(widest)
+    done = search.probe(span)
+    spans.push(Span { first: span.first, last: done.first - 1 })
+    spans.push(Span { first: done.last + 1, last: span.last })
+    spans.retain(other => search.has_room_for_best(other))
   }
+
+  search.hint_for(try search.best)
 }
 
-// Takes in the next angle's landing. Angles that would change nothing may be left out.
-internal fn Search.visit(edit self, index: Int, landing: Cell) {
-  match @classify(landing) {
-    :no_match => @close_window(index - 1)
-    :same_match => {}
-    :new_match => {
-      @close_window(index - 1)
-      @open_window(index)
+// Flies the span's middle angle, and returns those around it that need no more thought. No window
+// that could be the best runs past either end of the span.
+fn Search.probe(edit self, span: Span) -> Span {
+  middle = Stop(@flights, (span.first + span.last) >> 1, @cluster)
+  if not @matcher.select(middle.cell) {
+    // What's left at each end can go untried, if it's too narrow to hold the best window.
+    width = 2 * (@best?.margin else 0)
+    angles = @flights.angles
+    return Span {
+      first: @walk(middle, -1, angles.nearest(angles.first_aim(span.first) + width)),
+      last: @walk(middle, 1, angles.nearest(angles.last_aim(span.last) - width)),
     }
   }
+
+  first = @walk(middle, -1, span.first)
+  if not @has_room_for_best(Span { ..span, first }) { return Span { ..span, first } }
+  last = @walk(middle, 1, span.last)
+  (safest, margin) = @flights.angles.safest(first, last)
+  @offer(Window { safest, margin, cell: middle.cell })
+  Span { first, last }
 }
 
-internal fn Search.is_unchanged_by(edit self, landing: Cell) -> Bool {
-  @classify(landing) == if @window_start is none { :no_match } else { :same_match }
+// Turns the aim from arc to arc, until it reaches the limit or no longer matches what the selected
+// landing does. Returns the last angle that did.
+fn Search.walk(edit self, start: Stop, turn: Turn, limit: Int) -> Int {
+  // Every angle up to `inner` is alike. `outer` has been flown, but not those on the way to it.
+  var inner = start, outer: Stop? = none
+  while (limit - inner.index) * turn > 0 {
+    next = Stop(@flights, inner.next_to_try(@flights, turn, outer, limit), @cluster)
+    if @joins(inner, next) {
+      inner = next
+      if outer is some(beyond) and @joins(inner, beyond) { (inner, outer) = (beyond, none) }
+    } else {
+      outer = next
+    }
+
+    if outer?.index == inner.index + turn { break }
+  }
+
+  inner.index
 }
 
-// Returns the angle that the open window, or else one that starts at `next`, has to reach if it's
-// to be as wide as the best.
-internal fn Search.must_reach(self, next: Int) -> Int {
-  best = @best else return next
-  @angles.nearest(@angles.first_aim(@window_start else next) + 2 * best.margin)
+// Says whether every angle from `inner` to `outer` is sure to be alike.
+inline fn Search.joins(edit self, inner: Stop, outer: Stop) -> Bool {
+  inner.meets(outer) and @matcher.is_alike(outer.cell)
 }
 
-// Says whether these angles are too few to hold the best window, when none is open.
-internal fn Search.is_hopeless(self, first: Int, last: Int) -> Bool {
-  @window_start is none and @must_reach(first) > last
+inline fn Search.has_room_for_best(self, span: Span) -> Bool {
+  span.first <= span.last
+    and @flights.angles.last_aim(span.last) - @flights.angles.first_aim(span.first)
+      >= 2 * (@best?.margin else 0)
 }
 
-// `landing_of` gives the cell that an angle lands in, by its index.
-internal fn Search.finish(self, landing_of: fn(Int) -> Cell) -> Hint? {
-  Choice { index, margin, matched_count, dropped_count } = try @best
+// Most windows win or lose on their margin alone, and so need no flood from the branch.
+fn Search.offer(edit self, window: Window) {
+  if @best is some(best) {
+    if window.margin < best.margin { return }
+    if window.margin == best.margin and rank(@hint_for(window)) < rank(@hint_for(best)) { return }
+  }
+
+  @best = window
+}
+
+fn Search.hint_for(edit self, window: Window) -> Hint {
+  _ = @matcher.select(window.cell)
   Hint {
-    angle: @angles.at(index),
-    margin,
-    landing: landing_of(index),
-    matched_count,
-    dropped_count,
+    angle: @flights.angles.at(window.safest),
+    margin: window.margin,
+    landing: @flights.landing(window.safest, @cluster),
+    matched_count: @matcher.matched_count(),
+    dropped_count: @matcher.dropped_count(),
   }
-}
-
-// For a new match, it leaves the berries in `group`, without the one that's thrown.
-fn Search.classify(edit self, landing: Cell) -> Verdict {
-  if landing.row == @occupied.size or cell_set.has(@misses, landing) { return :no_match }
-  is_open = @window_start is not none
-  if is_open and cell_set.has(@window_landings, landing) { return :same_match }
-
-  landing_bit = cell_set.bit(landing.column)
-  if settle.find_group(edit @group, edit @same_color, landing) < @match_size {
-    @misses[landing.row] |= landing_bit
-    return :no_match
-  }
-
-  @group[landing.row] &= ~landing_bit
-  if not is_open or @group != @window_group { return :new_match }
-  @window_landings[landing.row] |= landing_bit
-  :same_match
-}
-
-fn Search.open_window(edit self, first: Int) {
-  @window_start = first
-  @window_landings.fill(0)
-  swap(edit @group, edit @window_group)
-}
-
-internal fn Search.close_window(edit self, last: Int) {
-  first = @window_start.take() else return
-  (index, margin) = @angles.safest(first, last)
-
-  // Most windows lose on their margin alone, and so need no flood from the branch.
-  if @best is some(best) and margin < best.margin { return }
-  choice = Choice {
-    index,
-    margin,
-    matched_count: cell_set.count(@window_group) + 1,
-    dropped_count: @count_dropped(),
-  }
-
-  if @best is some(best) and @rank(choice) <= @rank(best) { return }
-  @best = choice
-}
-
-fn Search.count_dropped(edit self) -> Int {
-  for row, mask in @occupied { @remaining[row] = mask & ~@window_group[row] }
-  settle.find_hanging(edit @hanging, @remaining)
-  cell_set.count(@remaining) - cell_set.count(@hanging)
 }
 
 // The widest margin wins, then the most berries cleared, the straightest throw, and the left one.
-fn Search.rank(self, choice: Choice) -> (Int, Int, Int, Int) {
-  angle = @angles.at(choice.index)
-  (choice.margin, choice.matched_count + choice.dropped_count, -angle.abs(), -angle)
+fn rank(hint: Hint) -> (Int, Int, Int, Int) {
+  (hint.margin, hint.matched_count + hint.dropped_count, -hint.angle.abs(), -hint.angle)
 }

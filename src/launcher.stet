@@ -5,16 +5,21 @@ import ./cell_set
 import ./connection { hangs_from_branch }
 import ./flight { Flights }
 import ./grid { Cell, Grid, Point }
-import ./hint { Hint }
+import ./hint { Hint, best_hint }
 import ./outcome { Outcome }
 import ./ray { Angle, Reach }
 import ./settle { MatchSize, settle }
-import ./sweep { best_hint }
+import ./shadow { Shadows }
 
 pub data Rules { reach: Reach = 0.8, match_size: MatchSize = 3 }
 
 // It holds no berries, so one launcher serves every board that has its grid.
-pub type Launcher { pub readonly grid: Grid, match_size: MatchSize, flights: Flights }
+pub type Launcher {
+  pub readonly grid: Grid,
+  match_size: MatchSize,
+  flights: Flights,
+  shadows: Shadows,
+}
 
 pub data Preview {
   // The allowed angle that the aim selects.
@@ -36,10 +41,12 @@ pub NoRoom is Shown {
 pub fn Launcher.new(grid: Grid, allowed: [Angle], rules: Rules = Rules {}) -> Launcher {
   require allowed.size > 0
 
+  angles = Angles(allowed)
   Launcher {
     grid,
     match_size: rules.match_size,
-    flights: Flights(grid, Angles(allowed), rules.reach),
+    shadows: Shadows(grid, angles, rules.reach),
+    flights: Flights(grid, angles, rules.reach),
   }
 }
 
@@ -98,7 +105,7 @@ pub fn Launcher.throw(self, edit board: Board, aim: Int, color: Color) -> Outcom
 pub fn Launcher.hint(self, board: Board, color: Color) -> Hint? {
   require board.grid == @grid
 
-  best_hint(@flights, board, color, @match_size)
+  best_hint(@flights, @shadows, board, color, @match_size)
 }
 
 inline fn Launcher.on_board(self, landing: Cell) -> Cell? {

@@ -19,7 +19,7 @@ pub fn settle(edit board: Board, thrown: Berry, match_size: MatchSize) -> Remova
     == board.berry_count() + result.matched.size + result.dropped.size
 
   var same_color = board.with_color(thrown.color), group = cell_set.empty(board.grid.rows)
-  is_match = find_group(edit group, edit same_color, thrown.cell) >= match_size
+  is_match = find_group(edit group[..same_color.size], edit same_color, thrown.cell) >= match_size
   board.set(thrown.cell, thrown.color)
   matched = if is_match { board.remove_all(group) } else { [] }
   spec unmatched = board.occupied

@@ -1,0 +1,162 @@
+// The flight masks turned around: for each cell, the beams that pass it. A few word-wide operations
+// then rule out most of the angles that can't land in a set of cells.
+import masks
+import ./angles { Angles, Span }
+import ./beam { Beam, Strip }
+import ./cell_set { Mask }
+import ./flood { across, fill_runs }
+import ./grid { Grid }
+import ./ray { Angle, Reach }
+
+const words = 4
+const beam_count = 64 * words
+
+// With fewer angles than this, shadows would take more memory and time than they save.
+const least_angles = 100
+
+type BeamSet = [u64; words]
+
+// Some flight of each `crossing` beam may go through the cell. No flight of a `stopped` beam gets
+// past a berry there and into the row above.
+type Shadow { crossing: BeamSet, stopped: BeamSet }
+
+// The beams go to the right, from straight up to the widest angle. Those to the left mirror them.
+pub type Shadows { grid: Grid, widest: Angle, cells: List<Shadow> }
+
+pub fn Shadows.new(grid: Grid, angles: Angles, reach: Reach) -> Shadows {
+  widest = max(-angles.at(0), angles.at(angles.size - 1))
+  if angles.size < least_angles { return Shadows { grid, widest, cells: [] } }
+
+  beams = List.filled_by(
+    beam_count,
+    index => Beam(first_angle(index, widest), min(first_angle(index + 1, widest), widest)),
+  )
+  var cells =
+    List.filled(grid.rows * grid.columns, Shadow { crossing: [0; words], stopped: [0; words] })
+  cast(grid, beams.map(it => it.crossed()), (cell, set) => { cells[cell].crossing = set })
+  cast(grid, beams.map(it => it.stopped_by(reach)), (cell, set) => { cells[cell].stopped = set })
+  Shadows { grid, widest, cells }
+}
+
+// Returns spans that hold every angle that lands in one of the targets. No two are adjacent.
+pub fn Shadows.spans_toward(self, targets: [Mask], occupied: [Mask], angles: Angles) -> List<Span> {
+  if @cells.is_empty() { return [Span { first: 0, last: angles.size - 1 }] }
+
+  [left, right] = @beams_toward(targets, occupied)
+  var spans = List<Span>()
+  each_run(left, (first, end) => {
+    add(
+      edit spans,
+      angles.count_up_to(-first_angle(end, @widest)),
+      angles.count_up_to(-first_angle(first, @widest)),
+    )
+  })
+
+  spans.reverse()
+  each_run(right, (first, end) => {
+    add(
+      edit spans,
+      angles.count_up_to(first_angle(first, @widest) - 1),
+      angles.count_up_to(first_angle(end, @widest) - 1),
+    )
+  })
+
+  spans
+}
+
+// Works upward through the empty cells that are open from below. Returns the left and right beams.
+inline fn Shadows.beams_toward(self, targets: [Mask], occupied: [Mask]) -> [BeamSet; 2] {
+  require targets.size <= occupied.size
+
+  var found = [[u64(0); words]; 2], stopped = [[u64(0); words]; 2], open = u64.max_value()
+
+  // The berries in this row and below it have been added to `stopped`.
+  var added = targets.size
+  for row in reverse 0..targets.size {
+    open = fill_runs(
+      across(open, row),
+      ~occupied[row] & (u64.max_value() >> (64 - @grid.columns_in(row))),
+    )
+    if open == 0 { break }
+    if targets[row] & open == 0 { continue }
+
+    for lower in row + 1..added {
+      @each_shadow(lower, occupied[lower], (side, shadow) => {
+        for k in 0..words { stopped[side][k] |= shadow.stopped[k] }
+      })
+    }
+
+    added = row + 1
+    @each_shadow(row, targets[row] & open, (side, shadow) => {
+      for k in 0..words { found[side][k] |= shadow.crossing[k] & ~stopped[side][k] }
+    })
+  }
+
+  found
+}
+
+// Visits each cell's shadow on the left, which is side 0, and on the right.
+inline fn Shadows.each_shadow(self, row: Int, cells: Mask, visit: fn(Int, Shadow)) {
+  shadows = @cells[row * @grid.columns..][..@grid.columns_in(row)]
+  var remaining = cells
+  while remaining != 0 {
+    column = remaining.trailing_zeros()
+    visit(0, shadows[shadows.size - 1 - column])
+    visit(1, shadows[column])
+    remaining &= remaining - 1
+  }
+}
+
+// Visits each unbroken run of beams, with its first beam and the one after its last.
+inline fn each_run(beams: BeamSet, visit: fn(Int, Int)) {
+  var carry: u64 = 0, first = 0
+  for k, word in beams {
+    var edges = word ^ ((word <<% 1) | carry)
+    while edges != 0 {
+      bit = edges.trailing_zeros()
+      if (word >> bit) & 1 == 1 { first = 64 * k + bit } else { visit(first, 64 * k + bit) }
+      edges &= edges - 1
+    }
+
+    carry = word >> 63
+  }
+
+  if carry == 1 { visit(first, beam_count) }
+}
+
+// Beams can be narrower than the steps between angles, so separate runs may join up.
+inline fn add(edit spans: List<Span>, first: Int, end: Int) {
+  if first >= end { return }
+  if edit spans.last() is some(span) and first <= span.last + 1 and span.first <= end {
+    span = Span { first: min(first, span.first), last: max(end - 1, span.last) }
+  } else {
+    spans.push(Span { first, last: end - 1 })
+  }
+}
+
+// Low flights go further and so fan out more. Their beams are narrower to make up for it.
+inline fn first_angle(index: Size, widest: Angle) -> Int {
+  require index <= beam_count, widest >= 0
+
+  (widest + 1) * index * (7 * beam_count - 3 * index) / (4 * beam_count * beam_count)
+}
+
+// Gives each cell's index, with the beams whose strips it's in.
+simd fn cast(grid: Grid, strips: [Strip], store: fn(Int, BeamSet)) {
+  require strips.size == beam_count
+
+  var firsts = [u8(0); beam_count], ends = [u8(0); beam_count]
+  for number in 0..grid.rows {
+    beam.find_columns(grid, number, strips, edit firsts, edit ends)
+    for column in 0..grid.columns {
+      var set = [u64(0); words]
+      for k in 0..words {
+        set[k] = masks.bitmask_x64(
+          n => (firsts[64 * k + n] <= u8(column)) & (u8(column) < ends[64 * k + n])
+        )
+      }
+
+      store(number * grid.columns + column, set)
+    }
+  }
+}
