@@ -1,6 +1,8 @@
 import random
 import ./ray { Angle }
 
+type Contact { distance: F64, cell: Cell }
+
 fn contacts_in_order(field: Grid, ray: Ray, reach: Reach) -> List<Contact> {
   var contacts = List<Contact>()
   for row in reverse 0..field.rows {
@@ -20,7 +22,7 @@ fn lands_only_where_it_passed(field: Grid, angle: Angle, reach: Reach) -> Bool {
   ray = Ray(field, angle)
   var passed = cell_set.empty(field.rows)
   for contact in contacts_in_order(field, ray, reach) {
-    landing = contact.landing(ray)
+    landing = grid.neighbor(contact.cell, ray.nearest_side(contact.cell, contact.distance))
     if landing.row != field.rows and not cell_set.has(passed, landing) { return false }
     passed[contact.cell.row] |= cell_set.bit(contact.cell.column)
   }
@@ -58,8 +60,23 @@ test "the masks find the same contact as a search of them all" (angle: Angle, se
       rng.next() & rng.next() & rng.next() & (cell_set.bit(field.columns_in(row)) - 1)
     })
 
-    found = flights.first_contact(0, flights.ray(0), occupied)
-    expect (if found.cell.row < 0 { none } else { some(found) })
-      == contacts.first_where(contact => cell_set.has(occupied, contact.cell))
+    Arrival { distance, contact: cell, .. } = flights.fly(0, flights.ray(0), occupied)
+    found: Contact? = if cell.row < 0 { none } else { Contact { distance, cell } }
+    expect found == contacts.first_where(contact => cell_set.has(occupied, contact.cell))
+  }
+}
+
+test "the shortcuts change nothing, whichever berry is in the way" (angle: Angle, reach: Reach) {
+  field = Grid { columns: each(2, 3, 8), rows: 7 }
+  flights = Flights(field, Angles([angle, -60_00, 0, 30_00]), reach)
+  for index in 0..flights.angles.size {
+    ray = flights.ray(index)
+    var occupied = cell_set.empty(field.rows)
+    expect flights.fly(index, ray, occupied) == flights.fly_carefully(index, occupied)
+    for contact in reverse contacts_in_order(field, ray, reach) {
+      occupied[contact.cell.row] |= cell_set.bit(contact.cell.column)
+      arrival = flights.fly(index, ray, occupied)
+      expect arrival == flights.fly_carefully(index, occupied) and arrival.contact == contact.cell
+    }
   }
 }

@@ -59,14 +59,17 @@ pub fn Launcher.landing(self, board: Board, aim: Int) -> Cell? {
 }
 
 // Returns what a game needs to draw the aiming line.
-pub fn Launcher.preview(self, board: Board, aim: Int) -> Preview {
+pub simd fn Launcher.preview(self, board: Board, aim: Int) -> Preview {
   require board.grid == @grid
 
   index = @flights.angles.nearest(aim)
   ray = @flights.ray(index)
-  contact = @flights.first_contact(index, ray, board.cluster())
-  landing = @on_board(contact.landing(ray))
-  Preview { angle: @flights.angles.at(index), path: ray.path(contact.distance), landing }
+  arrival = @flights.fly(index, ray, board.cluster())
+  Preview {
+    angle: ray.angle,
+    path: ray.path(arrival.distance, arrival.end),
+    landing: @on_board(arrival.landing),
+  }
 }
 
 // Throws a berry, and removes what it matches and whatever no longer hangs from the branch.

@@ -3,15 +3,10 @@
 // A ray that bounces between two walls is a straight line through mirror images of the board, laid
 // side by side. So nothing here steps along the ray, and a low throw that bounces thousands of
 // times costs no more to trace than a straight one.
-import hint
 import ./grid { Cell, Grid, Point, Side }
 
 // Lengths that are closer than this count as equal, so that rounding doesn't decide a tie.
-const tie_tolerance = 1e-9
-
-// This is far more than rounding can move a length, even on the tallest grid. A shortcut leaves any
-// call that's closer to the full formula, so that both always give the same answer.
-const close_call = 1e-4
+pub const tie_tolerance = 1e-9
 
 // Hundredths of a degree from straight up, so 30_00 is 30 degrees to the right, and -30_00 is 30 to
 // the left. A level throw would never arrive.
@@ -37,18 +32,26 @@ pub fn slope_of(angle: Angle) -> F64 {
 
 // It's worked out as if it went to the right, and a `sign` of -1 mirrors it. The span is how far
 // the berry's center can move from one wall to the other.
-pub type Ray { grid: Grid, start: Point, span: F64, sign: F64, sin: F64, cos: F64 }
+pub data Ray { grid: Grid, start: Point, span: F64, angle: Angle, sign: F64, sin: F64, cos: F64 }
 
 // Every throw starts midway between the walls, one diameter below the last row.
 pub fn Ray.new(grid: Grid, angle: Angle) -> Ray {
   last_row = Cell { row: grid.rows - 1, column: 0 }.center().y
   start = Point { x: F64(grid.columns) / 2.0, y: last_row + 1.0 }
-  Ray { grid, start, span: F64(grid.columns - 1), sign: 1.0, sin: 0.0, cos: 1.0 }.turned_to(angle)
+  Ray {
+    grid,
+    start,
+    span: F64(grid.columns - 1),
+    angle: 0,
+    sign: 1.0,
+    sin: 0.0,
+    cos: 1.0,
+  }.turned_to(angle)
 }
 
 pub inline fn Ray.turned_to(self, angle: Angle) -> Ray {
   Direction { sin, cos } = directions[angle.abs()]
-  Ray { ..self, sign: if angle < 0 { -1.0 } else { 1.0 }, sin, cos }
+  Ray { ..self, angle, sign: F64((angle >> 63) | 1), sin, cos }
 }
 
 // Returns where the berry's center is once it has flown this far.
@@ -61,17 +64,24 @@ pub inline fn Ray.point_at(self, distance: F64) -> Point {
   }
 }
 
-// Returns where the berry's center is at the start, at each bounce, and once it has flown this far.
-pub inline fn Ray.path(self, distance: F64) -> List<Point> {
-  var points = List<Point>(), sideways = @span / 2.0
-  points.reserve((distance * @sin / @span).to_int_clamped(0, 1 << 50) + 3)
+// Returns where the berry's center is at the start, at each bounce before this distance, and then
+// `end`. A bounce is exactly where `point_at` puts it, on whichever side of the wall it's rounded
+// to.
+pub inline fn Ray.path(self, distance: F64, end: Point) -> List<Point> {
+  var points = List<Point>(), bounces = 0.0, heading = @sign, wall = 0.5 * @span
+  points.reserve(8)
   points.push(@start)
-  while sideways < distance * @sin {
-    points.push(@point_at(sideways / @sin))
-    sideways += @span
+  while wall < distance * @sin {
+    flown = wall / @sin
+    sideways = flown * @sin
+    before = sideways - bounces * @span
+    bounces += 1.0
+    offset = if sideways / @span + 0.5 < bounces { before } else { @span - before }
+    points.push(Point { x: @start.x + heading * offset, y: @start.y - flown * @cos })
+    (heading, wall) = (-heading, wall + @span)
   }
 
-  points.push(@point_at(distance))
+  points.push(end)
   points
 }
 
@@ -98,7 +108,7 @@ pub fn Ray.branch_cell(self) -> Cell {
 
 // Returns which neighbor of a cell is nearest to the berry at this distance. A tie goes to the
 // left.
-fn Ray.nearest_side(self, cell: Cell, distance: F64) -> Side {
+pub fn Ray.nearest_side(self, cell: Cell, distance: F64) -> Side {
   point = @point_at(distance)
   var nearest = Side.lower_left, least = F64.infinity()
   for side in Side.all {
@@ -112,64 +122,6 @@ fn Ray.nearest_side(self, cell: Cell, distance: F64) -> Side {
   }
 
   nearest
-}
-
-// Returns the cell on the nearest side. Away from a tie, two signs and one comparison say which.
-pub inline fn Ray.nearest_neighbor(self, cell: Cell, distance: F64) -> Cell {
-  (point, center) = (@point_at(distance), cell.center())
-  (across, down) = (point.x - center.x, point.y - center.y)
-  slant = down.abs() * (2.0 * grid.row_height) - across.abs()
-  is_slanted = Int(slant > 0.0)
-  row = cell.row + is_slanted * (2 * Int(down > 0.0) - 1)
-  column = (cell.halves() + (2 - is_slanted) * (2 * Int(across > 0.0) - 1)) >> 1
-  if (slant * across).abs() > close_call and 0 <= column < @grid.columns_in(row) {
-    return Cell { row, column }
-  }
-
-  hint.cold_path()
-  grid.neighbor(cell, @nearest_side(cell, distance))
-}
-
-// Says whether a row is well out of reach until the berry has flown this far.
-pub inline fn Ray.stays_below(self, row: Int, distance: F64, reach: Reach) -> Bool {
-  distance * @cos < @height_of(row) - (reach + close_call)
-}
-
-// The mirror image of a row that the ray is in as that row comes within reach. `first` and `wall`
-// are how far sideways its column 0 and its far wall are.
-pub type Crossing { height: F64, first: F64, heading: F64, wall: F64 }
-
-pub inline fn Ray.crossing(self, row: Int, reach: Reach) -> Crossing {
-  height = @height_of(row)
-  bounces = ((height - reach) * (@sin / (@cos * @span))).round_half_even()
-  heading = @heading(bounces)
-  Crossing {
-    height,
-    first: bounces * @span + heading * (Cell { row, column: 0 }.center().x - @start.x),
-    heading,
-    wall: (bounces + 0.5) * @span,
-  }
-}
-
-// Returns exactly what the ray's `distance_to` does, or infinity for none, without dividing. Of a
-// cell's images, the ray can only touch this one or the next one first.
-pub inline fn Crossing.distance_to(self, ray: Ray, cell: Cell, reach: Reach) -> F64 {
-  here = @first + @heading * F64(cell.column)
-  var least = F64.infinity()
-  for sideways in [here, 2.0 * @wall - here] {
-    miss = sideways * ray.cos - @height * ray.sin
-    overlap = reach * reach - miss * miss
-    if overlap < -close_call { continue }
-    if overlap < close_call {
-      hint.cold_path()
-      return ray.distance_to(cell, reach) else F64.infinity()
-    }
-
-    distance = sideways * ray.sin + @height * ray.cos - overlap.sqrt()
-    if distance < least { least = distance }
-  }
-
-  least
 }
 
 // One of a cell's mirror images, by how many half cells it is to the right of the launcher.
@@ -198,7 +150,7 @@ pub inline fn Ray.view_of(self, image: Image) -> Point {
 
 inline fn Ray.bounces_at(self, distance: F64) -> F64 { (distance * @sin / @span + 0.5).floor() }
 
-inline fn Ray.height_of(self, row: Int) -> F64 { @start.y - Cell { row, column: 0 }.center().y }
+pub inline fn Ray.height_of(self, row: Int) -> F64 { @start.y - Cell { row, column: 0 }.center().y }
 
 // Returns 1 if the berry flies to the right after this many bounces, and -1 if to the left.
 inline fn Ray.heading(self, bounces: F64) -> F64 {

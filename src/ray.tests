@@ -4,7 +4,8 @@ fn is_near(a: Point, b: Point) -> Bool { a.squared_distance(b) < 1e-18 }
 
 test "a berry bounces when its edge meets a wall" {
   ray = Ray(field, 45_00)
-  path = ray.path(ray.distance_to_branch())
+  distance = ray.distance_to_branch()
+  path = ray.path(distance, ray.point_at(distance))
   bounces = path[1..path.size - 1]
   expect bounces.size == 2
   expect is_near(bounces[0], Point { x: 4.5, y: ray.start.y - 2.0 })

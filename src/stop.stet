@@ -23,15 +23,15 @@ pub data Stop {
 // The aim turns left for -1, and right for 1.
 pub type Turn = Int where -1 <= it <= 1 and it != 0
 
-pub fn Stop.new(flights: Flights, index: Size, occupied: [Mask]) -> Stop {
+pub simd fn Stop.new(flights: Flights, index: Size, occupied: [Mask]) -> Stop {
   ray = flights.ray(index)
-  touch = flights.first_contact(index, ray, occupied)
-  cell = touch.landing(ray)
+  touch = flights.fly(index, ray, occupied)
+  cell = touch.landing
   landing = ray.image_of(cell, touch.distance)
-  contact = if touch.cell.row < 0 {
+  contact = if touch.contact.row < 0 {
     Image { ..landing, row: -1 }
   } else {
-    ray.image_of(touch.cell, touch.distance)
+    ray.image_of(touch.contact, touch.distance)
   }
 
   Stop { index, distance: touch.distance, cell, landing, contact }
