@@ -25,26 +25,6 @@ pub fn trimmed(set: [Mask]) -> [Mask] {
   set[..last + 1]
 }
 
-// Lists the cells from the top row down, and from left to right in each.
-pub fn cells(set: [Mask]) -> List<Cell> {
-  claim result.size == count(set)
-
-  var found = List<Cell>()
-  for row, mask in set {
-    invariant found.size == count(set[..row])
-
-    var remaining = mask
-    while remaining != 0 {
-      invariant found.size + remaining.count_ones() == count(set[..row]) + mask.count_ones()
-
-      found.push(Cell { row, column: remaining.trailing_zeros() })
-      remaining &= remaining - 1
-    }
-  }
-
-  found
-}
-
 // Apart from this cell, `after` has nothing that `before` didn't.
 pub spec fn gains_only(before: [Mask], after: [Mask], cell: Cell) -> Bool {
   before.size == after.size and 0 <= cell.column < 64 and every row in 0..after.size {

@@ -6,7 +6,7 @@ import ./connection { is_connected, is_island, is_subset, next_to, surround }
 
 // Sets `reached` to the cells of `within` that are connected to the seeds, which are in one row.
 // The caller owns `reached`, so that a search can use one list for all of its floods.
-pub fn flood(edit reached: [Mask], within: [Mask], seed_row: Int, seeds: Mask) {
+pub simd fn flood(edit reached: [Mask], within: [Mask], seed_row: Int, seeds: Mask) {
   require reached.size == within.size, 0 <= seed_row < within.size
 
   // It reaches all that's connected to the seeds, and nothing else.
@@ -80,7 +80,15 @@ inline fn fill_rightward(seeds: Mask, within: Mask) -> Mask {
   (((within +% (seeds & within)) ^ within) | seeds) & within
 }
 
-// Carries only go one way. On a phone's ARM processor, reversing a word is one instruction.
+// Carries only go one way, so this doubles its stride instead. Few runs need the last two strides.
 inline fn fill_leftward(seeds: Mask, within: Mask) -> Mask {
-  fill_rightward(seeds.reverse_bits(), within.reverse_bits()).reverse_bits()
+  var filled = seeds & within, unbroken = within
+  for stride in [1, 2, 4, 8] {
+    filled |= unbroken & (filled >> stride)
+    unbroken &= unbroken >> stride
+  }
+
+  if unbroken == 0 { return filled }
+  filled |= unbroken & (filled >> 16)
+  filled | (unbroken & (unbroken >> 16) & (filled >> 32))
 }

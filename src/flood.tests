@@ -7,11 +7,17 @@ fn flooded(within: [Mask], seed_row: Int, seeds: Mask) -> List<Mask> {
   reached
 }
 
+fn cells_of(set: [Mask]) -> List<Cell> {
+  List
+    .filled_by(64 * set.size, n => Cell { row: n / 64, column: n % 64 })
+    .filter(cell => cell_set.has(set, cell))
+}
+
 // The plain version visits one cell at a time.
 fn plain_flood(within: [Mask], seed_row: Int, seeds: Mask) -> Set<Cell> {
-  allowed = Set.of(cell_set.cells(within))
+  allowed = Set.of(cells_of(within))
   var reached = Set<Cell>()
-  var waiting = cell_set.cells([seeds]).map(seed => Cell { ..seed, row: seed_row })
+  var waiting = cells_of([seeds]).map(seed => Cell { ..seed, row: seed_row })
   while waiting.pop() is some(cell) {
     if not allowed.has(cell) or reached.has(cell) { continue }
     reached.add(cell)
@@ -45,8 +51,7 @@ test "it reaches the same cells as the plain version" (seed: u32) {
   within = List.filled_by(1 + rng.below(12), _ => rng.next())
   seed_row = rng.below(within.size)
   seeds = rng.next() & rng.next() & rng.next() & rng.next()
-  expect Set.of(cell_set.cells(flooded(within, seed_row, seeds)))
-    == plain_flood(within, seed_row, seeds)
+  expect Set.of(cells_of(flooded(within, seed_row, seeds))) == plain_flood(within, seed_row, seeds)
 }
 
 test "a flood follows one strand that winds down and up a tall board" {

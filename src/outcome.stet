@@ -13,15 +13,17 @@ pub data Outcome {
 }
 
 internal fn Outcome.new(bounces: [Point], thrown: Berry, take removal: Removal) -> Outcome {
-  claim result.landing == thrown.cell and result.effects.has(:stuck(thrown))
-  claim result.matched_count() == (old removal).matched.size
-  claim result.dropped_count() == (old removal).dropped.size
+  tested claim result.landing == thrown.cell and result.effects.has(:stuck(thrown))
+  tested claim result.matched_count() == (old removal).matched.size
+  tested claim result.dropped_count() == (old removal).dropped.size
 
   var matched = removal.matched, dropped = removal.dropped
   matched.sort_by_int(berry => grid.squared_spacing(thrown.cell, berry.cell))
   dropped.sort_by_int(berry => -berry.cell.row)
 
-  var effects = bounces.map(point => Effect.bounced(point))
+  var effects = List<Effect>()
+  effects.reserve(bounces.size + 1 + matched.size + dropped.size)
+  for point in bounces { effects.push(:bounced(point)) }
   effects.push(:stuck(thrown))
   for berry in matched { effects.push(:matched(berry)) }
   for berry in dropped { effects.push(:dropped(berry)) }

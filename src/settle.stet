@@ -13,13 +13,13 @@ pub data Removal { matched: List<Berry>, dropped: List<Berry> }
 
 pub fn settle(edit board: Board, thrown: Berry, match_size: MatchSize) -> Removal {
   require board.grid.has(thrown.cell) and not cell_set.has(board.occupied, thrown.cell)
-  claim cell_set.gains_only((old board).occupied, board.occupied, thrown.cell)
-  claim hangs_from_branch(board.occupied)
-  claim (old board).berry_count() + 1
+  tested claim cell_set.gains_only((old board).occupied, board.occupied, thrown.cell)
+  tested claim hangs_from_branch(board.occupied)
+  tested claim (old board).berry_count() + 1
     == board.berry_count() + result.matched.size + result.dropped.size
 
-  var same_color = board.with_color(thrown.color), group = cell_set.empty(board.grid.rows)
-  is_match = find_group(edit group[..same_color.size], edit same_color, thrown.cell) >= match_size
+  var same_color = board.with_color(thrown.color), group = copy same_color
+  is_match = find_group(edit group, edit same_color, thrown.cell) >= match_size
   board.set(thrown.cell, thrown.color)
   matched = if is_match { board.remove_all(group) } else { [] }
   spec unmatched = board.occupied
@@ -44,16 +44,17 @@ pub fn find_hanging(edit hanging: [Mask], occupied: [Mask]) {
 }
 
 fn drop_loose(edit board: Board) -> List<Berry> {
-  claim hangs_from_branch(board.occupied)
-  claim is_subset(board.occupied, (old board).occupied)
-  claim board.berry_count() + result.size == (old board).berry_count()
+  tested claim hangs_from_branch(board.occupied)
+  tested claim is_subset(board.occupied, (old board).occupied)
+  tested claim board.berry_count() + result.size == (old board).berry_count()
 
   // Nothing drops that touches the branch, or a berry that stays.
-  claim board.occupied[0] == (old board).occupied[0]
-  claim is_island(board.occupied, (old board).occupied)
+  tested claim board.occupied[0] == (old board).occupied[0]
+  tested claim is_island(board.occupied, (old board).occupied)
 
   var hanging = cell_set.empty(board.grid.rows)
   find_hanging(edit hanging, board.occupied)
+  if hanging == board.occupied { return [] }
   dropped = board.remove_all(hanging.map(mask => ~mask))
   prove board.occupied == hanging
   dropped
