@@ -1,7 +1,7 @@
 // The cells that the flights pass, worked out ahead of time. Masks then find the few berries that a
 // flight can touch, and only those are measured.
 import hint
-import ./angles { Angles }
+import ./angles { Angles, Index }
 import ./beam { Beam, Strip }
 import ./cell_set { Mask }
 import ./grid { Cell, Grid, Point, row_height }
@@ -83,15 +83,15 @@ pub fn Flights.new(grid: Grid, take angles: Angles, reach: Reach) -> Flights {
   }
 }
 
-pub inline fn Flights.ray(self, index: Int) -> Ray { @upward.turned_to(@angles.at(index)) }
+pub inline fn Flights.ray(self, index: Index) -> Ray { @upward.turned_to(@angles.at(index)) }
 
-pub simd fn Flights.landing(self, index: Int, occupied: [Mask]) -> Cell {
+pub simd fn Flights.landing(self, index: Index, occupied: [Mask]) -> Cell {
   @fly(index, @ray(index), occupied).landing
 }
 
 // Returns exactly what `fly_carefully` does. Its shortcuts only round differently where a result is
 // a close call, and then it hands over. `occupied` may leave out the empty rows at the bottom.
-pub inline fn Flights.fly(self, index: Int, ray: Ray, occupied: [Mask]) -> Arrival {
+pub inline fn Flights.fly(self, index: Index, ray: Ray, occupied: [Mask]) -> Arrival {
   (distance, place, clearance) = @first_touch(index, ray, occupied)
   quick = if distance <= ray.distance_to_branch() {
     @stop_at_berry(ray, distance, place)
@@ -106,7 +106,7 @@ pub inline fn Flights.fly(self, index: Int, ray: Ray, occupied: [Mask]) -> Arriv
 
 // Returns how far away the first berry is, or infinity, with its place, and how nearly any was
 // grazed.
-inline fn Flights.first_touch(self, index: Int, ray: Ray, occupied: [Mask]) -> (F64, Int, F64) {
+inline fn Flights.first_touch(self, index: Index, ray: Ray, occupied: [Mask]) -> (F64, Int, F64) {
   passed = @passed_by(index)[..occupied.size]
   laps_per_miss = @laps_per_diameter / ray.cos
   var nearest = F64.infinity(), place = 0, clearances = [1.0; 2]
@@ -187,7 +187,7 @@ inline fn greatest(a: F64, b: F64) -> F64 {
 }
 
 // Of two berries that are touched at once, the lower one counts, and then the left one.
-fn Flights.fly_carefully(self, index: Int, occupied: [Mask]) -> Arrival {
+fn Flights.fly_carefully(self, index: Index, occupied: [Mask]) -> Arrival {
   hint.no_inline()
   (ray, passed) = (@ray(index), @passed_by(index))
   var distance = F64.infinity(), touched: Cell? = none
@@ -218,7 +218,7 @@ fn Flights.fly_carefully(self, index: Int, occupied: [Mask]) -> Arrival {
   Arrival { distance, end: ray.point_at(distance), contact, landing }
 }
 
-inline fn Flights.passed_by(self, index: Int) -> [Mask] {
+inline fn Flights.passed_by(self, index: Index) -> [Mask] {
   @passed[(index >> @beam_shift) * @upward.grid.rows..]
 }
 

@@ -3,7 +3,7 @@
 // Neighboring angles that match the same berries form a window, even if they land in different
 // cells, since each of them leaves the same board. The search accounts for every angle, but flies
 // only a few. Shadows rule out most, and the spans that are left are tried from the widest down.
-import ./angles { Span }
+import ./angles { Index, Span }
 import ./board { Board, Color }
 import ./cell_set { Mask }
 import ./flight { Flights }
@@ -24,12 +24,24 @@ pub data Hint {
   dropped_count: Int,
 }
 
-// The index of a window's safest angle, its margin, and one of the cells that the window lands in.
-type Window { safest: Int, margin: Int, cell: Cell }
+// The index of a window's safest angle, and one of the cells that the window lands in. Most windows
+// win or lose on their margin alone, so the rest of a hint is only worked out when it's needed.
+type Window { safest: Index, cell: Cell, hint: Hint? = none }
 
-type Search { flights: read Flights, cluster: [Mask], matcher: Matcher, best: Window? = none }
+// A span that's still to be tried, and how far apart its outermost aims are.
+type Untried { span: Span, width: Int }
 
-pub fn best_hint(
+type Search {
+  flights: read Flights,
+  cluster: [Mask],
+  matcher: Matcher,
+  // No window that could be the best runs past an end of one of these.
+  untried: List<Untried> = [],
+  best: Window? = none,
+  best_margin: Index = 0,
+}
+
+pub simd fn best_hint(
   flights: Flights,
   shadows: Shadows,
   board: Board,
@@ -37,89 +49,105 @@ pub fn best_hint(
   match_size: MatchSize,
 ) -> Hint? {
   targets = Targets(board, color, match_size)
-  var spans = shadows.spans_toward(targets.cells, board.occupied, flights.angles)
+  spans = shadows.spans_toward(targets.cells, board.occupied)
   if spans.is_empty() { return none }
 
   var search = Search { flights, cluster: board.cluster(), matcher: Matcher(board, targets) }
-  while spans.find_max_by(span => span.last - span.first) is some(widest) {
-    span = spans.swap_remove(widest)
+  search.untried.reserve(spans.size + 4)
+  for span in spans { search.add(span) }
+  while search.take_widest() is some(span) {
     done = search.probe(span)
-    spans.push(Span { first: span.first, last: done.first - 1 })
-    spans.push(Span { first: done.last + 1, last: span.last })
-    spans.retain(other => search.has_room_for_best(other))
+    if done.first > span.first { search.add(Span { ..span, last: done.first - 1 }) }
+    if done.last < span.last { search.add(Span { ..span, first: done.last + 1 }) }
   }
 
   search.hint_for(try search.best)
 }
 
-// Flies the span's middle angle, and returns those around it that need no more thought. No window
-// that could be the best runs past either end of the span.
-fn Search.probe(edit self, span: Span) -> Span {
+inline fn Search.add(edit self, span: Span) {
+  width = @width_of(span)
+  if width >= 2 * @best_margin { @untried.push(Untried { span, width }) }
+}
+
+// Returns none once no span is wide enough to hold the best window.
+inline fn Search.take_widest(edit self) -> Span? {
+  widest = @untried.swap_remove(try @untried.find_max_by(untried => untried.width))
+  if widest.width >= 2 * @best_margin { widest.span } else { none }
+}
+
+inline fn Search.width_of(self, span: Span) -> Int {
+  @flights.angles.last_aim(span.last) - @flights.angles.first_aim(span.first)
+}
+
+// Flies the span's middle angle, and returns those around it that need no more thought.
+inline fn Search.probe(edit self, span: Span) -> Span {
   middle = Stop(@flights, (span.first + span.last) >> 1, @cluster)
   if not @matcher.select(middle.cell) {
     // What's left at each end can go untried, if it's too narrow to hold the best window.
-    width = 2 * (@best?.margin else 0)
     angles = @flights.angles
     return Span {
-      first: @walk(middle, -1, angles.nearest(angles.first_aim(span.first) + width)),
-      last: @walk(middle, 1, angles.nearest(angles.last_aim(span.last) - width)),
+      first: @walk(middle, -1, angles.nearest(angles.first_aim(span.first) + 2 * @best_margin)),
+      last: @walk(middle, 1, angles.nearest(angles.last_aim(span.last) - 2 * @best_margin)),
     }
   }
 
   first = @walk(middle, -1, span.first)
-  if not @has_room_for_best(Span { ..span, first }) { return Span { ..span, first } }
+  if @width_of(Span { ..span, first }) < 2 * @best_margin { return Span { ..span, first } }
   last = @walk(middle, 1, span.last)
   (safest, margin) = @flights.angles.safest(first, last)
-  @offer(Window { safest, margin, cell: middle.cell })
+  @offer(Window { safest, cell: middle.cell }, margin)
   Span { first, last }
 }
 
 // Turns the aim from arc to arc, until it reaches the limit or no longer matches what the selected
-// landing does. Returns the last angle that did.
-fn Search.walk(edit self, start: Stop, turn: Turn, limit: Int) -> Int {
-  // Every angle up to `inner` is alike. `outer` has been flown, but not those on the way to it.
-  var inner = start, outer: Stop? = none
+// landing does. Returns the last angle that did. The estimates only choose which flights to try, so
+// a poor one costs time but can't change the answer.
+simd fn Search.walk(edit self, start: Stop, turn: Turn, limit: Index) -> Index {
+  var inner = start
   while (limit - inner.index) * turn > 0 {
-    next = Stop(@flights, inner.next_to_try(@flights, turn, outer, limit), @cluster)
-    if @joins(inner, next) {
-      inner = next
-      if outer is some(beyond) and @joins(inner, beyond) { (inner, outer) = (beyond, none) }
-    } else {
-      outer = next
+    var edge = inner.arc_end(@flights, turn)
+    steps = ((edge - inner.index) * turn + 1).clamp(1, (limit - inner.index) * turn)
+    var outer = Stop(@flights, inner.index + turn * steps, @cluster)
+
+    // Narrow the gap until nothing can hide in it.
+    while not inner.meets(outer) or not @matcher.is_alike(outer.cell) {
+      gap = (outer.index - inner.index) * turn
+      if gap == 1 { return inner.index }
+      if inner.index != edge and outer.hides(inner) { edge = outer.near_edge(@flights, turn) }
+
+      to_edge = (edge - inner.index) * turn
+      to_next = if -1 <= to_edge <= gap { to_edge.clamp(1, gap - 1) } else { gap >> 1 }
+      next = Stop(@flights, inner.index + turn * to_next, @cluster)
+      if inner.meets(next) and @matcher.is_alike(next.cell) { inner = next } else { outer = next }
     }
 
-    if outer?.index == inner.index + turn { break }
+    inner = outer
   }
 
   inner.index
 }
 
-// Says whether every angle from `inner` to `outer` is sure to be alike.
-inline fn Search.joins(edit self, inner: Stop, outer: Stop) -> Bool {
-  inner.meets(outer) and @matcher.is_alike(outer.cell)
-}
-
-inline fn Search.has_room_for_best(self, span: Span) -> Bool {
-  span.first <= span.last
-    and @flights.angles.last_aim(span.last) - @flights.angles.first_aim(span.first)
-      >= 2 * (@best?.margin else 0)
-}
-
-// Most windows win or lose on their margin alone, and so need no flood from the branch.
-fn Search.offer(edit self, window: Window) {
-  if @best is some(best) {
-    if window.margin < best.margin { return }
-    if window.margin == best.margin and rank(@hint_for(window)) < rank(@hint_for(best)) { return }
+fn Search.offer(edit self, window: Window, margin: Index) {
+  if margin < @best_margin { return }
+  if margin == @best_margin and @best is some(best) {
+    (held, offered) = (@hint_for(best), @hint_for(window))
+    @best = if rank(offered) > rank(held) {
+      Window { ..window, hint: offered }
+    } else {
+      Window { ..best, hint: held }
+    }
+  } else {
+    (@best, @best_margin) = (window, margin)
   }
-
-  @best = window
 }
 
+// The window has to have the best margin.
 fn Search.hint_for(edit self, window: Window) -> Hint {
+  if window.hint is some(known) { return known }
   _ = @matcher.select(window.cell)
   Hint {
     angle: @flights.angles.at(window.safest),
-    margin: window.margin,
+    margin: @best_margin,
     landing: @flights.landing(window.safest, @cluster),
     matched_count: @matcher.matched_count(),
     dropped_count: @matcher.dropped_count(),

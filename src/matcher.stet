@@ -15,7 +15,7 @@ pub type Targets {
 }
 
 // To make three, a berry has to touch two of its color, or one that has a partner.
-pub fn Targets.new(board: Board, color: Color, match_size: MatchSize) -> Targets {
+pub inline fn Targets.new(board: Board, color: Color, match_size: MatchSize) -> Targets {
   same_color = board.with_color(color)
   needs_no_partner = if match_size == 2 { u64.max_value() } else { 0 }
   var cells = cell_set.empty(same_color.size), above: Mask = 0, paired_above: Mask = 0

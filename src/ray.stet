@@ -124,31 +124,7 @@ pub fn Ray.nearest_side(self, cell: Cell, distance: F64) -> Side {
   nearest
 }
 
-// One of a cell's mirror images, by how many half cells it is to the right of the launcher.
-pub data Image { row: Int, halves: Int }
-
-// An image counts as being beside itself.
-pub inline fn Image.is_beside(self, other: Image) -> Bool {
-  ((@row - other.row).abs() <= 1) & ((@halves - other.halves).abs() <= 2)
-}
-
-// Returns the cell's image in the copy of the board that the berry is in at this distance.
-pub inline fn Ray.image_of(self, cell: Cell, distance: F64) -> Image {
-  copies = (@sign * @bounces_at(distance)).to_int() else panic("a flight is finite")
-  halves = cell.halves() - (@grid.columns - 1)
-  Image {
-    row: cell.row,
-    halves: 2 * copies * (@grid.columns - 1) + (1 - 2 * (copies & 1)) * halves,
-  }
-}
-
-// Returns where an image is from the launcher, with y along the ray and x to the right of it.
-pub inline fn Ray.view_of(self, image: Image) -> Point {
-  (right, up, sin) = (0.5 * F64(image.halves), @height_of(image.row), @sign * @sin)
-  Point { x: right * @cos - up * sin, y: right * sin + up * @cos }
-}
-
-inline fn Ray.bounces_at(self, distance: F64) -> F64 { (distance * @sin / @span + 0.5).floor() }
+pub inline fn Ray.bounces_at(self, distance: F64) -> F64 { (distance * @sin / @span + 0.5).floor() }
 
 pub inline fn Ray.height_of(self, row: Int) -> F64 { @start.y - Cell { row, column: 0 }.center().y }
 

@@ -1,7 +1,7 @@
 // The flight masks turned around: for each cell, the beams that pass it. A few word-wide operations
 // then rule out most of the angles that can't land in a set of cells.
 import masks
-import ./angles { Angles, Span }
+import ./angles { Angles, Index, Span }
 import ./beam { Beam, Strip }
 import ./cell_set { Mask }
 import ./flood { across, fill_runs }
@@ -21,11 +21,22 @@ type BeamSet = [u64; words]
 type Shadow { crossing: BeamSet, stopped: BeamSet }
 
 // The beams go to the right, from straight up to the widest angle. Those to the left mirror them.
-pub type Shadows { grid: Grid, widest: Angle, cells: List<Shadow> }
+pub type Shadows {
+  grid: Grid,
+  angle_count: Index,
+  cells: List<Shadow> = [],
+  // For each beam's inner edge on each side, how many of the angles are to its left.
+  edges: List<[u16; 2]> = [],
+}
 
 pub fn Shadows.new(grid: Grid, angles: Angles, reach: Reach) -> Shadows {
-  widest = max(-angles.at(0), angles.at(angles.size - 1))
-  if angles.size < least_angles { return Shadows { grid, widest, cells: [] } }
+  if angles.size < least_angles { return Shadows { grid, angle_count: angles.size } }
+
+  widest = max(-angles.first, angles.last)
+  edges = List.filled_by(beam_count + 1, index => {
+    angle = first_angle(index, widest)
+    [u16(angles.count_up_to(-angle)), u16(angles.count_up_to(angle - 1))]
+  })
 
   beams = List.filled_by(
     beam_count,
@@ -35,32 +46,19 @@ pub fn Shadows.new(grid: Grid, angles: Angles, reach: Reach) -> Shadows {
     List.filled(grid.rows * grid.columns, Shadow { crossing: [0; words], stopped: [0; words] })
   cast(grid, beams.map(it => it.crossed()), (cell, set) => { cells[cell].crossing = set })
   cast(grid, beams.map(it => it.stopped_by(reach)), (cell, set) => { cells[cell].stopped = set })
-  Shadows { grid, widest, cells }
+  Shadows { grid, angle_count: angles.size, cells, edges }
 }
 
 // Returns spans that hold every angle that lands in one of the targets. No two are adjacent.
-pub fn Shadows.spans_toward(self, targets: [Mask], occupied: [Mask], angles: Angles) -> List<Span> {
-  if @cells.is_empty() { return [Span { first: 0, last: angles.size - 1 }] }
+pub fn Shadows.spans_toward(self, targets: [Mask], occupied: [Mask]) -> List<Span> {
+  if @cells.is_empty() { return [Span { first: 0, last: @angle_count - 1 }] }
 
   [left, right] = @beams_toward(targets, occupied)
   var spans = List<Span>()
-  each_run(left, (first, end) => {
-    add(
-      edit spans,
-      angles.count_up_to(-first_angle(end, @widest)),
-      angles.count_up_to(-first_angle(first, @widest)),
-    )
-  })
-
+  spans.reserve(16)
+  each_run(left, (inner, outer) => add(edit spans, @edges[outer][0], @edges[inner][0]))
   spans.reverse()
-  each_run(right, (first, end) => {
-    add(
-      edit spans,
-      angles.count_up_to(first_angle(first, @widest) - 1),
-      angles.count_up_to(first_angle(end, @widest) - 1),
-    )
-  })
-
+  each_run(right, (inner, outer) => add(edit spans, @edges[inner][1], @edges[outer][1]))
   spans
 }
 

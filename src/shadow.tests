@@ -15,7 +15,7 @@ test "no angle is ruled out of the cell that it lands in" (seed: u32, reach: Rea
     landing = flights.landing(index, occupied)
     var targets = cell_set.empty(depth + 1)
     targets[landing.row] = cell_set.bit(landing.column)
-    spans = shadows.spans_toward(targets, occupied, angles)
+    spans = shadows.spans_toward(targets, occupied)
     expect spans.any(span => span.first <= index <= span.last)
     for next in 1..spans.size { expect spans[next].first > spans[next - 1].last + 1 }
   }
