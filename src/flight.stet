@@ -5,7 +5,7 @@ import ./angles { Angles, Index }
 import ./beam { Beam, Strip }
 import ./cell_set { Mask }
 import ./grid { Cell, Grid, Point, row_height }
-import ./ray { Ray, Reach, tie_tolerance }
+import ./ray { Ray, Reach, branch_cell, nearest_neighbor }
 
 // With more flights than this, neighbors share their masks.
 const most_beams = 128
@@ -23,6 +23,7 @@ const dividers_y = [0.0, row_height, row_height, 0.0]
 
 // A place is a cell's row times this, plus its halves.
 const places_per_row = 128
+const branch = -places_per_row
 
 // The way to the neighbor's place, by which side of each divider it's on.
 const steps: [i16; 8] = [-129, -127, -2, 0, 0, 2, 127, 129]
@@ -34,9 +35,9 @@ pub type Flights {
   // A lap takes a berry to both walls and back.
   laps_per_diameter: F64,
   rows: List<Row>,
-  // There's one for each half cell as a throw to the right sees it, and then as one to the left
-  // does.
-  columns: List<Column>,
+  // A cell has two mirror images in each lap. For each half cell, this has how far sideways the
+  // first two are for a throw to the right, and then for one to the left.
+  images: List<[F64; 2]>,
   beam_shift: Int where 0 <= it < 16,
   // For each beam, the set of cells that its flights pass within reach of.
   passed: List<Mask>,
@@ -44,12 +45,8 @@ pub type Flights {
 
 type Row { y: F64, height: F64 }
 
-// A column has two mirror images in each lap. These are the first two, in diameters and in laps.
-type Column { sideways: [F64; 2], laps: [F64; 2] }
-
-// How far a berry flies, where it stops, what it touches, and where it sticks. The branch is in row
-// -1. The landing is just below the board if the last row is in the way.
-pub data Arrival { distance: F64, end: Point, contact: Cell, landing: Cell }
+// How far a berry flies, and what it touches.
+pub type Contact { pub readonly distance: F64, place: Int }
 
 pub fn Flights.new(grid: Grid, take angles: Angles, reach: Reach) -> Flights {
   beam_shift = u64((angles.size - 1) / most_beams).bit_width()
@@ -65,10 +62,9 @@ pub fn Flights.new(grid: Grid, take angles: Angles, reach: Reach) -> Flights {
     height: upward.height_of(row),
   })
 
-  columns = List.filled_by(2 * (2 * grid.columns - 1), index => {
+  images = List.filled_by(2 * (2 * grid.columns - 1), index => {
     direct = (if index % 2 == 0 { 0.5 } else { -0.5 }) * (F64(index / 2) - upward.span)
-    sideways = [direct, upward.span - direct]
-    Column { sideways, laps: [sideways[0] * laps_per_diameter, sideways[1] * laps_per_diameter] }
+    [direct, upward.span - direct]
   })
 
   Flights {
@@ -77,7 +73,7 @@ pub fn Flights.new(grid: Grid, take angles: Angles, reach: Reach) -> Flights {
     upward,
     laps_per_diameter,
     rows,
-    columns,
+    images,
     beam_shift,
     passed: cells_in(grid, strips),
   }
@@ -85,48 +81,41 @@ pub fn Flights.new(grid: Grid, take angles: Angles, reach: Reach) -> Flights {
 
 pub inline fn Flights.ray(self, index: Index) -> Ray { @upward.turned_to(@angles.at(index)) }
 
+// Returns where the berry sticks. That's just below the board if the last row is in its way.
 pub simd fn Flights.landing(self, index: Index, occupied: [Mask]) -> Cell {
-  @fly(index, @ray(index), occupied).landing
+  ray = @ray(index)
+  contact = @first_contact(index, ray, occupied)
+  @landing_at(contact, ray.point_at(contact.distance))
 }
 
-// Returns exactly what `fly_carefully` does. Its shortcuts only round differently where a result is
-// a close call, and then it hands over. `occupied` may leave out the empty rows at the bottom.
-pub inline fn Flights.fly(self, index: Index, ray: Ray, occupied: [Mask]) -> Arrival {
-  (distance, place, clearance) = @first_touch(index, ray, occupied)
-  quick = if distance <= ray.distance_to_branch() {
-    @stop_at_berry(ray, distance, place)
-  } else {
-    @stop_at_branch(ray)
-  }
-
-  if quick is some(arrival) and clearance > close_call { return arrival }
-  hint.cold_path()
-  @fly_carefully(index, occupied)
-}
-
-// Returns how far away the first berry is, or infinity, with its place, and how nearly any was
-// grazed.
-inline fn Flights.first_touch(self, index: Index, ray: Ray, occupied: [Mask]) -> (F64, Int, F64) {
+// Returns exactly what `careful_contact` does. It only rounds differently where a berry is grazed,
+// and then it hands over. `occupied` may leave out the empty rows at the bottom.
+pub inline fn Flights.first_contact(self, index: Index, ray: Ray, occupied: [Mask]) -> Contact {
   passed = @passed_by(index)[..occupied.size]
-  laps_per_miss = @laps_per_diameter / ray.cos
   var nearest = F64.infinity(), place = 0, clearances = [1.0; 2]
   for row in reverse 0..occupied.size {
     var berries = passed[row] & occupied[row]
     if berries == 0 { continue }
 
     height = @rows[row].height
-    near_edge = (height * ray.sin - (@reach + 0.25 * close_call)) * laps_per_miss
+    is_first_lap = height * ray.sin + (@reach + close_call) < 1.5 * ray.span * ray.cos
     while berries != 0 {
       halves = 2 * berries.trailing_zeros() + (row & 1)
-      column = @columns[2 * halves + Int(ray.angle < 0)]
+      var images = copy @images[2 * halves + Int(ray.angle < 0)]
+      if not is_first_lap {
+        near_edge =
+          (height * ray.sin - (@reach + 0.25 * close_call)) * (@laps_per_diameter / ray.cos)
+        for k in 0..2 {
+          images[k] += 2.0 * ray.span * (near_edge - images[k] * @laps_per_diameter).ceil()
+        }
+      }
 
       // An image that's out of reach gets NaN, which `least` passes over.
       var distances = [0.0; 2]
       for k in 0..2 {
-        sideways = column.sideways[k] + 2.0 * ray.span * (near_edge - column.laps[k]).ceil()
-        miss = sideways * ray.cos - height * ray.sin
+        miss = images[k] * ray.cos - height * ray.sin
         overlap = @reach * @reach - miss * miss
-        distances[k] = sideways * ray.sin + height * ray.cos - overlap.sqrt()
+        distances[k] = images[k] * ray.sin + height * ray.cos - overlap.sqrt()
         clearances[k] = least(overlap.abs(), clearances[k])
       }
 
@@ -140,14 +129,46 @@ inline fn Flights.first_touch(self, index: Index, ray: Ray, occupied: [Mask]) ->
     if nearest * ray.cos < height + (row_height - close_call - @reach) { break }
   }
 
-  (nearest, place, least(clearances[0], clearances[1]))
+  if least(clearances[0], clearances[1]) < close_call {
+    hint.cold_path()
+    return @careful_contact(index, occupied)
+  }
+
+  if nearest * ray.cos < ray.start.y - (0.5 + close_call) {
+    return Contact { distance: nearest, place }
+  }
+
+  hint.cold_path()
+  if nearest <= ray.distance_to_branch() { return Contact { distance: nearest, place } }
+  Contact { distance: ray.distance_to_branch(), place: branch }
 }
 
-inline fn Flights.stop_at_berry(self, ray: Ray, distance: F64, place: Int) -> Arrival? {
-  end = try @point_at(ray, distance)
-  contact = cell_at(place)
-  across = end.x - 0.5 * F64((place & (places_per_row - 1)) + 1)
-  down = end.y - @rows[contact.row].y
+// Of two berries that are touched at once, the lower one counts, and then the left one.
+fn Flights.careful_contact(self, index: Index, occupied: [Mask]) -> Contact {
+  hint.no_inline()
+  (ray, passed) = (@ray(index), @passed_by(index))
+  var nearest = F64.infinity(), place = branch
+  for row, mask in reverse occupied {
+    if nearest * ray.cos < ray.height_of(row) - @reach - close_call { break }
+    var berries = passed[row] & mask
+    while berries != 0 {
+      cell = Cell { row, column: berries.trailing_zeros() }
+      if ray.distance_to(cell, @reach) is some(distance) and distance < nearest {
+        (nearest, place) = (distance, places_per_row * row + cell.halves())
+      }
+
+      berries &= berries - 1
+    }
+  }
+
+  Contact { distance: min(nearest, ray.distance_to_branch()), place }
+}
+
+// Returns the cell that's nearest to `end`, which is where the contact stopped the berry.
+pub inline fn Flights.landing_at(self, contact: Contact, end: Point) -> Cell {
+  if contact.place == branch { return branch_cell(end) }
+  across = end.x - 0.5 * F64((contact.place & (places_per_row - 1)) + 1)
+  down = end.y - @rows[contact.cell().row].y
   var beyond: u32 = 0, nearly_beyond: u32 = 0
   for k in 0..4 {
     gap = dividers_x[k] * across + dividers_y[k] * down
@@ -155,67 +176,19 @@ inline fn Flights.stop_at_berry(self, ray: Ray, distance: F64, place: Int) -> Ar
     nearly_beyond |= if gap > -close_call { u32(1) << k } else { 0 }
   }
 
-  if beyond != nearly_beyond { return none }
-  Arrival { distance, end, contact, landing: cell_at(place + steps[beyond & 7]) }
+  if beyond == nearly_beyond { return cell_at(contact.place + steps[beyond & 7]) }
+  hint.cold_path()
+  nearest_neighbor(@upward.grid, contact.cell(), end)
 }
 
-inline fn Flights.stop_at_branch(self, ray: Ray) -> Arrival? {
-  distance = ray.distance_to_branch()
-  end = try @point_at(ray, distance)
-  column = (end.x - tie_tolerance).to_int() else panic("a ray stays between the walls")
-  Arrival { distance, end, contact: Cell { row: -1, column }, landing: Cell { row: 0, column } }
-}
-
-// Returns the ray's own `point_at` without dividing, or none if that's very near a wall.
-inline fn Flights.point_at(self, ray: Ray, distance: F64) -> Point? {
-  laps = (distance * (ray.sin * @laps_per_diameter)).round_half_even()
-  sideways = distance * ray.sin - 2.0 * ray.span * laps
-  if (sideways.abs() - 0.5 * ray.span).abs() < close_call { return none }
-  folded = greatest(least(sideways, ray.span - sideways), -ray.span - sideways)
-  Point { x: ray.start.x + ray.sign * folded, y: ray.start.y - distance * ray.cos }
-}
+// The branch is in row -1.
+pub inline fn Contact.cell(self) -> Cell { cell_at(@place) }
 
 inline fn cell_at(place: Int) -> Cell { Cell { row: place >> 7, column: (place >> 1) & 63 } }
 
-// These are one instruction each, since unlike `min` and `max` they return `b` if `a` is NaN.
+// This is one instruction, since unlike `min` it returns `b` if `a` is NaN.
 inline fn least(a: F64, b: F64) -> F64 {
   if a < b { a } else { b }
-}
-
-inline fn greatest(a: F64, b: F64) -> F64 {
-  if a > b { a } else { b }
-}
-
-// Of two berries that are touched at once, the lower one counts, and then the left one.
-fn Flights.fly_carefully(self, index: Index, occupied: [Mask]) -> Arrival {
-  hint.no_inline()
-  (ray, passed) = (@ray(index), @passed_by(index))
-  var distance = F64.infinity(), touched: Cell? = none
-  for row, mask in reverse occupied {
-    if distance * ray.cos < ray.height_of(row) - @reach - close_call { break }
-    var berries = passed[row] & mask
-    while berries != 0 {
-      cell = Cell { row, column: berries.trailing_zeros() }
-      if ray.distance_to(cell, @reach) is some(to_cell) and to_cell < distance {
-        (distance, touched) = (to_cell, cell)
-      }
-
-      berries &= berries - 1
-    }
-  }
-
-  contact = touched else {
-    (to_branch, landing) = (ray.distance_to_branch(), ray.branch_cell())
-    return Arrival {
-      distance: to_branch,
-      end: ray.point_at(to_branch),
-      contact: Cell { ..landing, row: -1 },
-      landing,
-    }
-  }
-
-  landing = grid.neighbor(contact, ray.nearest_side(contact, distance))
-  Arrival { distance, end: ray.point_at(distance), contact, landing }
 }
 
 inline fn Flights.passed_by(self, index: Index) -> [Mask] {

@@ -1,15 +1,13 @@
 import random
 import ./ray { Angle }
 
-type Contact { distance: F64, cell: Cell }
-
 fn contacts_in_order(field: Grid, ray: Ray, reach: Reach) -> List<Contact> {
   var contacts = List<Contact>()
   for row in reverse 0..field.rows {
     for column in 0..field.columns_in(row) {
       cell = Cell { row, column }
       if ray.distance_to(cell, reach) is some(distance) {
-        contacts.push(Contact { distance, cell })
+        contacts.push(Contact { distance, place: places_per_row * row + cell.halves() })
       }
     }
   }
@@ -22,12 +20,12 @@ fn lands_only_where_it_passed(field: Grid, angle: Angle, reach: Reach) -> Bool {
   ray = Ray(field, angle)
   var passed = cell_set.empty(field.rows)
   for contact in contacts_in_order(field, ray, reach) {
-    landing = grid.neighbor(contact.cell, ray.nearest_side(contact.cell, contact.distance))
+    landing = nearest_neighbor(field, contact.cell(), ray.point_at(contact.distance))
     if landing.row != field.rows and not cell_set.has(passed, landing) { return false }
-    passed[contact.cell.row] |= cell_set.bit(contact.cell.column)
+    passed[contact.cell().row] |= cell_set.bit(contact.cell().column)
   }
 
-  cell_set.has(passed, ray.branch_cell())
+  cell_set.has(passed, branch_cell(ray.point_at(ray.distance_to_branch())))
 }
 
 test "no board could make a berry land on another" (
@@ -60,9 +58,9 @@ test "the masks find the same contact as a search of them all" (angle: Angle, se
       rng.next() & rng.next() & rng.next() & (cell_set.bit(field.columns_in(row)) - 1)
     })
 
-    Arrival { distance, contact: cell, .. } = flights.fly(0, flights.ray(0), occupied)
-    found: Contact? = if cell.row < 0 { none } else { Contact { distance, cell } }
-    expect found == contacts.first_where(contact => cell_set.has(occupied, contact.cell))
+    first = flights.first_contact(0, flights.ray(0), occupied)
+    found: Contact? = if first.place == branch { none } else { first }
+    expect found == contacts.first_where(contact => cell_set.has(occupied, contact.cell()))
   }
 }
 
@@ -72,11 +70,15 @@ test "the shortcuts change nothing, whichever berry is in the way" (angle: Angle
   for index in 0..flights.angles.size {
     ray = flights.ray(index)
     var occupied = cell_set.empty(field.rows)
-    expect flights.fly(index, ray, occupied) == flights.fly_carefully(index, occupied)
+    expect flights.first_contact(index, ray, occupied) == flights.careful_contact(index, occupied)
     for contact in reverse contacts_in_order(field, ray, reach) {
-      occupied[contact.cell.row] |= cell_set.bit(contact.cell.column)
-      arrival = flights.fly(index, ray, occupied)
-      expect arrival == flights.fly_carefully(index, occupied) and arrival.contact == contact.cell
+      occupied[contact.cell().row] |= cell_set.bit(contact.cell().column)
+      expect flights.first_contact(index, ray, occupied) == contact
+      expect flights.careful_contact(index, occupied) == contact
+
+      (_, end) = ray.path(contact.distance)
+      expect end == ray.point_at(contact.distance)
+      expect flights.landing_at(contact, end) == nearest_neighbor(field, contact.cell(), end)
     }
   }
 }

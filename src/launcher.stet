@@ -64,12 +64,9 @@ pub simd fn Launcher.preview(self, board: Board, aim: Int) -> Preview {
 
   index = @flights.angles.nearest(aim)
   ray = @flights.ray(index)
-  arrival = @flights.fly(index, ray, board.cluster())
-  Preview {
-    angle: ray.angle,
-    path: ray.path(arrival.distance, arrival.end),
-    landing: @on_board(arrival.landing),
-  }
+  contact = @flights.first_contact(index, ray, board.cluster())
+  (path, end) = ray.path(contact.distance)
+  Preview { angle: ray.angle, path, landing: @on_board(@flights.landing_at(contact, end)) }
 }
 
 // Throws a berry, and removes what it matches and whatever no longer hangs from the branch.

@@ -3,10 +3,11 @@
 // A ray that bounces between two walls is a straight line through mirror images of the board, laid
 // side by side. So nothing here steps along the ray, and a low throw that bounces thousands of
 // times costs no more to trace than a straight one.
+import hint
 import ./grid { Cell, Grid, Point, Side }
 
 // Lengths that are closer than this count as equal, so that rounding doesn't decide a tie.
-pub const tie_tolerance = 1e-9
+const tie_tolerance = 1e-9
 
 // Hundredths of a degree from straight up, so 30_00 is 30 degrees to the right, and -30_00 is 30 to
 // the left. A level throw would never arrive.
@@ -67,7 +68,7 @@ pub inline fn Ray.point_at(self, distance: F64) -> Point {
 // Returns where the berry's center is at the start, at each bounce before this distance, and then
 // `end`. A bounce is exactly where `point_at` puts it, on whichever side of the wall it's rounded
 // to.
-pub inline fn Ray.path(self, distance: F64, end: Point) -> List<Point> {
+pub inline fn Ray.path(self, distance: F64) -> (List<Point>, Point) {
   var points = List<Point>(), bounces = 0.0, heading = @sign, wall = 0.5 * @span
   points.reserve(8)
   points.push(@start)
@@ -81,8 +82,18 @@ pub inline fn Ray.path(self, distance: F64, end: Point) -> List<Point> {
     (heading, wall) = (-heading, wall + @span)
   }
 
+  var end = Point {
+    x: @start.x + heading * (distance * @sin - bounces * @span),
+    y: @start.y - distance * @cos,
+  }
+
+  if distance * @sin > wall * (1.0 - tie_tolerance) {
+    hint.cold_path()
+    end = @point_at(distance)
+  }
+
   points.push(end)
-  points
+  (points, end)
 }
 
 pub inline fn Ray.distance_to_branch(self) -> F64 { (@start.y - 0.5) / @cos }
@@ -97,31 +108,6 @@ pub fn Ray.distance_to(self, cell: Cell, reach: Reach) -> F64? {
     @distance_to_images(@span - sideways, height, reach),
   )
   if distance <= @distance_to_branch() { distance } else { none }
-}
-
-// Returns where the berry sticks if it reaches the branch. A tie goes to the left.
-pub fn Ray.branch_cell(self) -> Cell {
-  x = @point_at(@distance_to_branch()).x - tie_tolerance
-  column = x.floor().to_int() else panic("a ray stays between the walls")
-  Cell { row: 0, column }
-}
-
-// Returns which neighbor of a cell is nearest to the berry at this distance. A tie goes to the
-// left.
-pub fn Ray.nearest_side(self, cell: Cell, distance: F64) -> Side {
-  point = @point_at(distance)
-  var nearest = Side.lower_left, least = F64.infinity()
-  for side in Side.all {
-    other = grid.neighbor(cell, side)
-    gap = point.squared_distance(other.center())
-    if gap < least - tie_tolerance
-        and other.row >= 0
-        and 0 <= other.column < @grid.columns_in(other.row) {
-      (nearest, least) = (side, gap)
-    }
-  }
-
-  nearest
 }
 
 pub inline fn Ray.bounces_at(self, distance: F64) -> F64 { (distance * @sin / @span + 0.5).floor() }
@@ -145,4 +131,27 @@ inline fn Ray.distance_to_images(self, sideways: F64, height: F64, reach: F64) -
 
   // Rounding can put a grazed image just out of reach. It has to count, or it would hide the next.
   first * @sin + height * @cos - max(reach * reach - miss * miss, 0.0).sqrt()
+}
+
+// Returns where a berry sticks if it reaches the branch at this point. A tie goes to the left.
+pub inline fn branch_cell(point: Point) -> Cell {
+  column = (point.x - tie_tolerance).to_int() else panic("a ray stays between the walls")
+  Cell { row: 0, column }
+}
+
+// Returns the neighbor of a cell that's nearest to a point. A tie goes to the left.
+pub fn nearest_neighbor(field: Grid, cell: Cell, point: Point) -> Cell {
+  hint.no_inline()
+  var nearest = cell, least = F64.infinity()
+  for side in Side.all {
+    other = grid.neighbor(cell, side)
+    gap = point.squared_distance(other.center())
+    if gap < least - tie_tolerance
+        and other.row >= 0
+        and 0 <= other.column < field.columns_in(other.row) {
+      (nearest, least) = (other, gap)
+    }
+  }
+
+  nearest
 }

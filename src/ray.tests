@@ -4,8 +4,7 @@ fn is_near(a: Point, b: Point) -> Bool { a.squared_distance(b) < 1e-18 }
 
 test "a berry bounces when its edge meets a wall" {
   ray = Ray(field, 45_00)
-  distance = ray.distance_to_branch()
-  path = ray.path(distance, ray.point_at(distance))
+  (path, _) = ray.path(ray.distance_to_branch())
   bounces = path[1..path.size - 1]
   expect bounces.size == 2
   expect is_near(bounces[0], Point { x: 4.5, y: ray.start.y - 2.0 })
@@ -13,11 +12,14 @@ test "a berry bounces when its edge meets a wall" {
 }
 
 test "a straight throw between two cells takes the left one" {
-  expect Ray(Grid { columns: 4, rows: 3 }, 0).branch_cell() == Cell { row: 0, column: 1 }
+  between = Ray(Grid { columns: 4, rows: 3 }, 0)
+  expect branch_cell(between.point_at(between.distance_to_branch())) == Cell { row: 0, column: 1 }
 
   ray = Ray(field, 0)
   overhead = Cell { row: 0, column: 2 }
-  expect ray.distance_to(overhead, 0.8).map(it => ray.nearest_side(overhead, it)) == :lower_left
+  expect ray.distance_to(overhead, 0.8)
+      .map(it => nearest_neighbor(field, overhead, ray.point_at(it)))
+    == grid.neighbor(overhead, :lower_left)
 }
 
 test "passing at exactly the reach isn't a touch" {

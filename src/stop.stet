@@ -29,17 +29,18 @@ pub type Turn = Int where -1 <= it <= 1 and it != 0
 
 pub simd fn Stop.new(flights: Flights, index: Index, occupied: [Mask]) -> Stop {
   ray = flights.ray(index)
-  arrival = flights.fly(index, ray, occupied)
-  copies = (ray.sign * ray.bounces_at(arrival.distance)).to_int(-(1 << 45), 1 << 45)
+  touch = flights.first_contact(index, ray, occupied)
+  cell = flights.landing_at(touch, ray.point_at(touch.distance))
+  copies = (ray.sign * ray.bounces_at(touch.distance)).to_int(-(1 << 45), 1 << 45)
     else panic("a grid has fewer than 2^32 rows")
-  landing = Image(ray, copies, arrival.landing)
-  contact = if arrival.contact.row < 0 {
+  landing = Image(ray, copies, cell)
+  contact = if touch.cell().row < 0 {
     Image { ..landing, row: -1 }
   } else {
-    Image(ray, copies, arrival.contact)
+    Image(ray, copies, touch.cell())
   }
 
-  Stop { index, cell: arrival.landing, distance: arrival.distance, landing, contact }
+  Stop { index, cell, distance: touch.distance, landing, contact }
 }
 
 // Says whether every flight between two stops has to land where one of them does. That holds if
