@@ -14,7 +14,7 @@ const most_beams = 128
 const first_columns = List.filled_by(65, count => u64((i128(1) << count) - 1))
 
 // This is far more than rounding can move a length, even on the tallest grid.
-const close_call = 1e-4
+pub const close_call = 1e-4
 
 // Three lines through a cell's corners divide its six neighbors. These point across them, and one
 // is repeated to fill a vector.

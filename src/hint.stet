@@ -105,15 +105,21 @@ inline fn Search.probe(edit self, span: Span) -> Span {
 simd fn Search.walk(edit self, start: Stop, turn: Turn, limit: Index) -> Index {
   var inner = start
   while (limit - inner.index) * turn > 0 {
-    var edge = inner.arc_end(@flights, turn)
+    end = inner.arc_end(@flights, turn)
+    var edge = inner.last_before(@flights, turn, end)
     steps = ((edge - inner.index) * turn + 1).clamp(1, (limit - inner.index) * turn)
     var outer = Stop(@flights, inner.index + turn * steps, @cluster)
+    if inner.ends_at(@flights, turn, end, outer) and not @matcher.is_alike(outer.cell) {
+      return outer.index - turn
+    }
 
     // Narrow the gap until nothing can hide in it.
     while not inner.meets(outer) or not @matcher.is_alike(outer.cell) {
       gap = (outer.index - inner.index) * turn
       if gap == 1 { return inner.index }
-      if inner.index != edge and outer.hides(inner) { edge = outer.near_edge(@flights, turn) }
+      if inner.index != edge and outer.hides(inner) {
+        edge = outer.last_before(@flights, turn, outer.near_edge(@flights, turn))
+      }
 
       to_edge = (edge - inner.index) * turn
       to_next = if -1 <= to_edge <= gap { to_edge.clamp(1, gap - 1) } else { gap >> 1 }

@@ -51,6 +51,8 @@ pub type Matcher {
   targets: Targets,
   is_match: Bool = false,
   group: List<Mask>,
+  // Its berries are known to be connected without the one that's thrown.
+  is_in_one_piece: Bool = false,
   // Low angles keep coming back to a few cells, so those that match `group` are remembered.
   alike: List<Mask>,
   scratch: List<Mask>,
@@ -73,6 +75,8 @@ pub fn Matcher.select(edit self, landing: Cell) -> Bool {
   if not @is_match and @try_landing(landing) {
     @is_match = true
     swap(edit @group, edit @scratch)
+    around = ring(@group, landing)
+    @is_in_one_piece = (around & ~((around << 1) | (around >> 5))).count_ones() <= 1
     @alike.fill(0)
     @alike[landing.row] = cell_set.bit(landing.column)
   }
@@ -83,8 +87,19 @@ pub fn Matcher.select(edit self, landing: Cell) -> Bool {
 // Says whether a landing matches the same berries as the selected one, which may be none.
 pub inline fn Matcher.is_alike(edit self, landing: Cell) -> Bool {
   if cell_set.has(@alike, landing) { return @is_match }
-  if not @try_landing(landing) { return not @is_match }
-  if @scratch != @group { return false }
+  if not cell_set.has(@targets.cells, landing) { return not @is_match }
+  @compare(landing)
+}
+
+// The landing's neighbors usually decide this without a flood.
+simd fn Matcher.compare(edit self, landing: Cell) -> Bool {
+  may_be_same = ring(@group, landing) == ring(@targets.same_color, landing)
+  if not may_be_same { return not @is_match and not @try_landing(landing) }
+  if not @is_in_one_piece {
+    if not @try_landing(landing) { return not @is_match }
+    if @scratch != @group { return false }
+  }
+
   @alike[landing.row] |= cell_set.bit(landing.column)
   @is_match
 }
@@ -105,4 +120,21 @@ inline fn Matcher.try_landing(edit self, landing: Cell) -> Bool {
   @scratch[landing.row] &= ~cell_set.bit(landing.column)
   if size < @targets.match_size { @targets.cells[landing.row] &= ~cell_set.bit(landing.column) }
   size >= @targets.match_size
+}
+
+// Returns a bit for each of a cell's neighbors that's in the set, in order around it.
+inline fn ring(set: [Mask], cell: Cell) -> u64 {
+  require 0 <= cell.row < set.size, 0 <= cell.column < 64
+
+  left = cell.column - 1 + (cell.row & 1)
+  (above, here, below) = (
+    three_from(set.get(cell.row - 1) else 0, left),
+    three_from(set[cell.row], cell.column - 1),
+    three_from(set.get(cell.row + 1) else 0, left),
+  )
+  (above & 3) | (here & 4) | ((below & 2) << 2) | ((below & 1) << 4) | ((here & 1) << 5)
+}
+
+inline fn three_from(cells: Mask, column: Int) -> Mask {
+  if column < 0 { cells <<% 1 } else { cells >> column }
 }

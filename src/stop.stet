@@ -5,7 +5,7 @@
 // cell. As the aim turns, the stop slides along these arcs, so many flights land alike.
 import ./angles { Index }
 import ./cell_set { Mask }
-import ./flight { Flights }
+import ./flight { Flights, close_call }
 import ./grid { Cell, Point, row_height }
 import ./ray { Ray }
 
@@ -56,8 +56,8 @@ pub inline fn Stop.hides(self, other: Stop) -> Bool {
   (@distance < other.distance) & (@contact.steps_to(other.contact) > 1)
 }
 
-// Estimates the last flight that stops on this arc, as the aim turns.
-pub inline fn Stop.arc_end(self, flights: Flights, turn: Turn) -> Int {
+// Returns a point that the aim passes as it turns off this arc.
+pub inline fn Stop.arc_end(self, flights: Flights, turn: Turn) -> Point {
   ray = flights.ray(@index)
   (center, landing) = (@contact.position(ray), @landing.position(ray))
 
@@ -75,19 +75,31 @@ pub inline fn Stop.arc_end(self, flights: Flights, turn: Turn) -> Int {
     end = edge_of(center, F64(turn) * flights.reach)
   }
 
-  last_before(flights, ray, turn, end)
+  end
 }
 
-// Estimates the last flight that misses this stop's berry, as the aim turns toward it.
-pub inline fn Stop.near_edge(self, flights: Flights, turn: Turn) -> Int {
-  ray = flights.ray(@index)
-  last_before(flights, ray, turn, edge_of(@contact.position(ray), -F64(turn) * flights.reach))
+// Returns a point that the aim passes as it turns onto this stop's berry.
+pub inline fn Stop.near_edge(self, flights: Flights, turn: Turn) -> Point {
+  edge_of(@contact.position(flights.ray(@index)), -F64(turn) * flights.reach)
 }
 
-// Estimates the last flight before the aim passes a point that's near this ray.
-inline fn last_before(flights: Flights, ray: Ray, turn: Turn, point: Point) -> Int {
+// Says whether `next` is sure to be the first flight past the end of this arc.
+pub inline fn Stop.ends_at(self, flights: Flights, turn: Turn, end: Point, next: Stop) -> Bool {
+  @contact == next.contact
+    and @landing.steps_to(next.landing) == 1
+    and seen_from(flights.ray(next.index - turn), end).0 * F64(turn) > close_call
+}
+
+// Returns how far a point is to the right of a ray, and how far along it.
+inline fn seen_from(ray: Ray, point: Point) -> (F64, F64) {
   sin = ray.sign * ray.sin
-  (aside, along) = (point.x * ray.cos - point.y * sin, point.x * sin + point.y * ray.cos)
+  (point.x * ray.cos - point.y * sin, point.x * sin + point.y * ray.cos)
+}
+
+// Estimates the last flight before the aim passes a point that's near this one.
+pub inline fn Stop.last_before(self, flights: Flights, turn: Turn, point: Point) -> Int {
+  ray = flights.ray(@index)
+  (aside, along) = seen_from(ray, point)
 
   // This is close to the arctangent, for the small turns that matter.
   radians = aside * along / (along * along + aside * aside * (1.0 / 3.0))
