@@ -1,6 +1,6 @@
 // Neighboring flights pass nearly the same cells, so their masks are worked out together.
 import ./grid { Grid }
-import ./ray { Angle, Reach, slope_of }
+import ./ray { Reach }
 
 // Masks are worked out in 32-bit floats. These margins are wider than their rounding, both near the
 // launcher and in proportion far from it, so a mask only ever errs on the safe side.
@@ -19,8 +19,7 @@ pub type Beam { slope: F32, spread: F32 }
 // `offset + slope * h` to the right, and it reaches `radius + growth * h` to each side of that.
 pub type Strip { slope: F32, offset: F32 = 0.0, radius: F32, growth: F32 }
 
-pub inline fn Beam.new(leftmost: Angle, rightmost: Angle) -> Beam {
-  (low, high) = (F32(slope_of(leftmost)), F32(slope_of(rightmost)))
+pub inline fn Beam.new(low: F32, high: F32) -> Beam {
   Beam {
     slope: (low + high) / 2.0,
     spread: (high - low) / 2.0 + slope_margin * (low.abs() + high.abs()),

@@ -5,7 +5,7 @@ import ./angles { Angles, Index }
 import ./beam { Beam, Strip }
 import ./cell_set { Mask }
 import ./grid { Cell, Grid, Point, row_height }
-import ./ray { Ray, Reach, branch_cell, nearest_neighbor }
+import ./ray { Ray, Reach, branch_cell, nearest_neighbor, slope_of }
 
 // With more flights than this, neighbors share their masks.
 const most_beams = 128
@@ -52,7 +52,7 @@ pub fn Flights.new(grid: Grid, take angles: Angles, reach: Reach) -> Flights {
   beam_shift = u64((angles.size - 1) / most_beams).bit_width()
   strips = List.filled_by(angles.size.ceil_div(1 << beam_shift), index => {
     end = min((index + 1) << beam_shift, angles.size)
-    Beam(angles.at(index << beam_shift), angles.at(end - 1)).passed(reach)
+    Beam(slope_of(angles.at(index << beam_shift)), slope_of(angles.at(end - 1))).passed(reach)
   })
 
   upward = Ray(grid, 0)

@@ -26,9 +26,9 @@ const directions = List.filled_by(90_00, angle => {
 })
 
 // Returns how far a flight goes to the right as it rises by one diameter.
-pub fn slope_of(angle: Angle) -> F64 {
+pub inline fn slope_of(angle: Angle) -> F32 {
   Direction { sin, cos } = directions[angle.abs()]
-  (sin / cos).copysign(F64(angle))
+  F32((sin / cos).copysign(F64(angle)))
 }
 
 // It's worked out as if it went to the right, and a `sign` of -1 mirrors it. The span is how far

@@ -6,13 +6,10 @@ import ./beam { Beam, Strip }
 import ./cell_set { Mask }
 import ./flood { across, fill_runs }
 import ./grid { Grid }
-import ./ray { Angle, Reach }
+import ./ray { Angle, Reach, slope_of }
 
-const words = 4
+const words = 8
 const beam_count = 64 * words
-
-// With fewer angles than this, shadows would take more memory and time than they save.
-const least_angles = 100
 
 type BeamSet = [u64; words]
 
@@ -30,22 +27,21 @@ pub type Shadows {
 }
 
 pub fn Shadows.new(grid: Grid, angles: Angles, reach: Reach) -> Shadows {
-  if angles.size < least_angles { return Shadows { grid, angle_count: angles.size } }
+  // With only a few angles, shadows would take more memory and time than they save.
+  if angles.size < 2 * grid.columns { return Shadows { grid, angle_count: angles.size } }
 
   widest = max(-angles.first, angles.last)
-  edges = List.filled_by(beam_count + 1, index => {
+  var edges = List.filled(beam_count + 1, [u16(0); 2]), slopes = [F32(0); beam_count + 1]
+  for index in 0..=beam_count {
     angle = first_angle(index, widest)
-    [u16(angles.count_up_to(-angle)), u16(angles.count_up_to(angle - 1))]
-  })
+    edges[index] = [u16(angles.count_up_to(-angle)), u16(angles.count_up_to(angle - 1))]
+    slopes[index] = slope_of(min(angle, widest))
+  }
 
-  beams = List.filled_by(
-    beam_count,
-    index => Beam(first_angle(index, widest), min(first_angle(index + 1, widest), widest)),
-  )
   var cells =
     List.filled(grid.rows * grid.columns, Shadow { crossing: [0; words], stopped: [0; words] })
-  cast(grid, beams.map(it => it.crossed()), (cell, set) => { cells[cell].crossing = set })
-  cast(grid, beams.map(it => it.stopped_by(reach)), (cell, set) => { cells[cell].stopped = set })
+  cast(grid, slopes, it => it.crossed(), (cell, set) => { cells[cell].crossing = set })
+  cast(grid, slopes, it => it.stopped_by(reach), (cell, set) => { cells[cell].stopped = set })
   Shadows { grid, angle_count: angles.size, cells, edges }
 }
 
@@ -139,10 +135,15 @@ inline fn first_angle(index: Size, widest: Angle) -> Int {
   (widest + 1) * index * (7 * beam_count - 3 * index) / (4 * beam_count * beam_count)
 }
 
-// Gives each cell's index, with the beams whose strips it's in.
-simd fn cast(grid: Grid, strips: [Strip], store: fn(Int, BeamSet)) {
-  require strips.size == beam_count
-
+// Gives `store` each cell's index, with the beams whose strips it's in. A beam runs from one slope
+// to the next.
+simd fn cast(
+  grid: Grid,
+  slopes: [F32; beam_count + 1],
+  strip_of: fn(Beam) -> Strip,
+  store: fn(Int, BeamSet),
+) {
+  strips = List.filled_by(beam_count, index => strip_of(Beam(slopes[index], slopes[index + 1])))
   var firsts = [u8(0); beam_count], ends = [u8(0); beam_count]
   for number in 0..grid.rows {
     beam.find_columns(grid, number, strips, edit firsts, edit ends)
