@@ -14,6 +14,9 @@ import ./settle { MatchSize }
 import ./shadow { Shadows }
 import ./stop { Stop, Turn }
 
+// A tall board can have thousands of spans, and comparing them all each time would be quadratic.
+const spans_compared = 64
+
 pub data Hint {
   angle: Angle,
   // Any aim from `angle - margin` to `angle + margin` leaves the same board.
@@ -69,10 +72,17 @@ inline fn Search.add(edit self, span: Span) {
   if width >= 2 * @best_margin { @untried.push(Untried { span, width }) }
 }
 
-// Returns none once no span is wide enough to hold the best window.
+// Takes the widest of the newest spans. Returns none once no span could hold the best window.
 inline fn Search.take_widest(edit self) -> Span? {
-  widest = @untried.swap_remove(try @untried.find_max_by(untried => untried.width))
-  if widest.width >= 2 * @best_margin { widest.span } else { none }
+  while not @untried.is_empty() {
+    start = max(@untried.size - spans_compared, 0)
+    index = try @untried[start..].find_max_by(untried => untried.width)
+    widest = @untried.swap_remove(start + index)
+    if widest.width >= 2 * @best_margin { return widest.span }
+    @untried.truncate(start)
+  }
+
+  none
 }
 
 inline fn Search.width_of(self, span: Span) -> Int {

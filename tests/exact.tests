@@ -97,6 +97,8 @@ test "a preview is exactly what a search of every berry finds" (seed: u32) {
   allowed = samples.angles(edit rng, 1 << rng.below(11)) + samples.round_angles
   launcher = Launcher(game.grid, allowed, game.rules)
   for angle in allowed.last_items(30) {
-    expect launcher.preview(board, angle) == exact_preview(game, angle)
+    exact = exact_preview(game, angle)
+    expect launcher.preview(board, angle) == exact
+    expect launcher.landing(board, angle) == exact.landing
   }
 }

@@ -178,3 +178,10 @@ test "a throw anywhere in the margin does what the hint promised" (seed: u32) {
     expect board == expected
   }
 }
+
+test "the best of hundreds of tiny windows wins" {
+  tall = Grid { columns: 8, rows: 400 }
+  allowed = List.filled_by(2000, step => Angle(70_00 + step))
+  (thrower, board) = (Launcher(tall, allowed), Board.parse(tall, "R R G R R R G G\n . . . . B"))
+  expect thrower.hint(board, 'R') == hint_from_throws(thrower, board, allowed, 'R')
+}
