@@ -40,8 +40,8 @@ pub fn Board.get(self, cell: Cell) -> Color? {
 // Puts a berry in a cell, or empties it. Nothing matches or drops until the next throw.
 pub fn Board.set(edit self, cell: Cell, berry: Color?) {
   require @grid.has(cell)
-  tested claim @grid == old @grid and cell_set.gains_only(old @occupied, @occupied, cell)
-  tested claim @berry_count()
+  claim @grid == old @grid and cell_set.gains_only(old @occupied, @occupied, cell)
+  claim @berry_count()
     == (old self).berry_count() + Int(berry is not none) - Int(cell_set.has(old @occupied, cell))
 
   bit = cell_set.bit(cell.column)
@@ -69,19 +69,24 @@ internal simd fn Board.with_color(self, color: Color) -> List<Mask> {
 // Empties these cells, and returns the berries that they held, in reading order.
 internal fn Board.remove_all(edit self, cells: [Mask]) -> List<Berry> {
   require cells.size <= @grid.rows
-  tested claim @grid == old @grid
-  tested claim every row in 0..@grid.rows {
+  claim @grid == old @grid
+  claim every row in 0..@grid.rows {
     @occupied[row] == (old @occupied)[row] & ~(cells.get(row) else 0)
   }
 
-  tested claim @berry_count() + result.size == (old self).berry_count()
+  claim @berry_count() + result.size == (old self).berry_count()
 
   var berries = List<Berry>()
   berries.reserve(16)
   for row, mask in cells {
+    invariant @berry_count() + berries.size == (old self).berry_count()
+
     var taken = mask & @occupied[row]
     @occupied[row] &= ~mask
+    spec total = berries.size + taken.count_ones()
     while taken != 0 {
+      invariant berries.size + taken.count_ones() == total
+
       column = taken.trailing_zeros()
       berries.push(Berry {
         cell: Cell { row, column },

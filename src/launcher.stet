@@ -74,23 +74,22 @@ pub fn Launcher.throw(self, edit board: Board, aim: Int, color: Color) -> Outcom
   require board.grid == @grid
 
   // The berry lands where the preview showed. If that showed no room, nothing changes.
-  tested claim @preview(old board, aim).landing
-    == if succeeds { some(result.landing) } else { none }
-  tested claim if succeeds {
+  claim @preview(old board, aim).landing == if succeeds { some(result.landing) } else { none }
+  claim if succeeds {
     result.effects.has(:stuck(Berry { cell: result.landing, color }))
   }
 
-  tested claim if succeeds {
+  claim if succeeds {
     cell_set.gains_only((old board).occupied, board.occupied, result.landing)
   }
 
-  tested claim if fails { board == old board }
+  claim if fails { board == old board }
 
   // No berry is left floating.
-  tested claim if succeeds { hangs_from_branch(board.occupied) }
+  claim if succeeds { hangs_from_branch(board.occupied) }
 
   // No berry appears or vanishes.
-  tested claim if succeeds {
+  claim if succeeds {
     (old board).berry_count() + 1
       == board.berry_count() + result.matched_count() + result.dropped_count()
   }

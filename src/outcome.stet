@@ -13,9 +13,9 @@ pub data Outcome {
 }
 
 internal fn Outcome.new(bounces: [Point], thrown: Berry, take removal: Removal) -> Outcome {
-  tested claim result.landing == thrown.cell and result.effects.has(:stuck(thrown))
-  tested claim result.matched_count() == (old removal).matched.size
-  tested claim result.dropped_count() == (old removal).dropped.size
+  claim result.landing == thrown.cell and result.effects.has(:stuck(thrown))
+  claim result.matched_count() == (old removal).matched.size
+  claim result.dropped_count() == (old removal).dropped.size
 
   var matched = removal.matched, dropped = removal.dropped
   matched.sort_by_int(berry => grid.squared_spacing(thrown.cell, berry.cell))

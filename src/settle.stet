@@ -13,9 +13,9 @@ pub data Removal { matched: List<Berry>, dropped: List<Berry> }
 
 pub fn settle(edit board: Board, thrown: Berry, match_size: MatchSize) -> Removal {
   require board.grid.has(thrown.cell) and not cell_set.has(board.occupied, thrown.cell)
-  tested claim cell_set.gains_only((old board).occupied, board.occupied, thrown.cell)
-  tested claim hangs_from_branch(board.occupied)
-  tested claim (old board).berry_count() + 1
+  claim cell_set.gains_only((old board).occupied, board.occupied, thrown.cell)
+  claim hangs_from_branch(board.occupied)
+  claim (old board).berry_count() + 1
     == board.berry_count() + result.matched.size + result.dropped.size
 
   var same_color = board.with_color(thrown.color), group = copy same_color
@@ -44,13 +44,13 @@ pub fn find_hanging(edit hanging: [Mask], occupied: [Mask]) {
 }
 
 fn drop_loose(edit board: Board) -> List<Berry> {
-  tested claim hangs_from_branch(board.occupied)
-  tested claim is_subset(board.occupied, (old board).occupied)
-  tested claim board.berry_count() + result.size == (old board).berry_count()
+  claim hangs_from_branch(board.occupied)
+  claim is_subset(board.occupied, (old board).occupied)
+  claim board.berry_count() + result.size == (old board).berry_count()
 
   // Nothing drops that touches the branch, or a berry that stays.
-  tested claim board.occupied[0] == (old board).occupied[0]
-  tested claim is_island(board.occupied, (old board).occupied)
+  claim board.occupied[0] == (old board).occupied[0]
+  claim is_island(board.occupied, (old board).occupied)
 
   var hanging = cell_set.empty(board.grid.rows)
   find_hanging(edit hanging, board.occupied)
