@@ -19,6 +19,7 @@ pub type Beam { slope: F32, spread: F32 }
 // `offset + slope * h` to the right, and it reaches `radius + growth * h` to each side of that.
 pub type Strip { slope: F32, offset: F32 = 0.0, radius: F32, growth: F32 }
 
+// Takes the slopes of its leftmost and rightmost flights.
 pub inline fn Beam.new(low: F32, high: F32) -> Beam {
   Beam {
     slope: (low + high) / 2.0,

@@ -1,6 +1,5 @@
 // The cells that the flights pass, worked out ahead of time. Masks then find the few berries that a
 // flight can touch, and only those are measured.
-import hint
 import ./angles { Angles, Index }
 import ./beam { Beam, Strip }
 import ./cell_set { Mask }
@@ -21,7 +20,7 @@ pub const close_call = 1e-4
 const dividers_x = [1.0, -0.5, 0.5, 1.0]
 const dividers_y = [0.0, row_height, row_height, 0.0]
 
-// A place is a cell's row times this, plus its halves.
+// A place packs a cell into one number: its row times this, plus how many half cells along it is.
 const places_per_row = 128
 const branch = -places_per_row
 
@@ -129,23 +128,19 @@ pub inline fn Flights.first_contact(self, index: Index, ray: Ray, occupied: [Mas
     if nearest * ray.cos < height + (row_height - close_call - @reach) { break }
   }
 
-  if least(clearances[0], clearances[1]) < close_call {
-    hint.cold_path()
-    return @careful_contact(index, occupied)
-  }
+  if least(clearances[0], clearances[1]) < close_call { return @careful_contact(index, occupied) }
 
+  // Most contacts are well below the branch, which saves a division.
   if nearest * ray.cos < ray.start.y - (0.5 + close_call) {
     return Contact { distance: nearest, place }
   }
 
-  hint.cold_path()
   if nearest <= ray.distance_to_branch() { return Contact { distance: nearest, place } }
   Contact { distance: ray.distance_to_branch(), place: branch }
 }
 
 // Of two berries that are touched at once, the lower one counts, and then the left one.
 fn Flights.careful_contact(self, index: Index, occupied: [Mask]) -> Contact {
-  hint.no_inline()
   (ray, passed) = (@ray(index), @passed_by(index))
   var nearest = F64.infinity(), place = branch
   for row, mask in reverse occupied {
@@ -177,7 +172,6 @@ pub inline fn Flights.landing_at(self, contact: Contact, end: Point) -> Cell {
   }
 
   if beyond == nearly_beyond { return cell_at(contact.place + steps[beyond & 7]) }
-  hint.cold_path()
   nearest_neighbor(@upward.grid, contact.cell(), end)
 }
 

@@ -29,6 +29,7 @@ pub simd fn flood(edit reached: [Mask], within: [Mask], seed_row: Int, seeds: Ma
       row <= other <= last or is_done(reached, within, other)
     }
 
+    // Each step adds only runs that touch a seed, or a cell that was already reached.
     invariant is_connected(reached, seed_row, seeds)
 
     spec before = reached

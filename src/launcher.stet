@@ -1,4 +1,4 @@
-// What a game calls: previews, throws and hints, all from one table of flights.
+// What a game calls: previews, throws and hints, all from masks of the flights.
 import ./angles { Angles }
 import ./board { Berry, Board, Color }
 import ./cell_set
@@ -37,7 +37,7 @@ pub NoRoom is Shown {
   fn text(self) -> Text { "there's no room on the board for that throw" }
 }
 
-// Precomputes a flight for each allowed angle. They may be in any order.
+// Precomputes the cells that the allowed angles' flights pass. The angles may be in any order.
 pub fn Launcher.new(grid: Grid, allowed: [Angle], rules: Rules = Rules {}) -> Launcher {
   require allowed.size > 0
 
@@ -100,7 +100,7 @@ pub fn Launcher.throw(self, edit board: Board, aim: Int, color: Color) -> Outcom
   Outcome(path[1..path.size - 1], thrown, settle(edit board, thrown, @match_size))
 }
 
-// Tries every allowed angle, and returns the most forgiving one that makes a match, if any does.
+// Of all the allowed angles, returns the most forgiving one that makes a match, if any does.
 pub fn Launcher.hint(self, board: Board, color: Color) -> Hint? {
   require board.grid == @grid
 

@@ -3,7 +3,6 @@
 // A ray that bounces between two walls is a straight line through mirror images of the board, laid
 // side by side. So nothing here steps along the ray, and a low throw that bounces thousands of
 // times costs no more to trace than a straight one.
-import hint
 import ./grid { Cell, Grid, Point, Side }
 
 // Lengths that are closer than this count as equal, so that rounding doesn't decide a tie.
@@ -65,9 +64,8 @@ pub inline fn Ray.point_at(self, distance: F64) -> Point {
   }
 }
 
-// Returns where the berry's center is at the start, at each bounce before this distance, and then
-// `end`. A bounce is exactly where `point_at` puts it, on whichever side of the wall it's rounded
-// to.
+// Returns where the berry's center is at the start, at each bounce and once it has flown this far,
+// and that last point again. Each is exactly what `point_at` gives, but counts its bounces sooner.
 pub inline fn Ray.path(self, distance: F64) -> (List<Point>, Point) {
   var points = List<Point>(), bounces = 0.0, heading = @sign, wall = 0.5 * @span
   points.reserve(8)
@@ -87,10 +85,8 @@ pub inline fn Ray.path(self, distance: F64) -> (List<Point>, Point) {
     y: @start.y - distance * @cos,
   }
 
-  if distance * @sin > wall * (1.0 - tie_tolerance) {
-    hint.cold_path()
-    end = @point_at(distance)
-  }
+  // This near a wall, `point_at` may round up to the next bounce.
+  if distance * @sin > wall * (1.0 - tie_tolerance) { end = @point_at(distance) }
 
   points.push(end)
   (points, end)
@@ -141,7 +137,6 @@ pub inline fn branch_cell(point: Point) -> Cell {
 
 // Returns the neighbor of a cell that's nearest to a point. A tie goes to the left.
 pub fn nearest_neighbor(field: Grid, cell: Cell, point: Point) -> Cell {
-  hint.no_inline()
   var nearest = cell, least = F64.infinity()
   for side in Side.all {
     other = grid.neighbor(cell, side)

@@ -51,7 +51,7 @@ pub inline fn Stop.meets(self, other: Stop) -> Bool {
   min(landings + contacts, (@index - other.index).abs()) <= 1
 }
 
-// Says whether the flights toward this stop seem to be cut short by a berry in front of the other.
+// Says whether this stop's berry seems to stand in front of the other's.
 pub inline fn Stop.hides(self, other: Stop) -> Bool {
   (@distance < other.distance) & (@contact.steps_to(other.contact) > 1)
 }
