@@ -5,6 +5,7 @@
 - **What if the caller's board has berries that are already cut off?** The board is accepted, and the next throw drops them, even if it matches nothing.
 - **What if a berry would stick below the last row?** The throw is refused and changes nothing, even if it would have matched. Whether that ends the game is up to the caller.
 - **How wide can a board be?** The spec gives no size. A row is one machine word, so it's 2 to 64 columns.
+- **Does each flight need masks of its own?** The spec has the package precompute the cells that each flight passes. With more than 128 angles, neighboring flights share masks that hold all of their cells, and the berries in them are measured when a flight is asked for. The answers are the same.
 
 ## Rules that must always hold
 1. My berry lands in the cell that the preview showed.

@@ -61,17 +61,20 @@ demo/main.stet plays a whole level, and draws each flight. Build it with `stet b
 - **A caller's mistake panics:** no angles, a board whose grid isn't the launcher's, or setting a cell that's off the board.
 
 ## Speed
-Each row of the board is one word. A flight has a mask of the cells that it passes in each row, so one AND rules out a row. Floods fill whole runs of a row with a carry, and shift them to the staggered rows above and below.
+Each row of the board is one word. Floods fill whole runs of a row at once, and shift them to the staggered rows above and below.
 
-bench/main.stet measured these on one core of an x86-64 server, with half-full boards. It hasn't been timed on a phone. A frame at 60 Hz is 16,700 µs.
+- **A flight** has a precomputed mask of the cells that it passes in each row, so one AND rules out a row, and only the berries that are left get measured. With more than 128 angles, neighboring flights share their masks.
+- **A hint** accounts for every angle, but usually flies only a dozen or so. Each cell has masks of the angles that can reach it and that it stops, which rule out most of them. Two flights that stop side by side then settle all the angles between them.
+
+bench/levels.stet plays 2,000 levels, each with a new launcher, and with two hints, 60 previews and a throw in each turn. That takes about 2 s and 0.8 MB. bench/main.stet measured the calls below, with half-full boards. Both ran on one core of an x86-64 server, and neither has been timed on a phone. A frame at 60 Hz is 16,700 µs.
 
 | Grid | Angles | Precomputing | Hint | Preview | Throw |
 |-|-:|-:|-:|-:|-:|
-| 11 by 16, four colors | 1,601 | 4 ms | 10 µs | 0.1 µs | 0.4 µs |
-| 64 by 64, four colors | 17,999 | 0.6 s | 500 µs | 0.1 µs | 0.9 µs |
-| 64 by 1,000, one color | 17,999 | 9 s | 1,300 µs | 0.6 µs | 800 µs |
+| 11 by 16, four colors | 1,601 | 0.1 ms | 1.3 µs | 0.05 µs | 0.3 µs |
+| 64 by 64, four colors | 17,999 | 0.8 ms | 7 µs | 0.07 µs | 0.9 µs |
+| 64 by 1,000, one color | 17,999 | 7 ms | 4,500 µs | 0.4 µs | 1,600 µs |
 
-A launcher takes about 50 bytes for each row of each flight, which is 900 MB for that last one.
+A launcher takes up to 128 bytes for each cell, 1 KB for each row and 2 bytes for each angle. That's about 45 KB for the first of those, and 9 MB for the last. The package also has a 144 KB table of sines and cosines.
 
 ## What's proved
 These hold for every throw that returns:
@@ -81,4 +84,4 @@ These hold for every throw that returns:
 
 The flood that finds groups and hanging berries is also proved to reach all of the connected cells, and no others.
 
-That the landing cell is empty is checked on every throw. The rest is only tested, mostly against a plain version of the game in tests/: the flights and first contacts, colors, which berries match and drop, the order of effects, hints, drawings, and that calls finish without a panic.
+That the landing cell is empty is checked on every throw. The rest is only tested, mostly against a plain version of the game in tests/: the flights and first contacts, that `landing` agrees with `preview`, colors, which berries match and drop, the order of effects, hints, drawings, and that calls finish without a panic.
