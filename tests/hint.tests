@@ -185,3 +185,32 @@ test "the best of hundreds of tiny windows wins" {
   (thrower, board) = (Launcher(tall, allowed), Board.parse(tall, "R R G R R R G G\n . . . . B"))
   expect thrower.hint(board, 'R') == hint_from_throws(thrower, board, allowed, 'R')
 }
+
+fn every_step_of(step: Int) -> List<Angle> {
+  List.filled_by(170_00 / step + 1, index => Angle(step * index - 85_00))
+}
+
+// Far below the cluster, each bounce is another way to reach a cell, so there are many more spans
+// than the search compares at once.
+test "the best window is found among hundreds of spans" (seed: u32) {
+  var rng = random.new(seed)
+  game = samples.tall_game(edit rng)
+  allowed = every_step_of(2 + rng.below(9))
+  (thrower, board) = (Launcher(game.grid, allowed, game.rules), samples.board_of(game))
+  for color in samples.colors {
+    expect thrower.hint(board, color) == hint_from_throws(thrower, board, allowed, color)
+  }
+}
+
+test "the older spans are still tried when all the newest are too narrow" {
+  (columns, rows, drawing, angle, margin) = each(
+    (8, 120, ". R . R . R . R\n . . G . G G R", 9_70, 84),
+    (5, 130, "R R R G .\n G G R G", 1_80, 54),
+    (5, 180, "R . R G .\n R G G G", -79_40, 55),
+  )
+  (tall, allowed) = (Grid { columns, rows }, every_step_of(10))
+  (thrower, board) = (Launcher(tall, allowed), Board.parse(tall, drawing))
+  hint = thrower.hint(board, 'R') else panic("a match can be made")
+  expect hint.angle == angle and hint.margin == margin
+  expect hint == hint_from_throws(thrower, board, allowed, 'R')
+}

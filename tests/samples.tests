@@ -35,11 +35,26 @@ pub fn large_game(edit rng: Rng) -> Game {
   sample
 }
 
+// A few rows of berries, far above the launcher.
+pub fn tall_game(edit rng: Rng) -> Game {
+  grid = Grid { columns: 5 + rng.below(20), rows: 100 + rng.below(150) }
+  var sample = Game { grid, rules: Rules { reach: 0.6 + 0.4 * rng.float() }, berries: Map() }
+  for row in 0..2 + rng.below(4) {
+    for column in 0..grid.columns_in(row) {
+      if rng.chance(0.8) { sample.berries[Cell { row, column }] = color(edit rng) }
+    }
+  }
+
+  sample
+}
+
 // These run along the grid's own lines, where ties are likeliest.
 pub const round_angles: List<Angle> = [-60_00, -45_00, -30_00, 0, 30_00, 45_00, 60_00]
 
 // An empty cell's color bits are 0, and the others differ from that in just one bit.
-pub fn color(edit rng: Rng) -> u8 { [u8(0), 1, 128][rng.below(3)] }
+pub const colors: [u8; 3] = [0, 1, 128]
+
+pub fn color(edit rng: Rng) -> u8 { colors[rng.below(3)] }
 
 pub fn angles(edit rng: Rng, count: Size) -> List<Angle> {
   List.filled_by(count, _ => Angle(rng.below(179_99) - 89_99))
