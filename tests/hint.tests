@@ -1,4 +1,4 @@
-import bankshot { Angle, Board, Cell, Color, Effect, Grid, Hint, Launcher }
+import bankshot { Angle, Board, Cell, Color, Effect, Grid, Hint, Launcher, Rules }
 import random
 import ./plain { Game }
 import ./samples
@@ -213,4 +213,15 @@ test "the older spans are still tried when all the newest are too narrow" {
   hint = thrower.hint(board, 'R') else panic("a match can be made")
   expect hint.angle == angle and hint.margin == margin
   expect hint == hint_from_throws(thrower, board, allowed, 'R')
+}
+
+// The aims on both sides land in one cell, but against different berries.
+test "a window ends at the one aim that slips between two berries" {
+  narrow = Grid { columns: 9, rows: 3 }
+  board = Board.parse(narrow, "B . G\n R . . . . . B\n. R . R . R")
+  allowed: List<Angle> = [-3, -1, 0, 7]
+  thrower = Launcher(narrow, allowed, Rules { reach: 1.0, match_size: 2 })
+  expect thrower.landing(board, -1) == thrower.landing(board, 7)
+  expect thrower.landing(board, 0) == Cell { row: 0, column: 4 }
+  expect thrower.hint(board, 'R') == hint_from_throws(thrower, board, allowed, 'R')
 }
