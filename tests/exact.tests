@@ -1,6 +1,6 @@
 // The plain game agrees with the package only up to rounding. This pins the last bit of each point,
 // and each tie that rounding decides, by trying every berry with the first version's arithmetic.
-import bankshot { Angle, Cell, Grid, Launcher, Point, Preview }
+import bankshot { Angle, Cell, Grid, Launcher, Point, Preview, Reach, Rules }
 import random
 import ./plain { Game }
 import ./samples
@@ -100,5 +100,33 @@ test "a preview is exactly what a search of every berry finds" (seed: u32) {
     exact = exact_preview(game, angle)
     expect launcher.preview(board, angle) == exact
     expect launcher.landing(board, angle) == exact.landing
+  }
+}
+
+// Returns how near the whole line comes to a cell.
+fn Line.miss(self, cell: Cell) -> F64 {
+  direct = @sign * (cell.center().x - @start.x)
+  height = @start.y - cell.center().y
+  misses = [direct, @span - direct].map(sideways => {
+    laps = ((height * @sin / @cos - sideways) / (2.0 * @span)).round()
+    ((sideways + 2.0 * @span * laps) * @cos - height * @sin).abs()
+  })
+
+  min(misses[0], misses[1])
+}
+
+// The masks are made in 32-bit floats, so they'd lose such a berry without their margins. One of
+// those matters near the launcher, and the other far from it.
+test "a berry that's only just grazed stops the flight" (seed: u32) {
+  var rng = random.new(seed)
+  (rows, widest) = each((4, 2_00), (3000, 88_00))
+  grid = Grid { columns: 64, rows }
+  angle: Angle = [-1, 1][rng.below(2)] * (widest - rng.below(2_00))
+  for column in 0..grid.columns_in(1) {
+    cell = Cell { row: 1, column }
+    reach = Reach.of(Line(grid, angle).miss(cell) + 1e-8) else continue
+    game = Game { grid, rules: Rules { reach }, berries: Map.of_pairs([(cell, u8(0))]) }
+    launcher = Launcher(grid, [angle], game.rules)
+    expect launcher.preview(samples.board_of(game), angle) == exact_preview(game, angle)
   }
 }
