@@ -10,7 +10,6 @@ pub type Color = u8
 
 pub data Berry { cell: Cell, color: Color }
 
-// An empty cell's color is kept at 0, so that boards that look the same are equal.
 type RowColors = [Color; 64]
 
 pub type Board {
@@ -21,6 +20,17 @@ pub type Board {
   // How many rows there are down to the lowest berry.
   depth: Size = 0,
 } where occupied.size == grid.rows and colors.size == grid.rows and depth <= grid.rows
+  // Flights and hints don't look below `depth`, or past the end of a row.
+  claim every row in @depth..@grid.rows { @occupied[row] == 0 }
+  claim every row in 0..@grid.rows { cell_set.fits(@occupied[row], @grid.columns_in(row)) }
+
+  // Boards that look the same are equal, since `depth` is exact and an empty cell's color is 0.
+  claim @depth == 0 or @occupied[@depth - 1] != 0
+  claim every row in 0..@grid.rows { is_blank_outside(@colors[row], @occupied[row]) }
+
+spec fn is_blank_outside(colors: RowColors, cells: Mask) -> Bool {
+  every column in 0..64 { has_bit(cells, column) or colors[column] == 0 }
+}
 
 pub Board is Equal
 
@@ -45,10 +55,11 @@ pub fn Board.set(edit self, cell: Cell, berry: Color?) {
     == (old self).berry_count() + Int(berry is not none) - Int(cell_set.has(old @occupied, cell))
 
   bit = cell_set.bit(cell.column)
+  proof cell_set.one_bit_counts_once(@occupied[cell.row], cell.column)
   @colors[cell.row][cell.column] = berry else 0
   if berry is none {
     @occupied[cell.row] &= ~bit
-    @trim()
+    @depth = cell_set.trimmed(@occupied[..@depth]).size
   } else {
     @occupied[cell.row] |= bit
     @depth = max(@depth, cell.row + 1)
@@ -56,7 +67,12 @@ pub fn Board.set(edit self, cell: Cell, berry: Color?) {
 }
 
 // Returns the occupied cells, without the empty rows at the bottom.
-internal inline fn Board.cluster(self) -> [Mask] { @occupied[..@depth] }
+internal inline fn Board.cluster(self) -> [Mask] {
+  claim result.size <= @grid.rows
+  claim every row in 0..@grid.rows { (result.get(row) else 0) == @occupied[row] }
+
+  @occupied[..@depth]
+}
 
 // Returns the cells that hold a berry of this color, down to the lowest row that a berry can land
 // in.
@@ -79,13 +95,15 @@ internal fn Board.remove_all(edit self, cells: [Mask]) -> List<Berry> {
   var berries = List<Berry>()
   berries.reserve(16)
   for row, mask in cells {
-    invariant @berry_count() + berries.size == (old self).berry_count()
+    invariant cell_set.count(@occupied) + berries.size == (old self).berry_count()
+    invariant every other in 0..@grid.rows { is_blank_outside(@colors[other], @occupied[other]) }
 
     var taken = mask & @occupied[row]
     @occupied[row] &= ~mask
     spec total = berries.size + taken.count_ones()
     while taken != 0 {
       invariant berries.size + taken.count_ones() == total
+      invariant is_blank_outside(@colors[row], @occupied[row] | taken)
 
       column = taken.trailing_zeros()
       berries.push(Berry {
@@ -97,8 +115,6 @@ internal fn Board.remove_all(edit self, cells: [Mask]) -> List<Berry> {
     }
   }
 
-  @trim()
+  @depth = cell_set.trimmed(@occupied[..@depth]).size
   berries
 }
-
-fn Board.trim(edit self) { @depth = cell_set.trimmed(@cluster()).size }

@@ -21,8 +21,15 @@ pub fn count(set: [Mask]) -> Int { set.sum(mask => mask.count_ones()) }
 
 // Returns the set without the empty rows at its bottom.
 pub fn trimmed(set: [Mask]) -> [Mask] {
+  claim result.size <= set.size
+
   last = set.find_last_where(mask => mask != 0) else return set[..0]
   set[..last + 1]
+}
+
+// The mask has nothing beyond this many columns.
+pub spec fn fits(mask: Mask, columns: Int) -> Bool {
+  every column in 0..64 { column < columns or not has_bit(mask, column) }
 }
 
 // Apart from this cell, `after` has nothing that `before` didn't.
@@ -30,4 +37,10 @@ pub spec fn gains_only(before: [Mask], after: [Mask], cell: Cell) -> Bool {
   before.size == after.size and 0 <= cell.column < 64 and every row in 0..after.size {
     after[row] & ~before[row] & ~(if row == cell.row { bit(cell.column) } else { u64(0) }) == 0
   }
+}
+
+pub proof fn one_bit_counts_once(mask: Mask, column: Int) {
+  require 0 <= column < 64
+  claim (mask | bit(column)).count_ones() == mask.count_ones() + Int(mask & bit(column) == 0)
+  claim (mask & ~bit(column)).count_ones() == mask.count_ones() - Int(mask & bit(column) != 0)
 }
