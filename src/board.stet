@@ -43,14 +43,22 @@ pub fn Board.berry_count(self) -> Int { cell_set.count(@occupied) }
 
 // Returns none if the cell is empty or off the board.
 pub fn Board.get(self, cell: Cell) -> Color? {
+  claim (result is not none) == cell_set.contains(@occupied, cell)
+
   if not @grid.has(cell) or not cell_set.has(@occupied, cell) { return none }
   @colors[cell.row][cell.column]
 }
+
+pub spec fn Board.holds(self, berry: Berry) -> Bool { @get(berry.cell) == berry.color }
 
 // Puts a berry in a cell, or empties it. Nothing matches or drops until the next throw.
 pub fn Board.set(edit self, cell: Cell, berry: Color?) {
   require @grid.has(cell)
   claim @grid == old @grid and cell_set.gains_only(old @occupied, @occupied, cell)
+  claim every other: Cell {
+    @get(other) == if other == cell { berry } else { (old self).get(other) }
+  }
+
   claim @berry_count()
     == (old self).berry_count() + Int(berry is not none) - Int(cell_set.has(old @occupied, cell))
 
@@ -77,6 +85,11 @@ internal inline fn Board.cluster(self) -> [Mask] {
 // Returns the cells that hold a berry of this color, down to the lowest row that a berry can land
 // in.
 internal simd fn Board.with_color(self, color: Color) -> List<Mask> {
+  claim result.size == min(@cluster().size + 1, @grid.rows)
+  claim every cell: Cell {
+    cell_set.contains(result, cell) == @holds(Berry { cell, color })
+  }
+
   List.filled_by(min(@depth + 1, @grid.rows), row => {
     @occupied[row] & masks.bitmask_x64(column => @colors[row][column] == color)
   })
@@ -90,6 +103,14 @@ internal fn Board.remove_all(edit self, cells: [Mask]) -> List<Berry> {
     @occupied[row] == (old @occupied)[row] & ~(cells.get(row) else 0)
   }
 
+  claim every cell: Cell {
+    @get(cell) == if cell_set.contains(cells, cell) { none } else { (old self).get(cell) }
+  }
+
+  claim every berry: Berry {
+    result.has(berry) == ((old self).holds(berry) and cell_set.contains(cells, berry.cell))
+  }
+
   claim @berry_count() + result.size == (old self).berry_count()
 
   var berries = List<Berry>()
@@ -97,6 +118,21 @@ internal fn Board.remove_all(edit self, cells: [Mask]) -> List<Berry> {
   for row, mask in cells {
     invariant cell_set.count(@occupied) + berries.size == (old self).berry_count()
     invariant every other in 0..@grid.rows { is_blank_outside(@colors[other], @occupied[other]) }
+    invariant every other in 0..@grid.rows {
+      @occupied[other]
+        == (old @occupied)[other] & ~(if other < row { cells[other] } else { u64(0) })
+    }
+
+    invariant every other in 0..@grid.rows {
+      agree_in(@colors[other], (old @colors)[other], @occupied[other])
+    }
+
+    invariant every berry: Berry {
+      berries.has(berry)
+        == ((old self).holds(berry)
+          and cell_set.contains(cells, berry.cell)
+          and berry.cell.row < row)
+    }
 
     var taken = mask & @occupied[row]
     @occupied[row] &= ~mask
@@ -104,6 +140,15 @@ internal fn Board.remove_all(edit self, cells: [Mask]) -> List<Berry> {
     while taken != 0 {
       invariant berries.size + taken.count_ones() == total
       invariant is_blank_outside(@colors[row], @occupied[row] | taken)
+      invariant taken & ~(mask & (old @occupied)[row]) == 0
+      invariant agree_in(@colors[row], (old @colors)[row], @occupied[row] | taken)
+      invariant every berry: Berry {
+        berries.has(berry)
+          == ((old self).holds(berry)
+            and cell_set.contains(cells, berry.cell)
+            and (berry.cell.row < row
+              or berry.cell.row == row and not has_bit(taken, berry.cell.column)))
+      }
 
       column = taken.trailing_zeros()
       berries.push(Berry {
@@ -117,4 +162,10 @@ internal fn Board.remove_all(edit self, cells: [Mask]) -> List<Berry> {
 
   @depth = cell_set.trimmed(@occupied[..@depth]).size
   berries
+}
+
+spec fn agree_in(colors: RowColors, others: RowColors, cells: Mask) -> Bool {
+  every column in 0..64 {
+    not has_bit(cells, column) or colors[column] == others[column]
+  }
 }

@@ -14,6 +14,8 @@ pub inline fn bit(column: Int) -> Mask {
 
 // Any rows below the set's last one are empty.
 pub inline fn has(set: [Mask], cell: Cell) -> Bool {
+  claim result == contains(set, cell)
+
   cell.row < set.size and set[cell.row] & bit(cell.column) != 0
 }
 
@@ -25,6 +27,11 @@ pub fn trimmed(set: [Mask]) -> [Mask] {
 
   last = set.find_last_where(mask => mask != 0) else return set[..0]
   set[..last + 1]
+}
+
+// Unlike `has`, this takes any cell.
+pub spec fn contains(set: [Mask], cell: Cell) -> Bool {
+  has_bit(set.get(cell.row) else 0, cell.column)
 }
 
 // The mask has nothing beyond this many columns.
