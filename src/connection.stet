@@ -1,5 +1,6 @@
 // What it means for cells to be connected. These definitions are only for claims.
-import ./cell_set { Mask }
+import ./cell_set { Mask, contains }
+import ./grid { Cell, Side, neighbor }
 
 // The cells of a row that are next to one of the set's cells.
 pub spec fn next_to(set: [Mask], row: Int) -> Mask {
@@ -40,6 +41,38 @@ pub spec fn is_connected(set: [Mask], seed_row: Int, seeds: Mask) -> Bool {
 
 // Every cell in the top row touches the branch.
 pub spec fn hangs_from_branch(set: [Mask]) -> Bool { is_connected(set, 0, u64.max_value()) }
+
+// The island has each of the set's cells that touches this one.
+pub spec fn has_neighbors(island: [Mask], set: [Mask], cell: Cell) -> Bool {
+  every side: Side {
+    if contains(set, neighbor(cell, side)) { contains(island, neighbor(cell, side)) }
+  }
+}
+
+// These two tie the shifts in `next_to` to the grid's own neighbors.
+pub proof fn island_has_neighbors(island: [Mask], set: [Mask], cell: Cell) {
+  require is_island(island, set), contains(island, cell), set.size <= 1 << 48
+  claim has_neighbors(island, set, cell)
+
+  prove every side: Side {
+    if contains(set, neighbor(cell, side)) {
+      has_bit(next_to(island, neighbor(cell, side).row), neighbor(cell, side).column)
+    }
+  } by {
+    cases side
+  }
+}
+
+pub proof fn outside_island_has_no_neighbors(island: [Mask], set: [Mask], cell: Cell) {
+  require is_island(island, set),
+    contains(set, cell),
+    not contains(island, cell),
+    set.size <= 1 << 48
+  claim every side: Side { not contains(island, neighbor(cell, side)) } by {
+    prove not has_bit(next_to(island, cell.row), cell.column)
+    cases side
+  }
+}
 
 // This checks the definitions from the player's side: nothing hangs below an empty row.
 pub proof fn nothing_hangs_below_a_gap(set: List<Mask>, gap: Int, row: Int) {

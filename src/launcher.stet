@@ -1,7 +1,7 @@
 // What a game calls: previews, throws and hints, all from masks of the flights.
 import ./angles { Angles }
 import ./board { Berry, Board, Color }
-import ./cell_set
+import ./cell_set { Mask }
 import ./connection { hangs_from_branch }
 import ./flight { Flights }
 import ./grid { Cell, Grid, Point }
@@ -10,6 +10,7 @@ import ./outcome { Outcome }
 import ./ray { Angle, Reach }
 import ./settle { MatchSize, settle }
 import ./shadow { Shadows }
+import ./throw_rules { is_cut_off, is_group, is_matched }
 
 pub data Rules { reach: Reach = 0.8, match_size: MatchSize = 3 }
 
@@ -40,6 +41,7 @@ pub NoRoom is Shown {
 // Precomputes the cells that the allowed angles' flights pass. The angles may be in any order.
 pub fn Launcher.new(grid: Grid, allowed: [Angle], rules: Rules = Rules {}) -> Launcher {
   require allowed.size > 0
+  claim result.grid == grid and result.match_size == rules.match_size
 
   angles = Angles(allowed)
   Launcher {
@@ -85,13 +87,36 @@ pub fn Launcher.throw(self, edit board: Board, aim: Int, color: Color) -> Outcom
 
   claim if fails { board == old board }
 
-  // No berry is left floating.
-  claim if succeeds { hangs_from_branch(board.occupied) }
+  // A match is the thrown berry's whole group, if that's large enough, and nothing else.
+  claim if succeeds {
+    spec stuck = Berry { cell: result.landing, color }
+    any group: List<Mask> {
+      is_group(group, old board, stuck) and every berry: Berry {
+        result.has_matched(berry) == is_matched(berry, group, stuck, @match_size)
+      }
+    }
+  }
 
-  // No berry appears or vanishes.
+  // No berry is left floating, and none drops that touches the branch or a berry that stays.
+  claim if succeeds { hangs_from_branch(board.occupied) }
+  claim if succeeds {
+    every berry: Berry {
+      if result.has_dropped(berry) { is_cut_off(berry.cell, board) }
+    }
+  }
+
+  // No berry appears or vanishes. Each one stays in its cell with its color, or is matched, or
+  // drops.
   claim if succeeds {
     (old board).berry_count() + 1
       == board.berry_count() + result.matched_count() + result.dropped_count()
+  }
+
+  claim if succeeds {
+    every berry: Berry {
+      Int((old board).holds(berry)) + Int(berry == Berry { cell: result.landing, color })
+        == Int(board.holds(berry)) + Int(result.has_matched(berry)) + Int(result.has_dropped(berry))
+    }
   }
 
   Preview { path, landing, .. } = @preview(board, aim)

@@ -16,6 +16,13 @@ internal fn Outcome.new(bounces: [Point], thrown: Berry, take removal: Removal) 
   claim result.landing == thrown.cell and result.effects.has(:stuck(thrown))
   claim result.matched_count() == (old removal).matched.size
   claim result.dropped_count() == (old removal).dropped.size
+  claim every berry: Berry {
+    result.has_matched(berry) == (old removal).matched.has(berry)
+  }
+
+  claim every berry: Berry {
+    result.has_dropped(berry) == (old removal).dropped.has(berry)
+  }
 
   var matched = removal.matched, dropped = removal.dropped
   matched.sort_by_int(berry => grid.squared_spacing(thrown.cell, berry.cell))
@@ -34,3 +41,7 @@ internal fn Outcome.new(bounces: [Point], thrown: Berry, take removal: Removal) 
 pub fn Outcome.matched_count(self) -> Int { @effects.count(effect => effect is :matched(_)) }
 
 pub fn Outcome.dropped_count(self) -> Int { @effects.count(effect => effect is :dropped(_)) }
+
+internal spec fn Outcome.has_matched(self, berry: Berry) -> Bool { @effects.has(:matched(berry)) }
+
+internal spec fn Outcome.has_dropped(self, berry: Berry) -> Bool { @effects.has(:dropped(berry)) }

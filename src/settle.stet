@@ -1,9 +1,10 @@
 // What happens once a berry has landed: its group may match, and what that cuts off drops.
 import ./board { Berry, Board }
-import ./cell_set { Mask }
-import ./connection { hangs_from_branch, is_island, is_subset }
+import ./cell_set { Mask, contains }
+import ./connection { hangs_from_branch, is_connected, is_island, is_subset }
 import ./flood { flood }
-import ./grid { Cell }
+import ./grid { Cell, Side, neighbor }
+import ./throw_rules { is_cut_off, is_group, is_matched }
 
 // How many berries of one color make a match, counting the one that's thrown.
 pub type MatchSize = Int where it >= 2
@@ -18,10 +19,28 @@ pub fn settle(edit board: Board, thrown: Berry, match_size: MatchSize) -> Remova
   claim (old board).berry_count() + 1
     == board.berry_count() + result.matched.size + result.dropped.size
 
+  claim any group: List<Mask> {
+    is_group(group, old board, thrown) and every berry: Berry {
+      result.matched.has(berry) == is_matched(berry, group, thrown, match_size)
+    }
+  }
+
+  claim every berry: Berry {
+    Int((old board).holds(berry) or berry == thrown)
+      == Int(board.holds(berry)) + Int(result.matched.has(berry)) + Int(result.dropped.has(berry))
+  }
+
+  claim every berry in result.dropped { is_cut_off(berry.cell, board) }
+
   var same_color = board.with_color(thrown.color), group = copy same_color
   is_match = find_group(edit group, edit same_color, thrown.cell) >= match_size
+  prove is_group(group, board, thrown)
   board.set(thrown.cell, thrown.color)
   matched = if is_match { board.remove_all(group) } else { [] }
+  prove every berry: Berry {
+    matched.has(berry) == is_matched(berry, group, thrown, match_size)
+  }
+
   spec unmatched = board.occupied
   dropped = drop_loose(edit board)
   proof removal_gains_nothing((old board).occupied, unmatched, board.occupied, thrown.cell)
@@ -31,9 +50,33 @@ pub fn settle(edit board: Board, thrown: Berry, match_size: MatchSize) -> Remova
 // Sets `group` to the landing cell and the cells of `same_color` that it joins, and returns its
 // size. `same_color` mustn't have the landing cell, and is left as it was.
 pub fn find_group(edit group: [Mask], edit same_color: [Mask], landing: Cell) -> Int {
+  claim result == cell_set.count(group)
+  claim contains(group, landing) and is_connected(group, landing.row, cell_set.bit(landing.column))
+  claim every cell: Cell {
+    if contains(group, cell) { cell == landing or contains(old same_color, cell) }
+  }
+
+  claim every cell: Cell {
+    if contains(group, cell) {
+      every side: Side {
+        if contains(old same_color, neighbor(cell, side)) { contains(group, neighbor(cell, side)) }
+      }
+    }
+  }
+
   seed = cell_set.bit(landing.column)
   same_color[landing.row] |= seed
   flood(edit group, same_color, landing.row, seed)
+  prove every cell: Cell {
+    contains(same_color, cell) == (cell == landing or contains(old same_color, cell))
+  }
+
+  prove every cell: Cell {
+    if contains(group, cell) { connection.has_neighbors(group, same_color, cell) }
+  } by {
+    connection.island_has_neighbors(group, same_color, cell)
+  }
+
   same_color[landing.row] &= ~seed
   cell_set.count(group)
 }
@@ -51,12 +94,21 @@ fn drop_loose(edit board: Board) -> List<Berry> {
   // Nothing drops that touches the branch, or a berry that stays.
   claim board.occupied[0] == (old board).occupied[0]
   claim is_island(board.occupied, (old board).occupied)
+  claim every berry in result { is_cut_off(berry.cell, board) }
+  claim every berry: Berry {
+    Int((old board).holds(berry)) == Int(board.holds(berry)) + Int(result.has(berry))
+  }
 
   var hanging = cell_set.empty(board.grid.rows)
   find_hanging(edit hanging, board.occupied)
   if hanging == board.occupied { return [] }
   dropped = board.remove_all(hanging.map(mask => ~mask))
   prove board.occupied == hanging
+  prove every berry in dropped { is_cut_off(berry.cell, board) } by {
+    prove contains((old board).occupied, berry.cell) and not contains(hanging, berry.cell)
+    connection.outside_island_has_no_neighbors(hanging, (old board).occupied, berry.cell)
+  }
+
   dropped
 }
 
