@@ -4,7 +4,6 @@ import ./ray { Angle }
 // There are fewer than 18,000 different angles.
 pub type Index = Int where 0 <= it < 180_00
 
-// They're in order from left to right, with no repeats.
 pub type Angles {
   pub readonly size: Index,
   pub readonly first: Angle,
@@ -12,17 +11,33 @@ pub type Angles {
   values: List<ShortAngle>,
   even_step: Step?,
 } where first <= last and size == values.size and size > 0
+  claim are_rising(@values) and @first == @values[0] and @last == @values[@size - 1]
+  claim if @even_step is some(step) { are_even(@values, step) }
+
+// They're in order from left to right, with no repeats.
+spec fn are_rising(values: [ShortAngle]) -> Bool {
+  every right in 0..values.size {
+    every left in 0..right { values[left] < values[right] }
+  }
+}
+
+spec fn are_even(values: [ShortAngle], step: Step) -> Bool {
+  every index in 0..values.size { values[index] == values[0] + index * step.size }
+}
 
 type ShortAngle = i16 where -90_00 < it < 90_00
 
 // To round a distance to a number of steps, add `rounding`, multiply by `inverse` and drop 32 bits.
-type Step { rounding: u16, inverse: Int where 0 < it <= 1 << 32 }
+type Step { size: Int where 0 < it < 180_00, rounding: u16, inverse: Int where 0 < it <= 1 << 32 }
+  claim @rounding == (@size - 1) / 2 and 0 <= @inverse * @size - (1 << 32) < @size
 
 // Some neighboring angles, by their indexes.
 pub data Span { first: Index, last: Index }
 
 pub simd fn Angles.new(allowed: [Angle]) -> Angles {
   require allowed.size > 0
+  claim never panics
+  claim every angle: Angle { allowed.has(angle) == result.has(angle) }
 
   var values = allowed.map(angle => ShortAngle(angle))
   var even_step = step_of(values)
@@ -32,15 +47,30 @@ pub simd fn Angles.new(allowed: [Angle]) -> Angles {
     even_step = step_of(values)
   }
 
+  proof rising_values_spread(values)
   Angles { size: values.size, first: values[0], last: values[values.size - 1], values, even_step }
+}
+
+pub spec fn Angles.has(self, angle: Int) -> Bool { @values.any(value => value == angle) }
+
+// The angle is allowed, and none is nearer to the aim, or as near and further left.
+pub spec fn Angles.is_nearest(self, angle: Int, aim: Int) -> Bool {
+  @has(angle) and every other in @values {
+    ((angle - aim).abs(), angle) <= ((other - aim).abs(), Int(other))
+  }
 }
 
 pub inline fn Angles.at(self, index: Index) -> Angle { @values[index] }
 
 // Returns the index of the nearest angle. A tie goes to the left.
 pub inline fn Angles.nearest(self, aim: Int) -> Index {
+  claim never panics
+  claim result < @size and @first_aim(result) <= aim.clamp(@first, @last) <= @last_aim(result)
+  claim @is_nearest(@at(result), aim)
+
   within = aim.clamp(@first, @last)
   step = @even_step else return nearest_by_search(@values, within)
+  proof inverse_divides(within - @first + step.rounding, step)
   ((within - @first + step.rounding) * step.inverse) >> 32
 }
 
@@ -54,6 +84,9 @@ pub inline fn Angles.count_up_to(self, aim: Int) -> Index {
 // from and still select one of them, and how far that is. A tie goes to the straighter angle.
 pub fn Angles.safest(self, first: Index, last: Index) -> (Int, Int) {
   require first <= last < @size
+  claim never panics
+  claim first <= result.0 <= last and result.1 == @margin_of(result.0, first, last) >= 0
+  claim every other in first..=last { @margin_of(other, first, last) <= result.1 }
 
   (leftmost, rightmost) = (@first_aim(first), @last_aim(last))
   left = @nearest((leftmost + rightmost) >> 1)
@@ -65,6 +98,11 @@ pub fn Angles.safest(self, first: Index, last: Index) -> (Int, Int) {
   } else {
     (left, left_margin)
   }
+}
+
+// How far an aim can stray from this angle, and still select one from `first` to `last`.
+pub spec fn Angles.margin_of(self, index: Index, first: Index, last: Index) -> Int {
+  min(@at(index) - @first_aim(first), @last_aim(last) - @at(index))
 }
 
 // Returns the leftmost aim that selects this angle, without going past the first angle.
@@ -85,10 +123,28 @@ fn nearest_by_search(values: [ShortAngle], aim: Angle) -> Index {
 // Returns the step from each angle to the next, if they rise evenly.
 inline fn step_of(values: [ShortAngle]) -> Step? {
   require values.size > 0
+  claim if result is some(step) { are_even(values, step) and are_rising(values) }
 
   size: i16 = if values.size == 1 { 1 } else { values[1] - values[0] }
   var differences: i16 = 0
-  for index in 1..values.size { differences |= (values[index] - values[index - 1]) ^ size }
+  for index in 1..values.size {
+    invariant differences != 0 or every done in 0..index { values[done] == values[0] + done * size }
+
+    differences |= (values[index] - values[index - 1]) ^ size
+  }
+
   if size <= 0 or differences != 0 { return none }
-  Step { rounding: u16((size - 1) / 2), inverse: (1 << 32).ceil_div(size) }
+  Step { size, rounding: u16((size - 1) / 2), inverse: (1 << 32).ceil_div(size) }
+}
+
+proof fn rising_values_spread(values: [ShortAngle]) {
+  require are_rising(values)
+  claim every index in 0..values.size { values[index] >= values[0] + index }
+}
+
+proof fn inverse_divides(distance: Int, step: Step) {
+  require 0 <= distance < 1 << 15
+
+  spec steps = (distance * step.inverse) >> 32
+  claim steps * step.size <= distance < (steps + 1) * step.size
 }

@@ -42,6 +42,7 @@ pub NoRoom is Shown {
 pub fn Launcher.new(grid: Grid, allowed: [Angle], rules: Rules = Rules {}) -> Launcher {
   require allowed.size > 0
   claim result.grid == grid and result.match_size == rules.match_size
+  claim every angle: Angle { result.flights.angles.has(angle) == allowed.has(angle) }
 
   angles = Angles(allowed)
   Launcher {
@@ -63,6 +64,7 @@ pub fn Launcher.landing(self, board: Board, aim: Int) -> Cell? {
 // Returns what a game needs to draw the aiming line.
 pub simd fn Launcher.preview(self, board: Board, aim: Int) -> Preview {
   require board.grid == @grid
+  claim @flights.angles.is_nearest(result.angle, aim)
 
   index = @flights.angles.nearest(aim)
   ray = @flights.ray(index)
