@@ -39,7 +39,7 @@ pub fn Grid.has(self, cell: Cell) -> Bool {
 }
 
 pub fn Cell.center(self) -> Point {
-  Point { x: 0.5 + 0.5 * F64(@halves()), y: 0.5 + row_height * F64(@row) }
+  Point { x: 0.5 + F64(@column) + 0.5 * F64(@row & 1), y: 0.5 + row_height * F64(@row) }
 }
 
 pub fn Point.squared_distance(self, other: Point) -> F64 {

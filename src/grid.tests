@@ -20,3 +20,8 @@ test "a cell has six different neighbors, each one diameter away" {
     expect (distance - 1.0).abs() < 1e-12
   }
 }
+
+test "any cell has a center, however far off the board it is" {
+  far = each(Int.min_value(), Int.max_value())
+  expect Cell { row: 0, column: far }.center() == Point { x: F64(far), y: 0.5 }
+}
