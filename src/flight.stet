@@ -4,7 +4,7 @@ import ./angles { Angles, Index }
 import ./beam { Beam, Strip }
 import ./cell_set { Mask }
 import ./grid { Cell, Grid, Point, row_height }
-import ./ray { Ray, Reach, branch_cell, nearest_neighbor, slope_of }
+import ./ray { Ray, Reach, branch_cell, nearest_neighbor, slope_of, tie_tolerance }
 
 // With more flights than this, neighbors share their masks.
 const most_beams = 128
@@ -78,13 +78,15 @@ pub fn Flights.new(grid: Grid, take angles: Angles, reach: Reach) -> Flights {
   }
 }
 
+pub inline fn Flights.grid(self) -> Grid { @upward.grid }
+
 pub inline fn Flights.ray(self, index: Index) -> Ray { @upward.turned_to(@angles.at(index)) }
 
 // Returns where the berry sticks. That's just below the board if the last row is in its way.
 pub simd fn Flights.landing(self, index: Index, occupied: [Mask]) -> Cell {
   ray = @ray(index)
   contact = @first_contact(index, ray, occupied)
-  @landing_at(contact, ray.point_at(contact.distance))
+  @landing_at(contact, ray.point_at(contact.distance), occupied)
 }
 
 // Returns exactly what `careful_contact` does. It only rounds differently where a berry is grazed,
@@ -159,8 +161,42 @@ fn Flights.careful_contact(self, index: Index, occupied: [Mask]) -> Contact {
   Contact { distance: min(nearest, ray.distance_to_branch()), place }
 }
 
-// Returns the cell that's nearest to `end`, which is where the contact stopped the berry.
-pub inline fn Flights.landing_at(self, contact: Contact, end: Point) -> Cell {
+// Returns the free cell that's nearest to `end`, which is where the contact stopped the berry.
+pub inline fn Flights.landing_at(self, contact: Contact, end: Point, occupied: [Mask]) -> Cell {
+  claim is_free(@grid(), occupied, result)
+
+  // A berry in this cell would have been touched first. But that rests on geometry that's only
+  // tested, so a full search stands behind it.
+  cell = @cell_beside(contact, end)
+  if is_free(@grid(), occupied, cell) { cell } else { nearest_free(@grid(), occupied, end) }
+}
+
+// The cell is empty, between the walls, and at most one row below those of `occupied`.
+pub inline fn is_free(grid: Grid, occupied: [Mask], cell: Cell) -> Bool {
+  0 <= cell.row <= occupied.size
+    and 0 <= cell.column < grid.columns_in(cell.row)
+    and not cell_set.has(occupied, cell)
+}
+
+// The row below `occupied` is free, so there's always an answer. A tie goes to the left.
+fn nearest_free(grid: Grid, occupied: [Mask], point: Point) -> Cell {
+  claim is_free(grid, occupied, result)
+
+  target = Point { ..point, x: point.x - tie_tolerance }
+  var nearest = Cell { row: occupied.size, column: 0 }
+  for row in 0..=occupied.size {
+    for column in 0..grid.columns_in(row) {
+      cell = Cell { row, column }
+      is_nearer = target.squared_distance(cell.center()) < target.squared_distance(nearest.center())
+      if is_nearer and is_free(grid, occupied, cell) { nearest = cell }
+    }
+  }
+
+  nearest
+}
+
+// Returns the contact's neighbor that's nearest to `end`.
+inline fn Flights.cell_beside(self, contact: Contact, end: Point) -> Cell {
   if contact.place == branch { return branch_cell(end) }
   across = end.x - 0.5 * F64((contact.place & (places_per_row - 1)) + 1)
   down = end.y - @rows[contact.cell().row].y
@@ -172,7 +208,7 @@ pub inline fn Flights.landing_at(self, contact: Contact, end: Point) -> Cell {
   }
 
   if beyond == nearly_beyond { return cell_at(contact.place + steps[beyond & 7]) }
-  nearest_neighbor(@upward.grid, contact.cell(), end)
+  nearest_neighbor(@grid(), contact.cell(), end)
 }
 
 // The branch is in row -1.
@@ -186,7 +222,7 @@ inline fn least(a: F64, b: F64) -> F64 {
 }
 
 inline fn Flights.passed_by(self, index: Index) -> [Mask] {
-  @passed[(index >> @beam_shift) * @upward.grid.rows..]
+  @passed[(index >> @beam_shift) * @grid().rows..]
 }
 
 // Returns a set of cells for each strip, one after another.

@@ -21,6 +21,7 @@ pub type Launcher {
   flights: Flights,
   shadows: Shadows,
 }
+  claim @flights.grid() == @grid
 
 pub data Preview {
   // The allowed angle that the aim selects.
@@ -65,12 +66,17 @@ pub fn Launcher.landing(self, board: Board, aim: Int) -> Cell? {
 pub simd fn Launcher.preview(self, board: Board, aim: Int) -> Preview {
   require board.grid == @grid
   claim @flights.angles.is_nearest(result.angle, aim)
+  claim if result.landing is some(cell) { @grid.has(cell) and board.get(cell) is none }
 
   index = @flights.angles.nearest(aim)
   ray = @flights.ray(index)
   contact = @flights.first_contact(index, ray, board.cluster())
   (path, end) = ray.path(contact.distance)
-  Preview { angle: ray.angle, path, landing: @on_board(@flights.landing_at(contact, end)) }
+  Preview {
+    angle: ray.angle,
+    path,
+    landing: @on_board(@flights.landing_at(contact, end, board.cluster())),
+  }
 }
 
 // Throws a berry, and removes what it matches and whatever no longer hangs from the branch.

@@ -6,7 +6,7 @@
 import ./grid { Cell, Grid, Point, Side }
 
 // Lengths that are closer than this count as equal, so that rounding doesn't decide a tie.
-const tie_tolerance = 1e-9
+pub const tie_tolerance = 1e-9
 
 // Hundredths of a degree from straight up, so 30_00 is 30 degrees to the right, and -30_00 is 30 to
 // the left. A level throw would never arrive.

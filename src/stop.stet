@@ -30,7 +30,7 @@ pub type Turn = Int where -1 <= it <= 1 and it != 0
 pub simd fn Stop.new(flights: Flights, index: Index, occupied: [Mask]) -> Stop {
   ray = flights.ray(index)
   touch = flights.first_contact(index, ray, occupied)
-  cell = flights.landing_at(touch, ray.point_at(touch.distance))
+  cell = flights.landing_at(touch, ray.point_at(touch.distance), occupied)
   copies = (ray.sign * ray.bounces_at(touch.distance)).to_int(-(1 << 45), 1 << 45)
     else panic("a grid has fewer than 2^32 rows")
   landing = Image(ray, copies, cell)
