@@ -116,6 +116,9 @@ pub inline fn Angles.last_aim(self, index: Index) -> Int {
 }
 
 fn nearest_by_search(values: [ShortAngle], aim: Angle) -> Index {
+  proved require 0 < values.size < 180_00 and aim <= values[values.size - 1]
+  claim never panics
+
   right = values.partition_point(angle => angle < aim)
   right - Int(right > 0 and 2 * aim <= values[right - 1] + values[right])
 }

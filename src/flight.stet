@@ -4,7 +4,7 @@ import ./angles { Angles, Index }
 import ./beam { Beam, Strip }
 import ./cell_set { Mask }
 import ./grid { Cell, Grid, Point, row_height }
-import ./ray { Ray, Reach, branch_cell, nearest_neighbor, slope_of, tie_tolerance }
+import ./ray { Ray, Reach, branch_cell, longest_flight, nearest_neighbor, slope_of, tie_tolerance }
 
 // With more flights than this, neighbors share their masks.
 const most_beams = 128
@@ -41,6 +41,8 @@ pub type Flights {
   // For each beam, the set of cells that its flights pass within reach of.
   passed: List<Mask>,
 }
+  claim @rows.size == @grid().rows and @images.size == 2 * (2 * @grid().columns - 1)
+  claim @passed.size == (((@angles.size - 1) >> @beam_shift) + 1) * @grid().rows
 
 type Row { y: F64, height: F64 }
 
@@ -80,10 +82,22 @@ pub fn Flights.new(grid: Grid, take angles: Angles, reach: Reach) -> Flights {
 
 pub inline fn Flights.grid(self) -> Grid { @upward.grid }
 
+// These cells could be the top rows of a board that has the flights' grid.
+pub spec fn Flights.can_hold(self, occupied: [Mask]) -> Bool {
+  occupied.size <= @grid().rows
+    and every row in 0..occupied.size { cell_set.fits(occupied[row], @grid().columns_in(row)) }
+}
+
+spec fn Flights.is_place(self, place: Int) -> Bool {
+  place == branch or 0 <= place < places_per_row * @grid().rows
+}
+
 pub inline fn Flights.ray(self, index: Index) -> Ray { @upward.turned_to(@angles.at(index)) }
 
 // Returns where the berry sticks. That's just below the board if the last row is in its way.
 pub simd fn Flights.landing(self, index: Index, occupied: [Mask]) -> Cell {
+  proved require index < @angles.size and @can_hold(occupied)
+
   ray = @ray(index)
   contact = @first_contact(index, ray, occupied)
   @landing_at(contact, ray.point_at(contact.distance), occupied)
@@ -92,15 +106,26 @@ pub simd fn Flights.landing(self, index: Index, occupied: [Mask]) -> Cell {
 // Returns exactly what `careful_contact` does. It only rounds differently where a berry is grazed,
 // and then it hands over. `occupied` may leave out the empty rows at the bottom.
 pub inline fn Flights.first_contact(self, index: Index, ray: Ray, occupied: [Mask]) -> Contact {
+  proved require index < @angles.size and @can_hold(occupied)
+  claim never panics
+  claim terminates
+  claim result.distance <= longest_flight
+  claim @is_place(result.place)
+
   passed = @passed_by(index)[..occupied.size]
   var nearest = F64.infinity(), place = 0, clearances = [1.0; 2]
   for row in reverse 0..occupied.size {
+    invariant 0 <= place and @is_place(place)
+
     var berries = passed[row] & occupied[row]
     if berries == 0 { continue }
 
     height = @rows[row].height
     is_first_lap = height * ray.sin + (@reach + close_call) < 1.5 * ray.span * ray.cos
     while berries != 0 {
+      invariant 0 <= place and @is_place(place) and berries & ~occupied[row] == 0
+
+      prove has_bit(occupied[row], berries.trailing_zeros())
       halves = 2 * berries.trailing_zeros() + (row & 1)
       var images = copy @images[2 * halves + Int(ray.angle < 0)]
       if not is_first_lap {
@@ -143,12 +168,22 @@ pub inline fn Flights.first_contact(self, index: Index, ray: Ray, occupied: [Mas
 
 // Of two berries that are touched at once, the lower one counts, and then the left one.
 fn Flights.careful_contact(self, index: Index, occupied: [Mask]) -> Contact {
+  proved require index < @angles.size and @can_hold(occupied)
+  claim never panics
+  claim terminates
+  claim result.distance <= longest_flight
+  claim @is_place(result.place)
+
   (ray, passed) = (@ray(index), @passed_by(index))
   var nearest = F64.infinity(), place = branch
   for row, mask in reverse occupied {
+    invariant @is_place(place) and not nearest.is_nan()
+
     if nearest * ray.cos < ray.height_of(row) - @reach - close_call { break }
     var berries = passed[row] & mask
     while berries != 0 {
+      invariant @is_place(place) and not nearest.is_nan() and berries & ~mask == 0
+
       cell = Cell { row, column: berries.trailing_zeros() }
       if ray.distance_to(cell, @reach) is some(distance) and distance < nearest {
         (nearest, place) = (distance, places_per_row * row + cell.halves())
@@ -163,6 +198,7 @@ fn Flights.careful_contact(self, index: Index, occupied: [Mask]) -> Contact {
 
 // Returns the free cell that's nearest to `end`, which is where the contact stopped the berry.
 pub inline fn Flights.landing_at(self, contact: Contact, end: Point, occupied: [Mask]) -> Cell {
+  proved require @is_place(contact.place)
   claim is_free(@grid(), occupied, result)
 
   // A berry in this cell would have been touched first. But that rests on geometry that's only

@@ -49,6 +49,9 @@ pub fn Point.squared_distance(self, other: Point) -> F64 {
 
 // Returns the next cell on that side, which may be off the board.
 pub fn neighbor(cell: Cell, side: Side) -> Cell {
+  require 0 <= cell.row < 1 << 56, 0 <= cell.column < 64
+  claim never panics
+
   Cell { row: cell.row + side.rows_down, column: (cell.halves() + side.halves_right) >> 1 }
 }
 
@@ -59,4 +62,4 @@ pub fn squared_spacing(a: Cell, b: Cell) -> Int {
 }
 
 // Returns how many half cells this is to the right of row 0's first cell.
-internal fn Cell.halves(self) -> Int { 2 * @column + (@row & 1) }
+internal inline fn Cell.halves(self) -> Int { 2 * @column + (@row & 1) }

@@ -58,6 +58,7 @@ pub fn Launcher.new(grid: Grid, allowed: [Angle], rules: Rules = Rules {}) -> La
 // units as an Angle, and selects the nearest allowed one.
 pub fn Launcher.landing(self, board: Board, aim: Int) -> Cell? {
   require board.grid == @grid
+  claim result == @preview(board, aim).landing
 
   @on_board(@flights.landing(@flights.angles.nearest(aim), board.cluster()))
 }
@@ -65,6 +66,8 @@ pub fn Launcher.landing(self, board: Board, aim: Int) -> Cell? {
 // Returns what a game needs to draw the aiming line.
 pub simd fn Launcher.preview(self, board: Board, aim: Int) -> Preview {
   require board.grid == @grid
+  claim never panics
+  claim terminates
   claim @flights.angles.is_nearest(result.angle, aim)
   claim if result.landing is some(cell) { @grid.has(cell) and board.get(cell) is none }
 

@@ -19,20 +19,44 @@ pub type Reach = F64 where 0.6 <= it <= 1.0
 
 data Direction { sin: F64, cos: F64 }
 
+// No flight is longer than this, even the lowest one on the tallest grid.
+pub const longest_flight = 1e14
+
 const directions = List.filled_by(90_00, angle => {
   radians = (F64(angle) / 100.0).to_radians()
   Direction { sin: radians.sin(), cos: radians.cos() }
 })
 
+// Even the lowest throw rises.
+fn is_upward(sin: F64, cos: F64) -> Bool { 0.0 <= sin <= 1.0 and 1e-4 <= cos <= 1.0 }
+
+const all_are_upward: Bool = directions.all(direction => is_upward(direction.sin, direction.cos))
+
+inline fn direction_of(angle: Angle) -> Direction {
+  claim is_upward(result.sin, result.cos)
+
+  prove all_are_upward
+  directions[angle.abs()]
+}
+
 // Returns how far a flight goes to the right as it rises by one diameter.
 pub inline fn slope_of(angle: Angle) -> F32 {
-  Direction { sin, cos } = directions[angle.abs()]
+  Direction { sin, cos } = direction_of(angle)
   F32((sin / cos).copysign(F64(angle)))
 }
 
 // It's worked out as if it went to the right, and a `sign` of -1 mirrors it. The span is how far
 // the berry's center can move from one wall to the other.
-pub data Ray { grid: Grid, start: Point, span: F64, angle: Angle, sign: F64, sin: F64, cos: F64 }
+pub type Ray {
+  pub readonly grid: Grid,
+  pub readonly start: Point,
+  pub readonly span: F64,
+  pub readonly angle: Angle,
+  pub readonly sign: F64,
+  pub readonly sin: F64,
+  pub readonly cos: F64,
+}
+  claim is_upward(@sin, @cos) and 1.0 <= @span <= 63.0 and 1.0 <= @start.y <= 5e9
 
 // Every throw starts midway between the walls, one diameter below the last row.
 pub fn Ray.new(grid: Grid, angle: Angle) -> Ray {
@@ -50,16 +74,19 @@ pub fn Ray.new(grid: Grid, angle: Angle) -> Ray {
 }
 
 pub inline fn Ray.turned_to(self, angle: Angle) -> Ray {
-  Direction { sin, cos } = directions[angle.abs()]
+  Direction { sin, cos } = direction_of(angle)
   Ray { ..self, angle, sign: F64((angle >> 63) | 1), sin, cos }
 }
 
 // Returns where the berry's center is once it has flown this far.
 pub inline fn Ray.point_at(self, distance: F64) -> Point {
-  sideways = distance * @sin
   bounces = @bounces_at(distance)
+  @point_after(distance, bounces, @heading(bounces))
+}
+
+inline fn Ray.point_after(self, distance: F64, bounces: F64, heading: F64) -> Point {
   Point {
-    x: @start.x + @heading(bounces) * (sideways - bounces * @span),
+    x: @start.x + heading * (distance * @sin - bounces * @span),
     y: @start.y - distance * @cos,
   }
 }
@@ -67,10 +94,19 @@ pub inline fn Ray.point_at(self, distance: F64) -> Point {
 // Returns where the berry's center is at the start, at each bounce and once it has flown this far,
 // and that last point again. Each is exactly what `point_at` gives, but counts its bounces sooner.
 pub inline fn Ray.path(self, distance: F64) -> (List<Point>, Point) {
+  proved require distance <= longest_flight
+  claim terminates
+  claim result.0.size >= 2 and identical(result.1, @point_at(distance))
+
   var points = List<Point>(), bounces = 0.0, heading = @sign, wall = 0.5 * @span
   points.reserve(8)
   points.push(@start)
+  spec var count = 0
   while wall < distance * @sin {
+    invariant 0 <= count <= 1 << 50 and wall >= 0.5 * F64(count)
+    decreases (1 << 50) - count
+
+    spec count += 1
     flown = wall / @sin
     sideways = flown * @sin
     before = sideways - bounces * @span
@@ -80,19 +116,22 @@ pub inline fn Ray.path(self, distance: F64) -> (List<Point>, Point) {
     (heading, wall) = (-heading, wall + @span)
   }
 
-  var end = Point {
-    x: @start.x + heading * (distance * @sin - bounces * @span),
-    y: @start.y - distance * @cos,
+  // At a wall, `point_at` may round up to the next bounce. That's rare, so the processor runs ahead
+  // with the loop's count, and doesn't wait for the division that confirms it.
+  var end = @point_after(distance, bounces, heading)
+  if @bounces_at(distance).bits() != bounces.bits() or @heading(bounces).bits() != heading.bits() {
+    end = @point_at(distance)
   }
-
-  // This near a wall, `point_at` may round up to the next bounce.
-  if distance * @sin > wall * (1.0 - tie_tolerance) { end = @point_at(distance) }
 
   points.push(end)
   (points, end)
 }
 
-pub inline fn Ray.distance_to_branch(self) -> F64 { (@start.y - 0.5) / @cos }
+pub inline fn Ray.distance_to_branch(self) -> F64 {
+  claim 0.0 <= result <= longest_flight
+
+  (@start.y - 0.5) / @cos
+}
 
 // Returns how far the berry flies before it first comes within reach of a cell, if it ever does.
 pub fn Ray.distance_to(self, cell: Cell, reach: Reach) -> F64? {
@@ -131,12 +170,13 @@ inline fn Ray.distance_to_images(self, sideways: F64, height: F64, reach: F64) -
 
 // Returns where a berry sticks if it reaches the branch at this point. A tie goes to the left.
 pub inline fn branch_cell(point: Point) -> Cell {
-  column = (point.x - tie_tolerance).to_int() else panic("a ray stays between the walls")
-  Cell { row: 0, column }
+  Cell { row: 0, column: (point.x - tie_tolerance).to_int_clamped(0, 63) }
 }
 
 // Returns the neighbor of a cell that's nearest to a point. A tie goes to the left.
 pub fn nearest_neighbor(field: Grid, cell: Cell, point: Point) -> Cell {
+  require 0 <= cell.row < 1 << 32, 0 <= cell.column < 64
+
   var nearest = cell, least = F64.infinity()
   for side in Side.all {
     other = grid.neighbor(cell, side)

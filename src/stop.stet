@@ -28,6 +28,8 @@ pub type Stop {
 pub type Turn = Int where -1 <= it <= 1 and it != 0
 
 pub simd fn Stop.new(flights: Flights, index: Index, occupied: [Mask]) -> Stop {
+  proved require index < flights.angles.size and flights.can_hold(occupied)
+
   ray = flights.ray(index)
   touch = flights.first_contact(index, ray, occupied)
   cell = flights.landing_at(touch, ray.point_at(touch.distance), occupied)
