@@ -34,6 +34,8 @@ type Step { size: Int where 0 < it < 180_00, rounding: u16, inverse: Int where 0
 // Some neighboring angles, by their indexes.
 pub data Span { first: Index, last: Index }
 
+pub spec fn Span.is_within(self, angle_count: Int) -> Bool { @first <= @last < angle_count }
+
 pub simd fn Angles.new(allowed: [Angle]) -> Angles {
   require allowed.size > 0
   claim never panics
@@ -76,6 +78,8 @@ pub inline fn Angles.nearest(self, aim: Int) -> Index {
 
 // Returns how many of the angles are at this aim or to its left.
 pub inline fn Angles.count_up_to(self, aim: Int) -> Index {
+  claim result <= @size
+
   index = @nearest(aim)
   index + Int(@at(index) <= aim)
 }

@@ -97,6 +97,8 @@ pub inline fn Flights.ray(self, index: Index) -> Ray { @upward.turned_to(@angles
 // Returns where the berry sticks. That's just below the board if the last row is in its way.
 pub simd fn Flights.landing(self, index: Index, occupied: [Mask]) -> Cell {
   proved require index < @angles.size and @can_hold(occupied)
+  claim never panics
+  claim terminates
 
   ray = @ray(index)
   contact = @first_contact(index, ray, occupied)

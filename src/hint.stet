@@ -3,7 +3,7 @@
 // Neighboring angles that match the same berries form a window, even if they land in different
 // cells, since each of them leaves the same board. The search accounts for every angle, but flies
 // only a few. Shadows rule out most, and the spans that are left are tried from the widest down.
-import ./angles { Index, Span }
+import ./angles { Angles, Index, Span }
 import ./board { Board, Color }
 import ./cell_set { Mask }
 import ./flight { Flights }
@@ -43,6 +43,26 @@ type Search {
   best: Window? = none,
   best_margin: Index = 0,
 }
+  claim @flights.can_hold(@cluster)
+  claim every waiting in @untried {
+    waiting.span.is_within(@flights.angles.size)
+      and waiting.width == width_of(@flights.angles, waiting.span)
+  }
+  claim if @best is some(window) { is_sound(window, @flights, @cluster) }
+
+spec fn is_sound(window: Window, flights: Flights, cluster: [Mask]) -> Bool {
+  window.safest < flights.angles.size
+    and (window.hint is none
+      or window.hint is some(hint) and is_aimed_at(hint, window.safest, flights, cluster))
+}
+
+// The hint has this flight's angle, and its landing.
+pub spec fn is_aimed_at(hint: Hint, index: Index, flights: Flights, cluster: [Mask]) -> Bool {
+  index < flights.angles.size
+    and flights.can_hold(cluster)
+    and hint.angle == flights.angles.at(index)
+    and hint.landing == flights.landing(index, cluster)
+}
 
 pub simd fn best_hint(
   flights: Flights,
@@ -51,6 +71,12 @@ pub simd fn best_hint(
   color: Color,
   match_size: MatchSize,
 ) -> Hint? {
+  proved require flights.grid() == board.grid and shadows.grid == board.grid
+  proved require shadows.angle_count == flights.angles.size
+  claim if result is some(hint) {
+    any index in 0..flights.angles.size { is_aimed_at(hint, index, flights, board.cluster()) }
+  }
+
   targets = Targets(board, color, match_size)
   spans = shadows.spans_toward(targets.cells, board.occupied)
   if spans.is_empty() { return none }
@@ -68,12 +94,22 @@ pub simd fn best_hint(
 }
 
 inline fn Search.add(edit self, span: Span) {
-  width = @width_of(span)
+  proved require span.is_within(@flights.angles.size)
+
+  width = width_of(@flights.angles, span)
   if width >= 2 * @best_margin { @untried.push(Untried { span, width }) }
 }
 
 // Takes the widest of the newest spans. Returns none once no span could hold the best window.
 inline fn Search.take_widest(edit self) -> Span? {
+  claim if result is some(span) { span.is_within(@flights.angles.size) }
+
+  // It gives up only on spans that are too narrow.
+  claim result is not none or @untried.is_empty()
+  claim every waiting in old @untried {
+    waiting.width < 2 * @best_margin or result == waiting.span or @untried.has(waiting)
+  }
+
   while not @untried.is_empty() {
     start = max(@untried.size - spans_compared, 0)
     index = try @untried[start..].find_max_by(untried => untried.width)
@@ -85,12 +121,15 @@ inline fn Search.take_widest(edit self) -> Span? {
   none
 }
 
-inline fn Search.width_of(self, span: Span) -> Int {
-  @flights.angles.last_aim(span.last) - @flights.angles.first_aim(span.first)
+inline fn width_of(angles: Angles, span: Span) -> Int {
+  angles.last_aim(span.last) - angles.first_aim(span.first)
 }
 
 // Flies the span's middle angle, and returns those around it that need no more thought.
 inline fn Search.probe(edit self, span: Span) -> Span {
+  proved require span.is_within(@flights.angles.size)
+  claim result.first <= (span.first + span.last) >> 1 <= result.last
+
   middle = Stop(@flights, (span.first + span.last) >> 1, @cluster)
   if not @matcher.select(middle.cell) {
     // What's left at each end can go untried, if it's too narrow to hold the best window.
@@ -102,7 +141,10 @@ inline fn Search.probe(edit self, span: Span) -> Span {
   }
 
   first = @walk(middle, -1, span.first)
-  if @width_of(Span { ..span, first }) < 2 * @best_margin { return Span { ..span, first } }
+  if width_of(@flights.angles, Span { ..span, first }) < 2 * @best_margin {
+    return Span { ..span, first }
+  }
+
   last = @walk(middle, 1, span.last)
   (safest, margin) = @flights.angles.safest(first, last)
   @offer(Window { safest, cell: middle.cell }, margin)
@@ -113,8 +155,13 @@ inline fn Search.probe(edit self, span: Span) -> Span {
 // landing does. Returns the last angle that did. The estimates only choose which flights to try, so
 // a poor one costs time but can't change the answer.
 simd fn Search.walk(edit self, start: Stop, turn: Turn, limit: Index) -> Index {
+  proved require start.index < @flights.angles.size and limit < @flights.angles.size
+  claim is_on_the_way(result, start.index, turn, limit)
+
   var inner = start
   while (limit - inner.index) * turn > 0 {
+    invariant is_on_the_way(inner.index, start.index, turn, limit)
+
     end = inner.arc_end(@flights, turn)
     var edge = inner.last_before(@flights, turn, end)
     steps = ((edge - inner.index) * turn + 1).clamp(1, (limit - inner.index) * turn)
@@ -125,6 +172,9 @@ simd fn Search.walk(edit self, start: Stop, turn: Turn, limit: Index) -> Index {
 
     // Narrow the gap until nothing can hide in it.
     while not inner.meets(outer) or not @matcher.is_alike(outer.cell) {
+      invariant is_on_the_way(inner.index, start.index, turn, limit)
+      invariant is_on_the_way(outer.index, inner.index, turn, limit) and outer.index != inner.index
+
       gap = (outer.index - inner.index) * turn
       if gap == 1 { return inner.index }
       if inner.index != edge and outer.hides(inner) {
@@ -143,7 +193,14 @@ simd fn Search.walk(edit self, start: Stop, turn: Turn, limit: Index) -> Index {
   inner.index
 }
 
+// The index is from `start` to `limit`, or is `start` if the limit is behind it.
+spec fn is_on_the_way(index: Int, start: Int, turn: Turn, limit: Int) -> Bool {
+  if turn > 0 { start <= index <= max(start, limit) } else { min(start, limit) <= index <= start }
+}
+
 fn Search.offer(edit self, window: Window, margin: Index) {
+  proved require is_sound(window, @flights, @cluster)
+
   if margin < @best_margin { return }
   if margin == @best_margin and @best is some(best) {
     (held, offered) = (@hint_for(best), @hint_for(window))
@@ -159,6 +216,9 @@ fn Search.offer(edit self, window: Window, margin: Index) {
 
 // The window has to have the best margin.
 fn Search.hint_for(edit self, window: Window) -> Hint {
+  proved require is_sound(window, @flights, @cluster)
+  claim is_aimed_at(result, window.safest, @flights, @cluster)
+
   if window.hint is some(known) { return known }
   _ = @matcher.select(window.cell)
   Hint {

@@ -21,7 +21,8 @@ pub type Launcher {
   flights: Flights,
   shadows: Shadows,
 }
-  claim @flights.grid() == @grid
+  claim @flights.grid() == @grid and @shadows.grid == @grid
+  claim @shadows.angle_count == @flights.angles.size
 
 pub data Preview {
   // The allowed angle that the aim selects.
@@ -139,6 +140,13 @@ pub fn Launcher.throw(self, edit board: Board, aim: Int, color: Color) -> Outcom
 // Of all the allowed angles, returns the most forgiving one that makes a match, if any does.
 pub fn Launcher.hint(self, board: Board, color: Color) -> Hint? {
   require board.grid == @grid
+
+  // It names an allowed angle, and the cell that the preview of that angle shows. That the cell is
+  // above the last row's edge, and all that's said of the match and the margin, is only tested.
+  claim if result is some(hint) {
+    @preview(board, hint.angle).angle == hint.angle
+      and @preview(board, hint.angle).landing == @on_board(hint.landing)
+  }
 
   best_hint(@flights, @shadows, board, color, @match_size)
 }

@@ -19,14 +19,19 @@ type Shadow { crossing: BeamSet, stopped: BeamSet }
 
 // The beams go to the right, from straight up to the widest angle. Those to the left mirror them.
 pub type Shadows {
-  grid: Grid,
-  angle_count: Index,
+  pub readonly grid: Grid,
+  pub readonly angle_count: Index,
   cells: List<Shadow> = [],
   // For each beam's inner edge on each side, how many of the angles are to its left.
   edges: List<[u16; 2]> = [],
-}
+} where angle_count > 0
+  claim @cells.is_empty()
+    or @cells.size == @grid.rows * @grid.columns and @edges.size == beam_count + 1
+  claim every edge in @edges { edge[0] <= @angle_count and edge[1] <= @angle_count }
 
 pub fn Shadows.new(grid: Grid, angles: Angles, reach: Reach) -> Shadows {
+  claim result.grid == grid and result.angle_count == angles.size
+
   // With only a few angles, shadows would take more memory and time than they save.
   if angles.size < 2 * grid.columns { return Shadows { grid, angle_count: angles.size } }
 
@@ -47,6 +52,13 @@ pub fn Shadows.new(grid: Grid, angles: Angles, reach: Reach) -> Shadows {
 
 // Returns spans that hold every angle that lands in one of the targets. No two are adjacent.
 pub fn Shadows.spans_toward(self, targets: [Mask], occupied: [Mask]) -> List<Span> {
+  proved require targets.size <= occupied.size == @grid.rows
+  proved require every row in 0..occupied.size {
+    cell_set.fits(occupied[row], @grid.columns_in(row))
+  }
+
+  claim every span in result { span.is_within(@angle_count) }
+
   if @cells.is_empty() { return [Span { first: 0, last: @angle_count - 1 }] }
 
   [left, right] = @beams_toward(targets, occupied)

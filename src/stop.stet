@@ -29,6 +29,7 @@ pub type Turn = Int where -1 <= it <= 1 and it != 0
 
 pub simd fn Stop.new(flights: Flights, index: Index, occupied: [Mask]) -> Stop {
   proved require index < flights.angles.size and flights.can_hold(occupied)
+  claim result.index == index
 
   ray = flights.ray(index)
   touch = flights.first_contact(index, ray, occupied)
