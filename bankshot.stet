@@ -2,6 +2,8 @@
 
 pub module
 
+must terminate
+
 import ./src/board
 import ./src/grid
 import ./src/hint

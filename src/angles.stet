@@ -34,6 +34,8 @@ type Step { size: Int where 0 < it < 180_00, rounding: u16, inverse: Int where 0
 // Some neighboring angles, by their indexes.
 pub data Span { first: Index, last: Index }
 
+pub spec fn Span.size(self) -> Int { max(@last - @first + 1, 0) }
+
 pub spec fn Span.is_within(self, angle_count: Int) -> Bool { @first <= @last < angle_count }
 
 pub simd fn Angles.new(allowed: [Angle]) -> Angles {

@@ -32,6 +32,9 @@ pub simd fn flood(edit reached: [Mask], within: [Mask], seed_row: Int, seeds: Ma
     // Each step adds only runs that touch a seed, or a cell that was already reached.
     invariant is_connected(reached, seed_row, seeds)
 
+    // It only steps back up after it has reached something new.
+    decreases (unreached(reached), within.size - row)
+
     spec before = reached
     own_seeds = if row == seed_row { seeds } else { 0 }
     touched = touched_in(reached, row) | own_seeds
@@ -41,6 +44,9 @@ pub simd fn flood(edit reached: [Mask], within: [Mask], seed_row: Int, seeds: Ma
 
     hooks_upward = row > 0 and across(found, row - 1) & within[row - 1] & ~reached[row - 1] != 0
 
+    proof step_reaches_something_new(touched, before[row], within[row])
+    prove unreached(reached) <= unreached(before) - Int(found != 0)
+    prove found != 0 or not hooks_upward
     proof growth_stays_connected(before, row, within[row], seed_row, seeds)
     proof filled_row_is_done(before[row], touched_in(before, row), own_seeds, found, within[row])
     prove is_done(reached, within, row) by { next_to_in_parts(reached, row) }

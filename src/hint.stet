@@ -34,6 +34,8 @@ type Window { safest: Index, cell: Cell, hint: Hint? = none }
 // A span that's still to be tried, and how far apart its outermost aims are.
 type Untried { span: Span, width: Int }
 
+spec fn angles_in(untried: [Untried]) -> Int { untried.sum(waiting => waiting.span.size()) }
+
 type Search {
   flights: read Flights,
   cluster: [Mask],
@@ -85,6 +87,8 @@ pub simd fn best_hint(
   search.untried.reserve(spans.size + 4)
   for span in spans { search.add(span) }
   while search.take_widest() is some(span) {
+    decreases angles_in(search.untried)
+
     done = search.probe(span)
     if done.first > span.first { search.add(Span { ..span, last: done.first - 1 }) }
     if done.last < span.last { search.add(Span { ..span, first: done.last + 1 }) }
@@ -95,6 +99,7 @@ pub simd fn best_hint(
 
 inline fn Search.add(edit self, span: Span) {
   proved require span.is_within(@flights.angles.size)
+  claim angles_in(@untried) <= angles_in(old @untried) + span.size()
 
   width = width_of(@flights.angles, span)
   if width >= 2 * @best_margin { @untried.push(Untried { span, width }) }
@@ -104,6 +109,8 @@ inline fn Search.add(edit self, span: Span) {
 inline fn Search.take_widest(edit self) -> Span? {
   claim if result is some(span) { span.is_within(@flights.angles.size) }
 
+  claim if result is some(span) { angles_in(@untried) + span.size() <= angles_in(old @untried) }
+
   // It gives up only on spans that are too narrow.
   claim result is not none or @untried.is_empty()
   claim every waiting in old @untried {
@@ -111,11 +118,15 @@ inline fn Search.take_widest(edit self) -> Span? {
   }
 
   while not @untried.is_empty() {
+    invariant angles_in(@untried) <= angles_in(old @untried)
+
     start = max(@untried.size - spans_compared, 0)
     index = try @untried[start..].find_max_by(untried => untried.width)
     widest = @untried.swap_remove(start + index)
     if widest.width >= 2 * @best_margin { return widest.span }
+    spec rest = @untried
     @untried.truncate(start)
+    prove angles_in(rest) == angles_in(rest[..start]) + angles_in(rest[start..])
   }
 
   none
@@ -128,6 +139,7 @@ inline fn width_of(angles: Angles, span: Span) -> Int {
 // Flies the span's middle angle, and returns those around it that need no more thought.
 inline fn Search.probe(edit self, span: Span) -> Span {
   proved require span.is_within(@flights.angles.size)
+  claim identical(@untried, old @untried)
   claim result.first <= (span.first + span.last) >> 1 <= result.last
 
   middle = Stop(@flights, (span.first + span.last) >> 1, @cluster)
@@ -161,7 +173,9 @@ simd fn Search.walk(edit self, start: Stop, turn: Turn, limit: Index) -> Index {
   var inner = start
   while (limit - inner.index) * turn > 0 {
     invariant is_on_the_way(inner.index, start.index, turn, limit)
+    decreases (limit - inner.index).abs()
 
+    spec from = inner.index
     end = inner.arc_end(@flights, turn)
     var edge = inner.last_before(@flights, turn, end)
     steps = ((edge - inner.index) * turn + 1).clamp(1, (limit - inner.index) * turn)
@@ -172,8 +186,9 @@ simd fn Search.walk(edit self, start: Stop, turn: Turn, limit: Index) -> Index {
 
     // Narrow the gap until nothing can hide in it.
     while not inner.meets(outer) or not @matcher.is_alike(outer.cell) {
-      invariant is_on_the_way(inner.index, start.index, turn, limit)
+      invariant is_on_the_way(inner.index, from, turn, limit)
       invariant is_on_the_way(outer.index, inner.index, turn, limit) and outer.index != inner.index
+      decreases (outer.index - inner.index).abs()
 
       gap = (outer.index - inner.index) * turn
       if gap == 1 { return inner.index }

@@ -13,6 +13,13 @@ spec fn is_done(reached: [Mask], within: [Mask], row: Int) -> Bool {
     and next_to(reached, row) & within[row] & ~reached[row] == 0
 }
 
+// This isn't a count of cells, but it's never negative, and it falls whenever one is reached.
+spec fn unreached(reached: [Mask]) -> Int {
+  claim result >= 0
+
+  reached.sum(mask => Int(~mask))
+}
+
 proof fn next_to_in_parts(set: [Mask], row: Int) {
   require 0 <= row < set.size <= 1 << 48
   claim next_to(set, row) == sideways(set[row]) | touched_in(set, row)
@@ -23,6 +30,11 @@ proof fn filled_row_is_done(had: Mask, touched: Mask, seeds: Mask, found: Mask, 
   require (touched | seeds) & ~had & within & ~found == 0
   claim are_runs(had | found, within) by bits
   claim (sideways(had | found) | touched) & within & ~(had | found) == 0 by bits
+}
+
+proof fn step_reaches_something_new(touched: Mask, had: Mask, within: Mask) {
+  spec found = fill_runs(touched & ~had, within)
+  claim found == 0 or ~(had | found) < ~had by bits
 }
 
 proof fn other_row_stays_done(before: [Mask], within: [Mask], row: Int, found: Mask, other: Int) {
