@@ -64,7 +64,11 @@ pub spec fn Angles.is_nearest(self, angle: Int, aim: Int) -> Bool {
   }
 }
 
-pub inline fn Angles.at(self, index: Index) -> Angle { @values[index] }
+pub inline fn Angles.at(self, index: Index) -> Angle {
+  require index < @size
+
+  @values[index]
+}
 
 // Returns the index of the nearest angle. A tie goes to the left.
 pub inline fn Angles.nearest(self, aim: Int) -> Index {
@@ -80,6 +84,7 @@ pub inline fn Angles.nearest(self, aim: Int) -> Index {
 
 // Returns how many of the angles are at this aim or to its left.
 pub inline fn Angles.count_up_to(self, aim: Int) -> Index {
+  claim never panics
   claim result <= @size
 
   index = @nearest(aim)
@@ -113,11 +118,15 @@ pub spec fn Angles.margin_of(self, index: Index, first: Index, last: Index) -> I
 
 // Returns the leftmost aim that selects this angle, without going past the first angle.
 pub inline fn Angles.first_aim(self, index: Index) -> Int {
+  require index < @size
+
   if index == 0 { @first } else { ((@at(index - 1) + @at(index)) >> 1) + 1 }
 }
 
 // Returns the rightmost aim that selects this angle, without going past the last angle.
 pub inline fn Angles.last_aim(self, index: Index) -> Int {
+  require index < @size
+
   if index + 1 < @size { (@at(index) + @at(index + 1)) >> 1 } else { @last }
 }
 

@@ -69,7 +69,7 @@ inline fn length_of(slope: F32) -> F32 { (1.0 + slope * slope).sqrt() }
 // covers any number of bounces, since no mirror image is nearer to a point than the cell itself is.
 pub simd fn find_columns(
   field: Grid,
-  row: Int,
+  row: Size,
   strips: [Strip],
   edit firsts: [u8],
   edit ends: [u8],

@@ -14,12 +14,17 @@ pub inline fn bit(column: Int) -> Mask {
 
 // Any rows below the set's last one are empty.
 pub inline fn has(set: [Mask], cell: Cell) -> Bool {
+  require cell.is_in_range()
   claim result == contains(set, cell)
 
   cell.row < set.size and set[cell.row] & bit(cell.column) != 0
 }
 
-pub fn count(set: [Mask]) -> Int { set.sum(mask => mask.count_ones()) }
+pub fn count(set: [Mask]) -> Int {
+  claim 0 <= result <= 64 * set.size
+
+  set.sum(mask => mask.count_ones())
+}
 
 // Returns the set without the empty rows at its bottom.
 pub fn trimmed(set: [Mask]) -> [Mask] {

@@ -92,7 +92,11 @@ spec fn Flights.is_place(self, place: Int) -> Bool {
   place == branch or 0 <= place < places_per_row * @grid().rows
 }
 
-pub inline fn Flights.ray(self, index: Index) -> Ray { @upward.turned_to(@angles.at(index)) }
+pub inline fn Flights.ray(self, index: Index) -> Ray {
+  require index < @angles.size
+
+  @upward.turned_to(@angles.at(index))
+}
 
 // Returns where the berry sticks. That's just below the board if the last row is in its way.
 pub simd fn Flights.landing(self, index: Index, occupied: [Mask]) -> Cell {
@@ -200,7 +204,7 @@ fn Flights.careful_contact(self, index: Index, occupied: [Mask]) -> Contact {
 
 // Returns the free cell that's nearest to `end`, which is where the contact stopped the berry.
 pub inline fn Flights.landing_at(self, contact: Contact, end: Point, occupied: [Mask]) -> Cell {
-  proved require @is_place(contact.place)
+  proved require @is_place(contact.place) and occupied.size <= @grid().rows
   claim is_free(@grid(), occupied, result)
 
   // A berry in this cell would have been touched first. But that rests on geometry that's only
@@ -211,6 +215,8 @@ pub inline fn Flights.landing_at(self, contact: Contact, end: Point, occupied: [
 
 // The cell is empty, between the walls, and at most one row below those of `occupied`.
 pub inline fn is_free(grid: Grid, occupied: [Mask], cell: Cell) -> Bool {
+  proved require occupied.size <= grid.rows
+
   0 <= cell.row <= occupied.size
     and 0 <= cell.column < grid.columns_in(cell.row)
     and not cell_set.has(occupied, cell)
@@ -218,6 +224,7 @@ pub inline fn is_free(grid: Grid, occupied: [Mask], cell: Cell) -> Bool {
 
 // The row below `occupied` is free, so there's always an answer. A tie goes to the left.
 fn nearest_free(grid: Grid, occupied: [Mask], point: Point) -> Cell {
+  proved require occupied.size <= grid.rows
   claim is_free(grid, occupied, result)
 
   target = Point { ..point, x: point.x - tie_tolerance }
@@ -265,6 +272,8 @@ inline fn Flights.passed_by(self, index: Index) -> [Mask] {
 
 // Returns a set of cells for each strip, one after another.
 fn cells_in(grid: Grid, strips: [Strip]) -> List<Mask> {
+  require strips.size <= most_beams
+
   var passed = cell_set.empty(strips.size * grid.rows)
   var firsts = [u8(0); most_beams], ends = [u8(0); most_beams]
   for row in 0..grid.rows {

@@ -38,6 +38,9 @@ pub fn Grid.has(self, cell: Cell) -> Bool {
   0 <= cell.row < @rows and 0 <= cell.column < @columns_in(cell.row)
 }
 
+// It's on the largest grid, or in the row below that.
+internal inline fn Cell.is_in_range(self) -> Bool { 0 <= @row < 1 << 32 and 0 <= @column < 64 }
+
 pub fn Cell.center(self) -> Point {
   Point { x: 0.5 + F64(@column) + 0.5 * F64(@row & 1), y: 0.5 + row_height * F64(@row) }
 }
@@ -56,9 +59,11 @@ pub fn neighbor(cell: Cell, side: Side) -> Cell {
 }
 
 // Returns the square of the distance between two cells' centers, which is always a whole number.
-pub fn squared_spacing(a: Cell, b: Cell) -> Int {
-  (halves, rows) = (b.halves() - a.halves(), b.row - a.row)
-  (halves * halves + 3 * rows * rows) / 4
+pub inline fn squared_spacing(a: Cell, b: Cell) -> u64 {
+  require a.is_in_range() and b.is_in_range()
+
+  (halves, rows) = (i128(b.halves() - a.halves()), i128(b.row - a.row))
+  u64((halves * halves + 3 * rows * rows) >> 2)
 }
 
 // Returns how many half cells this is to the right of row 0's first cell.

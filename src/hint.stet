@@ -54,8 +54,11 @@ type Search {
 
 spec fn is_sound(window: Window, flights: Flights, cluster: [Mask]) -> Bool {
   window.safest < flights.angles.size
+    and window.cell.is_in_range()
     and (window.hint is none
-      or window.hint is some(hint) and is_aimed_at(hint, window.safest, flights, cluster))
+      or window.hint is some(hint)
+        and is_aimed_at(hint, window.safest, flights, cluster)
+        and can_rank(hint))
 }
 
 // The hint has this flight's angle, and its landing.
@@ -133,6 +136,9 @@ inline fn Search.take_widest(edit self) -> Span? {
 }
 
 inline fn width_of(angles: Angles, span: Span) -> Int {
+  require span.first < angles.size and span.last < angles.size
+  claim never panics
+
   angles.last_aim(span.last) - angles.first_aim(span.first)
 }
 
@@ -168,6 +174,7 @@ inline fn Search.probe(edit self, span: Span) -> Span {
 // a poor one costs time but can't change the answer.
 simd fn Search.walk(edit self, start: Stop, turn: Turn, limit: Index) -> Index {
   proved require start.index < @flights.angles.size and limit < @flights.angles.size
+  claim never panics except [Stop.new]
   claim is_on_the_way(result, start.index, turn, limit)
 
   var inner = start
@@ -232,7 +239,7 @@ fn Search.offer(edit self, window: Window, margin: Index) {
 // The window has to have the best margin.
 fn Search.hint_for(edit self, window: Window) -> Hint {
   proved require is_sound(window, @flights, @cluster)
-  claim is_aimed_at(result, window.safest, @flights, @cluster)
+  claim is_aimed_at(result, window.safest, @flights, @cluster) and can_rank(result)
 
   if window.hint is some(known) { return known }
   _ = @matcher.select(window.cell)
@@ -247,5 +254,12 @@ fn Search.hint_for(edit self, window: Window) -> Hint {
 
 // The widest margin wins, then the most berries cleared, the straightest throw, and the left one.
 fn rank(hint: Hint) -> (Int, Int, Int, Int) {
+  proved require can_rank(hint)
+
   (hint.margin, hint.matched_count + hint.dropped_count, -hint.angle.abs(), -hint.angle)
+}
+
+// Its counts can be added without overflowing.
+spec fn can_rank(hint: Hint) -> Bool {
+  hint.matched_count.abs() <= 1 << 40 and hint.dropped_count.abs() <= 1 << 40
 }

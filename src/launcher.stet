@@ -10,6 +10,7 @@ import ./outcome { Outcome }
 import ./ray { Angle, Reach }
 import ./settle { MatchSize, settle }
 import ./shadow { Shadows }
+import ./stop { Stop }
 import ./throw_rules { is_cut_off, is_group, is_matched }
 
 pub data Rules { reach: Reach = 0.8, match_size: MatchSize = 3 }
@@ -43,6 +44,7 @@ pub NoRoom is Shown {
 // Precomputes the cells that the allowed angles' flights pass. The angles may be in any order.
 pub fn Launcher.new(grid: Grid, allowed: [Angle], rules: Rules = Rules {}) -> Launcher {
   require allowed.size > 0
+  claim never panics
   claim result.grid == grid and result.match_size == rules.match_size
   claim every angle: Angle { result.flights.angles.has(angle) == allowed.has(angle) }
 
@@ -59,6 +61,7 @@ pub fn Launcher.new(grid: Grid, allowed: [Angle], rules: Rules = Rules {}) -> La
 // units as an Angle, and selects the nearest allowed one.
 pub fn Launcher.landing(self, board: Board, aim: Int) -> Cell? {
   require board.grid == @grid
+  claim never panics
   claim result == @preview(board, aim).landing
 
   @on_board(@flights.landing(@flights.angles.nearest(aim), board.cluster()))
@@ -70,7 +73,10 @@ pub simd fn Launcher.preview(self, board: Board, aim: Int) -> Preview {
   claim never panics
   claim terminates
   claim @flights.angles.is_nearest(result.angle, aim)
-  claim if result.landing is some(cell) { @grid.has(cell) and board.get(cell) is none }
+  claim result.path.size >= 2
+  claim if result.landing is some(cell) {
+    @grid.has(cell) and board.get(cell) is none and cell.row <= board.cluster().size
+  }
 
   index = @flights.angles.nearest(aim)
   ray = @flights.ray(index)
@@ -86,6 +92,7 @@ pub simd fn Launcher.preview(self, board: Board, aim: Int) -> Preview {
 // Throws a berry, and removes what it matches and whatever no longer hangs from the branch.
 pub fn Launcher.throw(self, edit board: Board, aim: Int, color: Color) -> Outcome fails NoRoom {
   require board.grid == @grid
+  claim never panics
 
   // The berry lands where the preview showed. If that showed no room, nothing changes.
   claim @preview(old board, aim).landing == if succeeds { some(result.landing) } else { none }
@@ -140,6 +147,7 @@ pub fn Launcher.throw(self, edit board: Board, aim: Int, color: Color) -> Outcom
 // Of all the allowed angles, returns the most forgiving one that makes a match, if any does.
 pub fn Launcher.hint(self, board: Board, color: Color) -> Hint? {
   require board.grid == @grid
+  claim never panics except [Stop.new]
 
   // It names an allowed angle, and the cell that the preview of that angle shows. That the cell is
   // above the last row's edge, and all that's said of the match and the margin, is only tested.

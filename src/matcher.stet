@@ -13,9 +13,12 @@ pub type Targets {
   same_color: List<Mask>,
   match_size: MatchSize,
 }
+  claim 0 < @cells.size == @same_color.size
 
 // To make three, a berry has to touch two of its color, or one that has a partner.
 pub inline fn Targets.new(board: Board, color: Color, match_size: MatchSize) -> Targets {
+  claim result.cells.size <= board.grid.rows
+
   same_color = board.with_color(color)
   needs_no_partner = if match_size == 2 { u64.max_value() } else { 0 }
   var cells = cell_set.empty(same_color.size), above: Mask = 0, paired_above: Mask = 0
@@ -57,8 +60,12 @@ pub type Matcher {
   alike: List<Mask>,
   scratch: List<Mask>,
 }
+  claim @occupied.size == @targets.cells.size < 1 << 32
+  claim @group.size == @alike.size == @scratch.size == @occupied.size
 
 pub fn Matcher.new(board: Board, take targets: Targets) -> Matcher {
+  proved require targets.cells.size <= board.grid.rows
+
   rows = targets.cells.size
   Matcher {
     occupied: board.occupied[..rows],
@@ -71,6 +78,8 @@ pub fn Matcher.new(board: Board, take targets: Targets) -> Matcher {
 
 // Returns whether this landing makes a match.
 pub fn Matcher.select(edit self, landing: Cell) -> Bool {
+  proved require landing.is_in_range()
+
   @is_match = cell_set.has(@alike, landing)
   if not @is_match and @try_landing(landing) {
     @is_match = true
@@ -86,6 +95,8 @@ pub fn Matcher.select(edit self, landing: Cell) -> Bool {
 
 // Says whether a landing matches the same berries as the selected one, which may be none.
 pub inline fn Matcher.is_alike(edit self, landing: Cell) -> Bool {
+  proved require landing.is_in_range()
+
   if cell_set.has(@alike, landing) { return @is_match }
   if not cell_set.has(@targets.cells, landing) { return not @is_match }
   @compare(landing)
@@ -93,6 +104,8 @@ pub inline fn Matcher.is_alike(edit self, landing: Cell) -> Bool {
 
 // The landing's neighbors usually decide this without a flood.
 simd fn Matcher.compare(edit self, landing: Cell) -> Bool {
+  proved require landing.is_in_range() and landing.row < @occupied.size
+
   may_be_same = ring(@group, landing) == ring(@targets.same_color, landing)
   if not may_be_same { return not @is_match and not @try_landing(landing) }
   if not @is_in_one_piece {
@@ -115,6 +128,8 @@ pub fn Matcher.dropped_count(edit self) -> Int {
 
 // Returns whether a landing makes a match, and if so leaves the group in `scratch`.
 inline fn Matcher.try_landing(edit self, landing: Cell) -> Bool {
+  proved require landing.is_in_range()
+
   if not cell_set.has(@targets.cells, landing) { return false }
   size = settle.find_group(edit @scratch, edit @targets.same_color, landing)
   @scratch[landing.row] &= ~cell_set.bit(landing.column)

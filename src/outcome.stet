@@ -13,6 +13,8 @@ pub data Outcome {
 }
 
 internal fn Outcome.new(bounces: [Point], thrown: Berry, take removal: Removal) -> Outcome {
+  require thrown.cell.is_in_range()
+  proved require removal.matched.all(berry => berry.cell.is_in_range())
   claim result.landing == thrown.cell and result.effects.has(:stuck(thrown))
   claim result.matched_count() == (old removal).matched.size
   claim result.dropped_count() == (old removal).dropped.size
@@ -25,8 +27,12 @@ internal fn Outcome.new(bounces: [Point], thrown: Berry, take removal: Removal) 
   }
 
   var matched = removal.matched, dropped = removal.dropped
-  matched.sort_by_int(berry => grid.squared_spacing(thrown.cell, berry.cell))
-  dropped.sort_by_int(berry => -berry.cell.row)
+
+  // On the tallest grids a spacing needs all 64 bits, so the keys start from the lowest Int.
+  matched.sort_by_int(
+    berry => Int(i128(grid.squared_spacing(thrown.cell, berry.cell)) + Int.min_value())
+  )
+  dropped.sort_by_int(berry => ~berry.cell.row)
 
   var effects = List<Effect>()
   effects.reserve(bounces.size + 1 + matched.size + dropped.size)

@@ -13,7 +13,9 @@ pub type MatchSize = Int where it >= 2
 pub data Removal { matched: List<Berry>, dropped: List<Berry> }
 
 pub fn settle(edit board: Board, thrown: Berry, match_size: MatchSize) -> Removal {
-  require board.grid.has(thrown.cell) and not cell_set.has(board.occupied, thrown.cell)
+  require board.grid.has(thrown.cell) and board.get(thrown.cell) is none
+  proved require thrown.cell.row <= board.cluster().size
+  claim every berry in result.matched { berry.cell.is_in_range() }
   claim cell_set.gains_only((old board).occupied, board.occupied, thrown.cell)
   claim hangs_from_branch(board.occupied)
   claim (old board).berry_count() + 1
@@ -50,6 +52,7 @@ pub fn settle(edit board: Board, thrown: Berry, match_size: MatchSize) -> Remova
 // Sets `group` to the landing cell and the cells of `same_color` that it joins, and returns its
 // size. `same_color` mustn't have the landing cell, and is left as it was.
 pub fn find_group(edit group: [Mask], edit same_color: [Mask], landing: Cell) -> Int {
+  proved require landing.is_in_range() and landing.row < same_color.size == group.size
   claim result == cell_set.count(group)
   claim contains(group, landing) and is_connected(group, landing.row, cell_set.bit(landing.column))
   claim every cell: Cell {
@@ -83,6 +86,8 @@ pub fn find_group(edit group: [Mask], edit same_color: [Mask], landing: Cell) ->
 
 // Sets `hanging` to the occupied cells that are connected to the branch.
 pub fn find_hanging(edit hanging: [Mask], occupied: [Mask]) {
+  proved require hanging.size == occupied.size > 0
+
   flood(edit hanging, occupied, 0, u64.max_value())
 }
 

@@ -73,6 +73,10 @@ pub fn Shadows.spans_toward(self, targets: [Mask], occupied: [Mask]) -> List<Spa
 // Works upward through the empty cells that are open from below. Returns the left and right beams.
 inline fn Shadows.beams_toward(self, targets: [Mask], occupied: [Mask]) -> [BeamSet; 2] {
   require targets.size <= occupied.size
+  proved require not @cells.is_empty() and occupied.size == @grid.rows
+  proved require every row in 0..occupied.size {
+    cell_set.fits(occupied[row], @grid.columns_in(row))
+  }
 
   var found = [[u64(0); words]; 2], stopped = [[u64(0); words]; 2], open = u64.max_value()
 
@@ -103,10 +107,18 @@ inline fn Shadows.beams_toward(self, targets: [Mask], occupied: [Mask]) -> [Beam
 
 // Visits each cell's shadow on the left, which is side 0, and on the right.
 inline fn Shadows.each_shadow(self, row: Int, cells: Mask, visit: fn(Int, Shadow)) {
+  proved require not @cells.is_empty() and 0 <= row < @grid.rows
+  proved require cell_set.fits(cells, @grid.columns_in(row))
+  claim never panics
+
+  prove (row + 1) * @grid.columns <= @cells.size
   shadows = @cells[row * @grid.columns..][..@grid.columns_in(row)]
   var remaining = cells
   while remaining != 0 {
+    invariant remaining & ~cells == 0
+
     column = remaining.trailing_zeros()
+    prove has_bit(cells, column)
     visit(0, shadows[shadows.size - 1 - column])
     visit(1, shadows[column])
     remaining &= remaining - 1

@@ -11,9 +11,9 @@ import ./ray { Ray }
 
 const hundredths_per_radian = F64(100).to_degrees()
 
-// One of a cell's mirror images, by how many half cells it is to the right of the launcher. The
-// lowest throw on the tallest grid goes less than 2^46 of them.
-type Image { row: Int where -1 <= it <= 1 << 32, halves: Int where -(1 << 46) < it < 1 << 46 }
+// One of a cell's mirror images, by how many half cells it is to the right of the launcher. There
+// are at most 2^45 copies of the board to each side, and each is less than 2^7 of them wide.
+type Image { row: Int where -1 <= it <= 1 << 32, halves: Int where -(1 << 53) < it < 1 << 53 }
 
 pub type Stop {
   pub readonly index: Index,
@@ -23,6 +23,7 @@ pub type Stop {
   // At the branch, this is in row -1, straight above the landing.
   contact: Image,
 }
+  claim @cell.is_in_range()
 
 // The aim turns left for -1, and right for 1.
 pub type Turn = Int where -1 <= it <= 1 and it != 0
@@ -61,6 +62,8 @@ pub inline fn Stop.hides(self, other: Stop) -> Bool {
 
 // Returns a point that the aim passes as it turns off this arc.
 pub inline fn Stop.arc_end(self, flights: Flights, turn: Turn) -> Point {
+  require @index < flights.angles.size
+
   ray = flights.ray(@index)
   (center, landing) = (@contact.position(ray), @landing.position(ray))
 
@@ -83,6 +86,8 @@ pub inline fn Stop.arc_end(self, flights: Flights, turn: Turn) -> Point {
 
 // Returns a point that the aim passes as it turns onto this stop's berry.
 pub inline fn Stop.near_edge(self, flights: Flights, turn: Turn) -> Point {
+  require @index < flights.angles.size
+
   edge_of(@contact.position(flights.ray(@index)), -F64(turn) * flights.reach)
 }
 
