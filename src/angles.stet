@@ -148,6 +148,9 @@ inline fn step_of(values: [ShortAngle]) -> Step? {
   for index in 1..values.size {
     invariant differences != 0 or every done in 0..index { values[done] == values[0] + done * size }
 
+    // Without these two, the proof is lost in some programs that add the package.
+    proof no_difference(differences, values[index] - values[index - 1], size)
+    prove index * size == (index - 1) * size + size
     differences |= (values[index] - values[index - 1]) ^ size
   }
 
@@ -165,4 +168,8 @@ proof fn inverse_divides(distance: Int, step: Step) {
 
   spec steps = (distance * step.inverse) >> 32
   claim steps * step.size <= distance < (steps + 1) * step.size
+}
+
+proof fn no_difference(differences: i16, step: i16, size: i16) {
+  claim (differences | (step ^ size) == 0) == (differences == 0 and step == size) by bits
 }

@@ -18,6 +18,8 @@ pub DrawingError is Shown {
 // cell, and a berry is one ASCII letter or its color's number. Indentation is ignored, and whatever
 // is left out at the right or the bottom is empty.
 pub fn Board.parse(grid: Grid, drawing: Str) -> Board fails DrawingError {
+  claim if succeeds { result.grid == grid }
+
   var board = Board(grid)
   for row, line in drawing.lines() {
     for column, symbol in line.words().list() {
