@@ -62,6 +62,7 @@ pub fn Launcher.new(grid: Grid, allowed: [Angle], rules: Rules = Rules {}) -> La
 pub fn Launcher.landing(self, board: Board, aim: Int) -> Cell? {
   require board.grid == @grid
   claim never panics
+  claim terminates
   claim result == @preview(board, aim).landing
 
   @on_board(@flights.landing(@flights.angles.nearest(aim), board.cluster()))
@@ -93,6 +94,7 @@ pub simd fn Launcher.preview(self, board: Board, aim: Int) -> Preview {
 pub fn Launcher.throw(self, edit board: Board, aim: Int, color: Color) -> Outcome fails NoRoom {
   require board.grid == @grid
   claim never panics
+  claim terminates
 
   // The berry lands where the preview showed. If that showed no room, nothing changes.
   claim @preview(old board, aim).landing == if succeeds { some(result.landing) } else { none }
@@ -148,6 +150,7 @@ pub fn Launcher.throw(self, edit board: Board, aim: Int, color: Color) -> Outcom
 pub fn Launcher.hint(self, board: Board, color: Color) -> Hint? {
   require board.grid == @grid
   claim never panics except [Stop.new]
+  claim terminates
 
   // It names an allowed angle, and the cell that the preview of that angle shows. That the cell is
   // above the last row's edge, and all that's said of the match and the margin, is only tested.
