@@ -34,6 +34,22 @@ spec fn is_blank_outside(colors: RowColors, cells: Mask) -> Bool {
 
 pub Board is Equal
 
+pub proof fn boards_that_look_the_same_are_equal(a: Board, b: Board) {
+  require a.grid == b.grid, every cell: Cell { a.get(cell) == b.get(cell) }
+  claim a == b
+
+  prove every row in 0..a.grid.rows {
+    a.occupied[row] == b.occupied[row] and a.colors[row] == b.colors[row]
+  } by {
+    prove every column in 0..64 {
+      has_bit(a.occupied[row], column) == has_bit(b.occupied[row], column)
+        and a.colors[row][column] == b.colors[row][column]
+    } by {
+      prove a.get(Cell { row, column }) == b.get(Cell { row, column })
+    }
+  }
+}
+
 // Makes an empty board.
 pub fn Board.new(grid: Grid) -> Board {
   Board { grid, occupied: cell_set.empty(grid.rows), colors: List.filled(grid.rows, [u8(0); 64]) }

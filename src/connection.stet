@@ -49,7 +49,13 @@ pub spec fn has_neighbors(island: [Mask], set: [Mask], cell: Cell) -> Bool {
   }
 }
 
-// These two tie the shifts in `next_to` to the grid's own neighbors.
+// This ties the shifts in `next_to` to the grid's own neighbors.
+pub proof fn next_to_means_neighbors(set: [Mask], cell: Cell) {
+  require cell.is_in_range()
+  claim has_bit(next_to(set, cell.row), cell.column)
+    == Side.all.any(side => contains(set, neighbor(cell, side)))
+}
+
 pub proof fn island_has_neighbors(island: [Mask], set: [Mask], cell: Cell) {
   require is_island(island, set), contains(island, cell), set.size <= 1 << 48
   claim has_neighbors(island, set, cell)

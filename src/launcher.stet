@@ -75,8 +75,12 @@ pub simd fn Launcher.preview(self, board: Board, aim: Int) -> Preview {
   claim terminates
   claim @flights.angles.is_nearest(result.angle, aim)
   claim result.path.size >= 2
+
+  // It lands in an empty cell of the board, and there's always room while the last row is empty.
   claim if result.landing is some(cell) {
     @grid.has(cell) and board.get(cell) is none and cell.row <= board.cluster().size
+  } else {
+    board.occupied[@grid.rows - 1] != 0
   }
 
   index = @flights.angles.nearest(aim)
@@ -95,6 +99,7 @@ pub fn Launcher.throw(self, edit board: Board, aim: Int, color: Color) -> Outcom
   require board.grid == @grid
   claim never panics
   claim terminates
+  claim board.grid == @grid
 
   // The berry lands where the preview showed. If that showed no room, nothing changes.
   claim @preview(old board, aim).landing == if succeeds { some(result.landing) } else { none }
@@ -152,8 +157,8 @@ pub fn Launcher.hint(self, board: Board, color: Color) -> Hint? {
   claim never panics except [Stop.new]
   claim terminates
 
-  // It names an allowed angle, and the cell that the preview of that angle shows. That the cell is
-  // above the last row's edge, and all that's said of the match and the margin, is only tested.
+  // It names an allowed angle, and the cell that the preview of that angle shows. That there's
+  // room for that throw, and all that's said of the match and the margin, is only tested.
   claim if result is some(hint) {
     @preview(board, hint.angle).angle == hint.angle
       and @preview(board, hint.angle).landing == @on_board(hint.landing)
