@@ -1,4 +1,6 @@
 // The angles that a game allows, and which of them each aim of the player's selects.
+part proofs/angles
+
 import ./ray { Angle }
 
 // There are fewer than 18,000 different angles.
@@ -156,20 +158,4 @@ inline fn step_of(values: [ShortAngle]) -> Step? {
 
   if size <= 0 or differences != 0 { return none }
   Step { size, rounding: u16((size - 1) / 2), inverse: (1 << 32).ceil_div(size) }
-}
-
-proof fn rising_values_spread(values: [ShortAngle]) {
-  require are_rising(values)
-  claim every index in 0..values.size { values[index] >= values[0] + index }
-}
-
-proof fn inverse_divides(distance: Int, step: Step) {
-  require 0 <= distance < 1 << 15
-
-  spec steps = (distance * step.inverse) >> 32
-  claim steps * step.size <= distance < (steps + 1) * step.size
-}
-
-proof fn no_difference(differences: i16, step: i16, size: i16) {
-  claim (differences | (step ^ size) == 0) == (differences == 0 and step == size) by bits
 }

@@ -88,6 +88,7 @@ pub spec fn Flights.can_hold(self, occupied: [Mask]) -> Bool {
     and every row in 0..occupied.size { cell_set.fits(occupied[row], @grid().columns_in(row)) }
 }
 
+// It's the branch, or it's in one of the grid's rows.
 spec fn Flights.is_place(self, place: Int) -> Bool {
   place == branch or 0 <= place < places_per_row * @grid().rows
 }

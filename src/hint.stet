@@ -52,6 +52,7 @@ type Search {
   }
   claim if @best is some(window) { is_sound(window, @flights, @cluster) }
 
+// Its angle is allowed, and any hint that it has saved is for that angle.
 spec fn is_sound(window: Window, flights: Flights, cluster: [Mask]) -> Bool {
   window.safest < flights.angles.size
     and window.cell.is_in_range()
@@ -111,7 +112,6 @@ inline fn Search.add(edit self, span: Span) {
 // Takes the widest of the newest spans. Returns none once no span could hold the best window.
 inline fn Search.take_widest(edit self) -> Span? {
   claim if result is some(span) { span.is_within(@flights.angles.size) }
-
   claim if result is some(span) { angles_in(@untried) + span.size() <= angles_in(old @untried) }
 
   // It gives up only on spans that are too narrow.

@@ -32,6 +32,8 @@ internal fn Outcome.new(bounces: [Point], thrown: Berry, take removal: Removal) 
   matched.sort_by_int(
     berry => Int(i128(grid.squared_spacing(thrown.cell, berry.cell)) + Int.min_value())
   )
+
+  // Flipping a row's bits puts the lowest first, and unlike negating it can't overflow.
   dropped.sort_by_int(berry => ~berry.cell.row)
 
   var effects = List<Effect>()

@@ -17,10 +17,10 @@ pub type Angle = Int where -90_00 < it < 90_00
 // than that, a berry could fly into a cell that's taken.
 pub type Reach = F64 where 0.6 <= it <= 1.0
 
-data Direction { sin: F64, cos: F64 }
-
 // No flight is longer than this, even the lowest one on the tallest grid.
 pub const longest_flight = 1e14
+
+data Direction { sin: F64, cos: F64 }
 
 const directions = List.filled_by(90_00, angle => {
   radians = (F64(angle) / 100.0).to_radians()
@@ -175,7 +175,7 @@ pub inline fn branch_cell(point: Point) -> Cell {
 
 // Returns the neighbor of a cell that's nearest to a point. A tie goes to the left.
 pub fn nearest_neighbor(field: Grid, cell: Cell, point: Point) -> Cell {
-  require 0 <= cell.row < 1 << 32, 0 <= cell.column < 64
+  require cell.is_in_range()
 
   var nearest = cell, least = F64.infinity()
   for side in Side.all {

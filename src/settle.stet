@@ -21,6 +21,7 @@ pub fn settle(edit board: Board, thrown: Berry, match_size: MatchSize) -> Remova
   claim (old board).berry_count() + 1
     == board.berry_count() + result.matched.size + result.dropped.size
 
+  // These three are explained on `Launcher.throw`.
   claim any group: List<Mask> {
     is_group(group, old board, thrown) and every berry: Berry {
       result.matched.has(berry) == is_matched(berry, group, thrown, match_size)
