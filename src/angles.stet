@@ -150,8 +150,10 @@ inline fn step_of(values: [ShortAngle]) -> Step? {
   for index in 1..values.size {
     invariant differences != 0 or every done in 0..index { values[done] == values[0] + done * size }
 
-    // Without these two, the proof is lost in some programs that add the package.
+    // Without this, the proof is lost in some programs that add the package.
     proof no_difference(differences, values[index] - values[index - 1], size)
+
+    // The prover doesn't always multiply this out by itself.
     prove index * size == (index - 1) * size + size
     differences |= (values[index] - values[index - 1]) ^ size
   }

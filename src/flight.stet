@@ -184,13 +184,9 @@ fn Flights.careful_contact(self, index: Index, occupied: [Mask]) -> Contact {
   (ray, passed) = (@ray(index), @passed_by(index))
   var nearest = F64.infinity(), place = branch
   for row, mask in reverse occupied {
-    invariant @is_place(place) and not nearest.is_nan()
-
     if nearest * ray.cos < ray.height_of(row) - @reach - close_call { break }
     var berries = passed[row] & mask
     while berries != 0 {
-      invariant @is_place(place) and not nearest.is_nan() and berries & ~mask == 0
-
       cell = Cell { row, column: berries.trailing_zeros() }
       if ray.distance_to(cell, @reach) is some(distance) and distance < nearest {
         (nearest, place) = (distance, places_per_row * row + cell.halves())

@@ -103,6 +103,7 @@ pub inline fn Ray.path(self, distance: F64) -> (List<Point>, Point) {
   points.push(@start)
   spec var count = 0
   while wall < distance * @sin {
+    // The walls keep coming, even after rounding, so the loop ends at the flight's length.
     invariant 0 <= count <= 1 << 50 and wall >= 0.5 * F64(count)
     decreases (1 << 50) - count
 

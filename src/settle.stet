@@ -71,9 +71,6 @@ pub fn find_group(edit group: [Mask], edit same_color: [Mask], landing: Cell) ->
   seed = cell_set.bit(landing.column)
   same_color[landing.row] |= seed
   flood(edit group, same_color, landing.row, seed)
-  prove every cell: Cell {
-    contains(same_color, cell) == (cell == landing or contains(old same_color, cell))
-  }
 
   prove every cell: Cell {
     if contains(group, cell) { connection.has_neighbors(group, same_color, cell) }

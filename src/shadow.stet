@@ -111,7 +111,6 @@ inline fn Shadows.each_shadow(self, row: Int, cells: Mask, visit: fn(Int, Shadow
   proved require cell_set.fits(cells, @grid.columns_in(row))
   claim never panics
 
-  prove (row + 1) * @grid.columns <= @cells.size
   shadows = @cells[row * @grid.columns..][..@grid.columns_in(row)]
   var remaining = cells
   while remaining != 0 {
