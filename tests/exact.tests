@@ -115,18 +115,29 @@ fn Line.miss(self, cell: Cell) -> F64 {
   min(misses[0], misses[1])
 }
 
+fn expect_exact_grazes(grid: Grid, angle: Angle, depth: F64) {
+  for column in 0..grid.columns_in(1) {
+    cell = Cell { row: 1, column }
+    reach = Reach.of(Line(grid, angle).miss(cell) + depth) else continue
+    game = Game { grid, rules: Rules { reach }, berries: Map.of_pairs([(cell, u8(0))]) }
+    launcher = Launcher(grid, [angle], game.rules)
+    expect launcher.preview(samples.board_of(game), angle) == exact_preview(game, angle)
+  }
+}
+
 // The masks are made in 32-bit floats, so they'd lose such a berry without their margins. One of
 // those matters near the launcher, and the other far from it.
 test "a berry that's only just grazed stops the flight" (seed: u32) {
   var rng = random.new(seed)
   (rows, widest) = each((4, 2_00), (3000, 88_00))
-  grid = Grid { columns: 64, rows }
   angle: Angle = [-1, 1][rng.below(2)] * (widest - rng.below(2_00))
-  for column in 0..grid.columns_in(1) {
-    cell = Cell { row: 1, column }
-    reach = Reach.of(Line(grid, angle).miss(cell) + 1e-8) else continue
-    game = Game { grid, rules: Rules { reach }, berries: Map.of_pairs([(cell, u8(0))]) }
-    launcher = Launcher(grid, [angle], game.rules)
-    expect launcher.preview(samples.board_of(game), angle) == exact_preview(game, angle)
+  expect_exact_grazes(Grid { columns: 64, rows }, angle, 1e-8)
+}
+
+test "a graze that rounding decides is decided as it always was" (seed: u32) {
+  var rng = random.new(seed)
+  grid = Grid { columns: 2 + rng.below(8), rows: 2 + rng.below(20) }
+  for angle in samples.angles(edit rng, 50) {
+    for depth in [-1e-5, -1e-15, 0.0, 1e-15, 1e-5] { expect_exact_grazes(grid, angle, depth) }
   }
 }

@@ -186,8 +186,8 @@ test "the best of hundreds of tiny windows wins" {
   expect thrower.hint(board, 'R') == hint_from_throws(thrower, board, allowed, 'R')
 }
 
-fn every_step_of(step: Int) -> List<Angle> {
-  List.filled_by(170_00 / step + 1, index => Angle(step * index - 85_00))
+fn every_step_of(step: Int, widest: Int = 85_00) -> List<Angle> {
+  List.filled_by(2 * widest / step + 1, index => Angle(step * index - widest))
 }
 
 // Far below the cluster, each bounce is another way to reach a cell, so there are many more spans
@@ -224,4 +224,35 @@ test "a window ends at the one aim that slips between two berries" {
   expect thrower.landing(board, -1) == thrower.landing(board, 7)
   expect thrower.landing(board, 0) == Cell { row: 0, column: 4 }
   expect thrower.hint(board, 'R') == hint_from_throws(thrower, board, allowed, 'R')
+}
+
+// Two flights can match the same berries while one between them doesn't, or the other way around.
+test "a window doesn't jump a gap between berries that float" {
+  (columns, reach, step, widest, drawing) = each(
+    (
+      7,
+      0.6956,
+      10,
+      60_00,
+      ". R . . . G\nR R . R . R\n\n. G\n. G . . G\n. . . . . G\n. . . . . . G",
+    ),
+    (8, 0.6, 2, 89_99, ". . . . G\n\n. . . . . R\n\n. . . . R . R R\n\n\n."),
+  )
+  sparse = Grid { columns, rows: drawing.lines().size }
+  allowed = every_step_of(step, widest)
+  thrower = Launcher(sparse, allowed, Rules { reach, match_size: 4 })
+  board = Board.parse(sparse, drawing)
+  expect thrower.hint(board, 'R') == hint_from_throws(thrower, board, allowed, 'R')
+}
+
+test "nor on any board that's mostly gaps" (seed: u32) {
+  var rng = random.new(seed)
+  sparse = Grid { columns: 4 + rng.below(30), rows: 4 + rng.below(20) }
+  allowed = samples.dense_angles(edit rng)
+  rules = Rules { reach: 0.6 + 0.4 * rng.float(), match_size: 2 + rng.below(3) }
+  thrower = Launcher(sparse, allowed, rules)
+  for _ in 0..10 {
+    board = samples.sparse_board(edit rng, sparse)
+    expect thrower.hint(board, 0) == hint_from_throws(thrower, board, allowed, 0)
+  }
 }

@@ -74,3 +74,16 @@ pub fn board_of(sample: Game) -> Board {
   for cell, berry in sample.berries { board.set(cell, berry) }
   board
 }
+
+// Most of its berries float, so flights slip between them, and one often hides another.
+pub fn sparse_board(edit rng: Rng, grid: Grid) -> Board {
+  var board = Board(grid)
+  density = 0.05 + 0.3 * rng.float()
+  for row in 0..rng.below(grid.rows + 1) {
+    for column in 0..grid.columns_in(row) {
+      if rng.chance(density) { board.set(Cell { row, column }, color(edit rng)) }
+    }
+  }
+
+  board
+}
