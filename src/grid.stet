@@ -62,8 +62,9 @@ pub fn neighbor(cell: Cell, side: Side) -> Cell {
 pub inline fn squared_spacing(a: Cell, b: Cell) -> u64 {
   require a.is_in_range() and b.is_in_range()
 
-  (halves, rows) = (i128(b.halves() - a.halves()), i128(b.row - a.row))
-  u64((halves * halves + 3 * rows * rows) >> 2)
+  // This is (halves² + 3 rows²) / 4, with the division done first so that it fits.
+  (halves, rows) = (b.halves() - a.halves(), u64((b.row - a.row).abs()))
+  3 * ((rows * rows) >> 2) + ((u64(halves * halves) + 3 * (rows & 1)) >> 2)
 }
 
 // Returns how many half cells this is to the right of row 0's first cell.

@@ -25,3 +25,10 @@ test "any cell has a center, however far off the board it is" {
   far = each(Int.min_value(), Int.max_value())
   expect Cell { row: 0, column: far }.center() == Point { x: F64(far), y: 0.5 }
 }
+
+test "a spacing is exact, even from one end of the tallest grid to the other" {
+  near = Cell { row: each(0, 1), column: each(0, 62) }
+  far = Cell { row: each(0, 1, 2, (1 << 32) - 2, (1 << 32) - 1), column: each(0, 1, 62) }
+  (halves, rows) = (i128(far.halves() - near.halves()), i128(far.row - near.row))
+  expect 4 * i128(squared_spacing(near, far)) == halves * halves + 3 * rows * rows
+}

@@ -29,9 +29,7 @@ internal fn Outcome.new(bounces: [Point], thrown: Berry, take removal: Removal) 
   var matched = removal.matched, dropped = removal.dropped
 
   // On the tallest grids a spacing needs all 64 bits, so the keys start from the lowest Int.
-  matched.sort_by_int(
-    berry => Int(i128(grid.squared_spacing(thrown.cell, berry.cell)) + Int.min_value())
-  )
+  matched.sort_by_int(berry => Int.wrap(grid.squared_spacing(thrown.cell, berry.cell) ^ (1 << 63)))
 
   // Flipping a row's bits puts the lowest first, and unlike negating it can't overflow.
   dropped.sort_by_int(berry => ~berry.cell.row)
