@@ -10,13 +10,13 @@
 ## Rules that must always hold
 1. My berry lands in the cell that the preview showed.
 2. After my throw, every berry that's left hangs from the branch, and none that still hung from it has dropped.
-3. No berry appears or vanishes: those before my throw, plus the one I threw, are those left, matched and dropped.
+3. No berry appears or vanishes: those before my throw, plus the one I threw, are those left, matched and dropped. Those that are left keep their cells and colors.
 4. My berry sticks in an empty cell, against the first thing that it touches.
 5. A match takes the whole group of my berry's color that it joins, if that's large enough, and nothing else.
 6. A hint does what it promises anywhere within its margin, no aim has a wider margin, and I get a hint whenever a match can be made.
 
 ## Other rules
-- A berry bounces when its edge meets a wall, and takes the cell that's nearest to its center when it first touches something.
+- A berry bounces when its edge meets a wall, and takes the empty cell that's nearest to its center when it first touches something.
 - A tie goes to the left, both between two cells and between two allowed angles.
 - Allowed angles may come in any order, and repeats are ignored.
 - Only the group that the thrown berry joins can match, however large any other group is.

@@ -77,11 +77,34 @@ bench/levels.stet plays 2,000 levels, each with a new launcher, and with two hin
 A launcher takes up to 128 bytes for each cell, 1 KB for each row and 2 bytes for each angle. That's about 45 KB for the first of those, and 9 MB for the last. The package also has a 144 KB table of sines and cosines.
 
 ## What's proved
-These hold for every throw that returns:
-- It lands in the cell that the preview shows, and no other cell gains a berry. It's refused exactly when the preview shows no room, and then the board is unchanged.
-- Afterward, every remaining berry is connected to the branch.
-- The berries before it, plus the one thrown, equal those remaining, matched and dropped.
+These hold for every board, launcher and aim.
 
-The flood that finds groups and hanging berries is also proved to reach all of the connected cells, and no others.
+**Aiming**
+- An aim selects the nearest allowed angle, and a tie goes to the left.
+- `landing`, `preview` and `throw` all give the same cell.
+- That cell is empty and on the board. This doesn't rest on the geometry: each call tests the cell that the flight picks, and would search for a free one if it failed. No flight is known to need that search.
+- A throw is refused exactly when the preview shows no room, and then the board is unchanged. There's always room while the last row is empty.
 
-That the landing cell is empty is checked on every throw. The rest is only tested, mostly against a plain version of the game in tests/: the flights and first contacts, that `landing` agrees with `preview`, colors, which berries match and drop, the order of effects, hints, drawings, and that calls finish without a panic.
+**A throw**
+- It matches the whole group of its color that it joins, if that's large enough, and nothing else.
+- Afterward, every remaining berry is connected to the branch. No berry drops that touches the branch, or a berry that stays.
+- Each berry, including the one thrown, has just one fate: it stays in its cell with its color, or the effects list it as matched or as dropped. No other berry appears, and the counts add up.
+
+**A board**
+- `set` changes only its own cell, and boards with the same grid and berries are equal.
+- No berry is outside the grid, or below the depth at which flights and hints stop looking.
+
+**A hint**
+- Its angle is an allowed one. If the preview of that angle shows a cell, it's the hint's.
+- Two steps of the search are proved: choosing the next range of angles never discards one that could equal the best margin so far, and the angle that's picked in a range has that range's widest margin.
+
+**Panics and loops**
+- Every loop ends, and no index, sum or conversion in the package can fail.
+- Making a launcher, `landing`, `preview` and `throw` never panic, apart from the caller's mistakes that are listed above and running out of memory. Nor does `hint`, apart from one check at run time, that a flight bounces at most 2^45 times.
+- `stet add` still reports that check, 7 guards and 4 loops, since it counts without using the claims. A program that says `must terminate` is refused for three of those loops, but `claim terminates` on your own function is proved.
+
+## What's only tested
+Most of this is compared with a plain version of the game in tests/.
+- **The geometry:** the line that a berry flies, what it touches first, and that its cell is the nearest one and lies against that. The masks' margins are tried with berries that are only just grazed.
+- **The rest of a hint:** that you get one whenever a match can be made, that its throw has room and does what it promises anywhere in its margin, and that no aim is better. That includes which angles it skips. Hints are compared with a throw at every angle.
+- **The order of the effects,** and reading and writing drawings.
