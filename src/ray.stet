@@ -80,13 +80,12 @@ pub inline fn Ray.turned_to(self, angle: Angle) -> Ray {
 
 // Returns where the berry's center is once it has flown this far.
 pub inline fn Ray.point_at(self, distance: F64) -> Point {
-  bounces = @bounces_at(distance)
-  @point_after(distance, bounces, @heading(bounces))
+  @point_after(distance, @bounces_at(distance))
 }
 
-inline fn Ray.point_after(self, distance: F64, bounces: F64, heading: F64) -> Point {
+inline fn Ray.point_after(self, distance: F64, bounces: F64) -> Point {
   Point {
-    x: @start.x + heading * (distance * @sin - bounces * @span),
+    x: @start.x + @heading(bounces) * (distance * @sin - bounces * @span),
     y: @start.y - distance * @cos,
   }
 }
@@ -119,10 +118,8 @@ pub inline fn Ray.path(self, distance: F64) -> (List<Point>, Point) {
 
   // At a wall, `point_at` may round up to the next bounce. That's rare, so the processor runs ahead
   // with the loop's count, and doesn't wait for the division that confirms it.
-  var end = @point_after(distance, bounces, heading)
-  if @bounces_at(distance).bits() != bounces.bits() or @heading(bounces).bits() != heading.bits() {
-    end = @point_at(distance)
-  }
+  var end = @point_after(distance, bounces)
+  if @bounces_at(distance).bits() != bounces.bits() { end = @point_at(distance) }
 
   points.push(end)
   (points, end)
