@@ -19,3 +19,27 @@ stet add "$package" games/bankshot
 
 stet run src/main.stet | grep '^Drop Cell { row: 2, column: 2 }$'
 stet prove
+
+# So may one that makes every call that the package offers.
+cat > src/main.stet <<'END'
+must terminate
+
+import games/bankshot { Board, Cell, Grid, Launcher }
+
+fn main() {
+  grid = Grid { columns: 7, rows: 8 }
+  cell = Cell { row: 0, column: 3 }
+  var board = Board.parse(grid, "R R")
+  board.set(cell, Board(grid).get(cell))
+  launcher = Launcher(grid, [0, 1_00])
+  _ = launcher.landing(board, 0)
+  _ = launcher.preview(board, 0)
+  _ = launcher.hint(board, 'R')
+  outcome = launcher.throw(edit board, 0, 'R')
+  _ = (outcome.matched_count(), outcome.dropped_count(), board.berry_count())
+  _ = (grid.has(cell), grid.columns_in(0), cell.center().squared_distance(cell.center()))
+  Console.print("{board}")
+}
+END
+
+stet prove
