@@ -101,7 +101,7 @@ These hold for every board, launcher and aim.
 **Panics and loops**
 - Every loop ends, and no index, sum or conversion in the package can fail.
 - Making a launcher, `landing`, `preview` and `throw` never panic, apart from the caller's mistakes that are listed above and running out of memory. Nor does `hint`, apart from one check at run time, that a flight bounces at most 2^45 times.
-- `stet add` still reports that check, 7 guards and 4 loops, since it counts without using the claims. A program that says `must terminate` is refused for three of those loops, but `claim terminates` on your own function is proved.
+- `stet add` still reports that check, 7 guards and 2 loops, since it counts without using the claims. Your program can say `must terminate`, which slow/importer.sh tries. It can't say `must not panic`, which doesn't use the claims either.
 
 ## What's only tested
 Most of this is compared with a plain version of the game in tests/.

@@ -90,14 +90,21 @@ pub simd fn best_hint(
   var search = Search { flights, cluster: board.cluster(), matcher: Matcher(board, targets) }
   search.untried.reserve(spans.size + 4)
   for span in spans { search.add(span) }
-  while search.take_widest() is some(span) {
-    decreases angles_in(search.untried)
 
+  // Each probe settles at least one angle. They're counted so that a program that adds the package
+  // can tell that this ends, which it can't from a `decreases` on the spans.
+  most_probes = search.untried.sum(waiting => waiting.span.last - waiting.span.first + 1)
+  for probes in 0..most_probes {
+    invariant angles_in(search.untried) <= most_probes - probes
+
+    span = search.take_widest() else break
     done = search.probe(span)
     if done.first > span.first { search.add(Span { ..span, last: done.first - 1 }) }
     if done.last < span.last { search.add(Span { ..span, first: done.last + 1 }) }
   }
 
+  // The count never cuts the search short.
+  prove search.untried.is_empty()
   search.hint_for(try search.best)
 }
 
@@ -182,7 +189,8 @@ simd fn Search.walk(edit self, start: Stop, turn: Turn, limit: Index) -> Index {
     invariant is_on_the_way(inner.index, start.index, turn, limit)
     decreases (limit - inner.index).abs()
 
-    spec from = inner.index
+    // If this were a `spec`, a program that adds the package couldn't prove that the loop ends.
+    from = inner.index
     end = inner.arc_end(@flights, turn)
     var edge = inner.last_before(@flights, turn, end)
     steps = ((edge - inner.index) * turn + 1).clamp(1, (limit - inner.index) * turn)
@@ -193,8 +201,12 @@ simd fn Search.walk(edit self, start: Stop, turn: Turn, limit: Index) -> Index {
 
     // Narrow the gap until nothing can hide in it.
     while not inner.meets(outer) or not @matcher.is_alike(outer.cell) {
-      invariant is_on_the_way(inner.index, from, turn, limit)
-      invariant is_on_the_way(outer.index, inner.index, turn, limit) and outer.index != inner.index
+      invariant if turn > 0 {
+        from <= inner.index < outer.index <= limit
+      } else {
+        limit <= outer.index < inner.index <= from
+      }
+
       decreases (outer.index - inner.index).abs()
 
       gap = (outer.index - inner.index) * turn

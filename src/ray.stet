@@ -93,7 +93,8 @@ inline fn Ray.point_after(self, distance: F64, bounces: F64) -> Point {
 // Returns where the berry's center is at the start, at each bounce and once it has flown this far,
 // and that last point again. Each is exactly what `point_at` gives, but counts its bounces sooner.
 pub inline fn Ray.path(self, distance: F64) -> (List<Point>, Point) {
-  proved require distance <= longest_flight
+  // With a `proved require`, a program that adds the package couldn't prove that the loop ends.
+  require distance <= longest_flight
   claim terminates
   claim result.0.size >= 2 and identical(result.1, @point_at(distance))
 
