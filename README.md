@@ -82,7 +82,7 @@ These hold for every board, launcher and aim.
 **Aiming**
 - An aim selects the nearest allowed angle, and a tie goes to the left.
 - `landing`, `preview` and `throw` all give the same cell.
-- That cell is empty and on the board. This doesn't rest on the geometry: each call tests the cell that the flight picks, and would search for a free one if it failed. No flight is known to need that search.
+- That the cell is empty and on the board is checked on every call, which would panic if it weren't. That no flight fails this check is only tested.
 - A throw is refused exactly when the preview shows no room, and then the board is unchanged. There's always room while the last row is empty.
 
 **A throw**
@@ -100,8 +100,8 @@ These hold for every board, launcher and aim.
 
 **Panics and loops**
 - Every loop ends, and no index, sum or conversion in the package can fail.
-- Making a launcher, `landing`, `preview` and `throw` never panic, apart from the caller's mistakes that are listed above and running out of memory. Nor does `hint`, apart from one check at run time, that a flight bounces at most 2^45 times.
-- `stet add` still reports that check, 7 guards and 2 loops, since it counts without using the claims. Your program can say `must terminate`, which slow/importer.sh tries. It can't say `must not panic`, which doesn't use the claims either.
+- Apart from the caller's mistakes that are listed above and running out of memory, only two checks can panic: the one on the landing cell, and a hint's check that a flight bounces at most 2^45 times.
+- `stet add` reports those checks, and also 7 guards and 2 loops, since it counts without using the claims. Your program can say `must terminate`, which slow/importer.sh tries. It can't say `must not panic`, which doesn't use the claims either.
 
 ## What's only tested
 Most of this is compared with a plain version of the game in tests/.

@@ -102,7 +102,7 @@ pub inline fn Flights.ray(self, index: Index) -> Ray {
 // Returns where the berry sticks. That's just below the board if the last row is in its way.
 pub simd fn Flights.landing(self, index: Index, occupied: [Mask]) -> Cell {
   proved require index < @angles.size and @can_hold(occupied)
-  claim never panics
+  claim never panics except [bad_landing]
   claim terminates
 
   ray = @ray(index)
@@ -204,10 +204,14 @@ pub inline fn Flights.landing_at(self, contact: Contact, end: Point, occupied: [
   proved require @is_place(contact.place) and occupied.size <= @grid().rows
   claim is_free(@grid(), occupied, result)
 
-  // A berry in this cell would have been touched first. But that rests on geometry that's only
-  // tested, so a full search stands behind it.
   cell = @cell_beside(contact, end)
-  if is_free(@grid(), occupied, cell) { cell } else { nearest_free(@grid(), occupied, end) }
+  if not is_free(@grid(), occupied, cell) { bad_landing() }
+  cell
+}
+
+// Only a bug in the geometry can get here.
+pub fn bad_landing() -> never {
+  panic("a flight stops before it enters a berry's cell or a wall")
 }
 
 // The cell is empty, between the walls, and at most one row below those of `occupied`.
@@ -217,24 +221,6 @@ pub inline fn is_free(grid: Grid, occupied: [Mask], cell: Cell) -> Bool {
   0 <= cell.row <= occupied.size
     and 0 <= cell.column < grid.columns_in(cell.row)
     and not cell_set.has(occupied, cell)
-}
-
-// The row below `occupied` is free, so there's always an answer. A tie goes to the left.
-fn nearest_free(grid: Grid, occupied: [Mask], point: Point) -> Cell {
-  proved require occupied.size <= grid.rows
-  claim is_free(grid, occupied, result)
-
-  target = Point { ..point, x: point.x - tie_tolerance }
-  var nearest = Cell { row: occupied.size, column: 0 }
-  for row in 0..=occupied.size {
-    for column in 0..grid.columns_in(row) {
-      cell = Cell { row, column }
-      is_nearer = target.squared_distance(cell.center()) < target.squared_distance(nearest.center())
-      if is_nearer and is_free(grid, occupied, cell) { nearest = cell }
-    }
-  }
-
-  nearest
 }
 
 // Returns the contact's neighbor that's nearest to `end`.

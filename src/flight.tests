@@ -1,4 +1,6 @@
 import random
+import sim
+import tasks
 import ./ray { Angle }
 
 fn contacts_in_order(field: Grid, ray: Ray, reach: Reach) -> List<Contact> {
@@ -81,18 +83,18 @@ test "the shortcuts change nothing, whichever berry is in the way" (angle: Angle
       landing = nearest_neighbor(field, contact.cell(), end)
       expect flights.cell_beside(contact, end) == landing
       expect flights.landing_at(contact, end, occupied) == landing
-      expect nearest_free(field, occupied, end) == landing
     }
   }
 }
 
-// No flight is known to need this, so the berry is made to stop in the middle of the cluster.
-test "if the cell beside the contact is taken, the berry takes the nearest free one" {
+// No flight is known to get here, so the berry is made to stop in the middle of the cluster.
+test "a flight that went through a berry isn't quietly given another cell" {
   field = Grid { columns: 4, rows: 3 }
   contact = Contact { distance: 1.0, place: 2 }
   end = Point { x: 2.0, y: 1.2 }
   flights = Flights(field, Angles([0]), 0.8)
-  expect flights.cell_beside(contact, end) == Cell { row: 1, column: 1 }
-  expect flights.landing_at(contact, end, [0b1111, 0b011]) == Cell { row: 1, column: 2 }
-  expect flights.landing_at(contact, end, [0b1111, 0b111]) == Cell { row: 2, column: 1 }
+  expect flights.landing_at(contact, end, [0b1111, 0b101]) == Cell { row: 1, column: 1 }
+
+  sim.allow_panics(1)
+  expect tasks.isolated(() => flights.landing_at(contact, end, [0b1111, 0b011])) fails _
 }

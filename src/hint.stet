@@ -6,7 +6,7 @@
 import ./angles { Angles, Index, Span }
 import ./board { Board, Color }
 import ./cell_set { Mask }
-import ./flight { Flights }
+import ./flight { Flights, bad_landing }
 import ./grid { Cell }
 import ./matcher { Matcher, Targets }
 import ./ray { Angle }
@@ -181,7 +181,7 @@ inline fn Search.probe(edit self, span: Span) -> Span {
 // a poor one costs time but can't change the answer.
 simd fn Search.walk(edit self, start: Stop, turn: Turn, limit: Index) -> Index {
   proved require start.index < @flights.angles.size and limit < @flights.angles.size
-  claim never panics except [Stop.new]
+  claim never panics except [bad_landing, Stop.new]
   claim is_on_the_way(result, start.index, turn, limit)
 
   var inner = start

@@ -3,7 +3,7 @@ import ./angles { Angles }
 import ./board { Berry, Board, Color }
 import ./cell_set { Mask }
 import ./connection { hangs_from_branch }
-import ./flight { Flights }
+import ./flight { Flights, bad_landing }
 import ./grid { Cell, Grid, Point }
 import ./hint { Hint, best_hint }
 import ./outcome { Outcome }
@@ -61,7 +61,7 @@ pub fn Launcher.new(grid: Grid, allowed: [Angle], rules: Rules = Rules {}) -> La
 // units as an Angle, and selects the nearest allowed one.
 pub fn Launcher.landing(self, board: Board, aim: Int) -> Cell? {
   require board.grid == @grid
-  claim never panics
+  claim never panics except [bad_landing]
   claim terminates
   claim result == @preview(board, aim).landing
 
@@ -71,7 +71,7 @@ pub fn Launcher.landing(self, board: Board, aim: Int) -> Cell? {
 // Returns what a game needs to draw the aiming line.
 pub simd fn Launcher.preview(self, board: Board, aim: Int) -> Preview {
   require board.grid == @grid
-  claim never panics
+  claim never panics except [bad_landing]
   claim terminates
   claim @flights.angles.is_nearest(result.angle, aim)
   claim result.path.size >= 2
@@ -97,7 +97,7 @@ pub simd fn Launcher.preview(self, board: Board, aim: Int) -> Preview {
 // Throws a berry, and removes what it matches and whatever no longer hangs from the branch.
 pub fn Launcher.throw(self, edit board: Board, aim: Int, color: Color) -> Outcome fails NoRoom {
   require board.grid == @grid
-  claim never panics
+  claim never panics except [bad_landing]
   claim terminates
   claim board.grid == @grid
 
@@ -154,14 +154,15 @@ pub fn Launcher.throw(self, edit board: Board, aim: Int, color: Color) -> Outcom
 // Of all the allowed angles, returns the most forgiving one that makes a match, if any does.
 pub fn Launcher.hint(self, board: Board, color: Color) -> Hint? {
   require board.grid == @grid
-  claim never panics except [Stop.new]
+  claim never panics except [bad_landing, Stop.new]
   claim terminates
 
   // It names an allowed angle, and the cell that the preview of that angle shows. That there's
   // room for that throw, and all that's said of the match and the margin, is only tested.
   claim if result is some(hint) {
-    @preview(board, hint.angle).angle == hint.angle
-      and @preview(board, hint.angle).landing == @on_board(hint.landing)
+    if @preview(board, hint.angle) returns preview {
+      preview.angle == hint.angle and preview.landing == @on_board(hint.landing)
+    }
   }
 
   best_hint(@flights, @shadows, board, color, @match_size)
