@@ -82,6 +82,7 @@ These hold for every board, launcher and aim.
 **Aiming**
 - An aim selects the nearest allowed angle, and a tie goes to the left.
 - `landing`, `preview` and `throw` all give the same cell.
+- That cell touches the branch or a berry, so nothing sticks in midair.
 - That the cell is empty and on the board is checked on every call, which would panic if it weren't. That no flight fails this check is only tested.
 - A throw is refused exactly when the preview shows no room, and then the board is unchanged. There's always room while the last row is empty.
 

@@ -3,7 +3,7 @@
 import ./angles { Angles, Index }
 import ./beam { Beam, Strip }
 import ./cell_set { Mask }
-import ./grid { Cell, Grid, Point, row_height }
+import ./grid { Cell, Grid, Point, Side, neighbor, row_height }
 import ./ray { Ray, Reach, branch_cell, longest_flight, nearest_neighbor, slope_of, tie_tolerance }
 
 // With more flights than this, neighbors share their masks.
@@ -21,11 +21,12 @@ const dividers_x = [1.0, -0.5, 0.5, 1.0]
 const dividers_y = [0.0, row_height, row_height, 0.0]
 
 // A place packs a cell into one number: its row times this, plus how many half cells along it is.
-const places_per_row = 128
+// There's room to spare, so that a step through a wall doesn't reach a cell of another row.
+const places_per_row = 256
 const branch = -places_per_row
 
 // The way to the neighbor's place, by which side of each divider it's on.
-const steps: [i16; 8] = [-129, -127, -2, 0, 0, 2, 127, 129]
+const steps: [i16; 8] = [-257, -255, -2, 0, 0, 2, 255, 257]
 
 pub type Flights {
   pub readonly angles: Angles,
@@ -88,9 +89,16 @@ pub spec fn Flights.can_hold(self, occupied: [Mask]) -> Bool {
     and every row in 0..occupied.size { cell_set.fits(occupied[row], @grid().columns_in(row)) }
 }
 
-// It's the branch, or it's in one of the grid's rows.
-spec fn Flights.is_place(self, place: Int) -> Bool {
-  place == branch or 0 <= place < places_per_row * @grid().rows
+// It's the place of one of these berries.
+spec fn is_berry_at(occupied: [Mask], place: Int) -> Bool {
+  cell_set.contains(occupied, cell_at(place)) and place & 1 == cell_at(place).row & 1
+}
+
+// The cell touches the branch, or one of these berries.
+pub spec fn is_attached(occupied: [Mask], cell: Cell) -> Bool {
+  cell.row == 0
+    or cell.is_in_range()
+      and Side.all.any(side => cell_set.contains(occupied, neighbor(cell, side)))
 }
 
 pub inline fn Flights.ray(self, index: Index) -> Ray {
@@ -117,12 +125,12 @@ pub inline fn Flights.first_contact(self, index: Index, ray: Ray, occupied: [Mas
   claim never panics
   claim terminates
   claim result.distance <= longest_flight
-  claim @is_place(result.place)
+  claim result.place == branch or is_berry_at(occupied, result.place)
 
   passed = @passed_by(index)[..occupied.size]
   var nearest = F64.infinity(), place = 0, clearances = [1.0; 2]
   for row in reverse 0..occupied.size {
-    invariant 0 <= place and @is_place(place)
+    invariant nearest == F64.infinity() or is_berry_at(occupied, place)
 
     var berries = passed[row] & occupied[row]
     if berries == 0 { continue }
@@ -130,7 +138,8 @@ pub inline fn Flights.first_contact(self, index: Index, ray: Ray, occupied: [Mas
     height = @rows[row].height
     is_first_lap = height * ray.sin + (@reach + close_call) < 1.5 * ray.span * ray.cos
     while berries != 0 {
-      invariant 0 <= place and @is_place(place) and berries & ~occupied[row] == 0
+      invariant nearest == F64.infinity() or is_berry_at(occupied, place)
+      invariant berries & ~occupied[row] == 0
 
       prove has_bit(occupied[row], berries.trailing_zeros())
       halves = 2 * berries.trailing_zeros() + (row & 1)
@@ -179,14 +188,20 @@ fn Flights.careful_contact(self, index: Index, occupied: [Mask]) -> Contact {
   claim never panics
   claim terminates
   claim result.distance <= longest_flight
-  claim @is_place(result.place)
+  claim result.place == branch or is_berry_at(occupied, result.place)
 
   (ray, passed) = (@ray(index), @passed_by(index))
   var nearest = F64.infinity(), place = branch
   for row, mask in reverse occupied {
+    invariant place == branch or is_berry_at(occupied, place)
+
     if nearest * ray.cos < ray.height_of(row) - @reach - close_call { break }
     var berries = passed[row] & mask
     while berries != 0 {
+      invariant place == branch or is_berry_at(occupied, place)
+      invariant berries & ~mask == 0
+
+      prove has_bit(mask, berries.trailing_zeros())
       cell = Cell { row, column: berries.trailing_zeros() }
       if ray.distance_to(cell, @reach) is some(distance) and distance < nearest {
         (nearest, place) = (distance, places_per_row * row + cell.halves())
@@ -201,8 +216,9 @@ fn Flights.careful_contact(self, index: Index, occupied: [Mask]) -> Contact {
 
 // Returns the free cell that's nearest to `end`, which is where the contact stopped the berry.
 pub inline fn Flights.landing_at(self, contact: Contact, end: Point, occupied: [Mask]) -> Cell {
-  proved require @is_place(contact.place) and occupied.size <= @grid().rows
-  claim is_free(@grid(), occupied, result)
+  proved require contact.place == branch or is_berry_at(occupied, contact.place)
+  proved require occupied.size <= @grid().rows
+  claim is_free(@grid(), occupied, result) and is_attached(occupied, result)
 
   cell = @cell_beside(contact, end)
   if not is_free(@grid(), occupied, cell) { bad_landing() }
@@ -242,7 +258,7 @@ inline fn Flights.cell_beside(self, contact: Contact, end: Point) -> Cell {
 // The branch is in row -1.
 pub inline fn Contact.cell(self) -> Cell { cell_at(@place) }
 
-inline fn cell_at(place: Int) -> Cell { Cell { row: place >> 7, column: (place >> 1) & 63 } }
+inline fn cell_at(place: Int) -> Cell { Cell { row: place >> 8, column: (place >> 1) & 127 } }
 
 // This is one instruction, since unlike `min` it returns `b` if `a` is NaN.
 inline fn least(a: F64, b: F64) -> F64 {

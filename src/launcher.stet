@@ -4,7 +4,7 @@ import ./board { Berry, Board, Color }
 import ./cell_set { Mask }
 import ./connection { hangs_from_branch }
 import ./flight { Flights, bad_landing }
-import ./grid { Cell, Grid, Point }
+import ./grid { Cell, Grid, Point, Side, neighbor }
 import ./hint { Hint, best_hint }
 import ./outcome { Outcome }
 import ./ray { Angle, Reach }
@@ -81,6 +81,11 @@ pub simd fn Launcher.preview(self, board: Board, aim: Int) -> Preview {
     @grid.has(cell) and board.get(cell) is none and cell.row <= board.cluster().size
   } else {
     board.occupied[@grid.rows - 1] != 0
+  }
+
+  // It never sticks in midair.
+  claim if result.landing is some(cell) {
+    cell.row == 0 or any side: Side { board.get(neighbor(cell, side)) is not none }
   }
 
   index = @flights.angles.nearest(aim)

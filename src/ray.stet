@@ -175,6 +175,7 @@ pub inline fn branch_cell(point: Point) -> Cell {
 // Returns the neighbor of a cell that's nearest to a point. A tie goes to the left.
 pub fn nearest_neighbor(field: Grid, cell: Cell, point: Point) -> Cell {
   require cell.is_in_range()
+  claim result == cell or Side.all.any(side => result == grid.neighbor(cell, side))
 
   var nearest = cell, least = F64.infinity()
   for side in Side.all {
