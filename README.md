@@ -97,7 +97,7 @@ These hold for every board, launcher and aim.
 
 **A hint**
 - Its angle is an allowed one. If the preview of that angle shows a cell, it's the hint's.
-- Two steps of the search are proved: choosing the next range of angles never discards one that could equal the best margin so far, and the angle that's picked in a range has that range's widest margin.
+- Two steps of the search are proved: the queue of ranges to try never discards one that could equal the best margin so far, and the angle that's picked in a range has that range's widest margin, which is exactly how far an aim can stray and stay in the range.
 
 **Panics and loops**
 - Every loop ends, and no index, sum or conversion in the package can fail.

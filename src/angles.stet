@@ -118,6 +118,21 @@ pub spec fn Angles.margin_of(self, index: Index, first: Index, last: Index) -> I
   min(@at(index) - @first_aim(first), @last_aim(last) - @at(index))
 }
 
+// This checks `margin_of` from the player's side: each aim within the margin selects one of those
+// angles, and an aim that's one step further selects another, or is past the outermost.
+pub proof fn margin_is_exact(angles: Angles, index: Index, first: Index, last: Index, aim: Int) {
+  require first <= index <= last < angles.size
+
+  spec margin = angles.margin_of(index, first, last)
+  claim if (aim - angles.at(index)).abs() <= margin { angles.selects(aim, first, last) }
+  claim not angles.selects(angles.at(index) - margin - 1, first, last)
+    or not angles.selects(angles.at(index) + margin + 1, first, last)
+}
+
+spec fn Angles.selects(self, aim: Int, first: Index, last: Index) -> Bool {
+  @first <= aim <= @last and first <= @nearest(aim) <= last
+}
+
 // Returns the leftmost aim that selects this angle, without going past the first angle.
 pub inline fn Angles.first_aim(self, index: Index) -> Int {
   require index < @size

@@ -112,6 +112,11 @@ inline fn Search.add(edit self, span: Span) {
   proved require span.is_within(@flights.angles.size)
   claim angles_in(@untried) <= angles_in(old @untried) + span.size()
 
+  // It leaves out only a span that's too narrow.
+  spec added = Untried { span, width: width_of((old @flights).angles, span) }
+  claim @untried == old @untried + [added]
+    or @untried == old @untried and added.width < 2 * @best_margin
+
   width = width_of(@flights.angles, span)
   if width >= 2 * @best_margin { @untried.push(Untried { span, width }) }
 }
@@ -147,6 +152,12 @@ inline fn width_of(angles: Angles, span: Span) -> Int {
   claim never panics
 
   angles.last_aim(span.last) - angles.first_aim(span.first)
+}
+
+// This is why a span is too narrow if its width is less than twice the best margin.
+pub proof fn margin_fits_twice_in_span(angles: Angles, span: Span, window: Span, index: Index) {
+  require span.first <= window.first <= index <= window.last <= span.last < angles.size
+  claim 2 * angles.margin_of(index, window.first, window.last) <= width_of(angles, span)
 }
 
 // Flies the span's middle angle, and returns those around it that need no more thought.
