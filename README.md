@@ -89,7 +89,7 @@ These hold for every board, launcher and aim.
 **A throw**
 - It matches the whole group of its color that it joins, if that's large enough, and nothing else.
 - Afterward, every remaining berry is connected to the branch. No berry drops that touches the branch, or a berry that stays.
-- Each berry, including the one thrown, has just one fate: it stays in its cell with its color, or the effects list it as matched or as dropped. No other berry appears, and the counts add up.
+- Each berry, including the one thrown, has just one fate: it stays in its cell with its color, or the effects list it as matched or as dropped. No other berry appears, on the board or in the effects, and the counts add up.
 
 **A board**
 - `set` changes only its own cell, and boards with the same grid and berries are equal.

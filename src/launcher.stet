@@ -108,9 +108,7 @@ pub fn Launcher.throw(self, edit board: Board, aim: Int, color: Color) -> Outcom
 
   // The berry lands where the preview showed. If that showed no room, nothing changes.
   claim @preview(old board, aim).landing == if succeeds { some(result.landing) } else { none }
-  claim if succeeds {
-    result.effects.has(:stuck(Berry { cell: result.landing, color }))
-  }
+  claim if succeeds { result.sticks_only(Berry { cell: result.landing, color }) }
 
   claim if succeeds {
     cell_set.gains_only((old board).occupied, board.occupied, result.landing)

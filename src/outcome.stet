@@ -15,7 +15,7 @@ pub data Outcome {
 internal fn Outcome.new(bounces: [Point], thrown: Berry, take removal: Removal) -> Outcome {
   require thrown.cell.is_in_range()
   proved require removal.matched.all(berry => berry.cell.is_in_range())
-  claim result.landing == thrown.cell and result.effects.has(:stuck(thrown))
+  claim result.landing == thrown.cell and result.sticks_only(thrown)
   claim result.matched_count() == (old removal).matched.size
   claim result.dropped_count() == (old removal).dropped.size
   claim every berry: Berry {
@@ -47,6 +47,10 @@ internal fn Outcome.new(bounces: [Point], thrown: Berry, take removal: Removal) 
 pub fn Outcome.matched_count(self) -> Int { @effects.count(effect => effect is :matched(_)) }
 
 pub fn Outcome.dropped_count(self) -> Int { @effects.count(effect => effect is :dropped(_)) }
+
+internal spec fn Outcome.sticks_only(self, berry: Berry) -> Bool {
+  @effects.has(:stuck(berry)) and @effects.count(effect => effect is :stuck(_)) == 1
+}
 
 internal spec fn Outcome.has_matched(self, berry: Berry) -> Bool { @effects.has(:matched(berry)) }
 
