@@ -118,11 +118,16 @@ fn Line.miss(self, cell: Cell) -> F64 {
 fn expect_exact_grazes(grid: Grid, angle: Angle, depth: F64) {
   for column in 0..grid.columns_in(1) {
     cell = Cell { row: 1, column }
-    reach = Reach.of(Line(grid, angle).miss(cell) + depth) else continue
-    game = Game { grid, rules: Rules { reach }, berries: Map.of_pairs([(cell, u8(0))]) }
-    launcher = Launcher(grid, [angle], game.rules)
-    expect launcher.preview(samples.board_of(game), angle) == exact_preview(game, angle)
+    expect_exact_beside(grid, angle, cell, Line(grid, angle).miss(cell) + depth)
   }
+}
+
+// Tries a board with just this berry, if the rules allow that reach.
+fn expect_exact_beside(grid: Grid, angle: Angle, cell: Cell, wanted_reach: F64) {
+  reach = Reach.of(wanted_reach) else return
+  game = Game { grid, rules: Rules { reach }, berries: Map.of_pairs([(cell, u8(0))]) }
+  launcher = Launcher(grid, [angle], game.rules)
+  expect launcher.preview(samples.board_of(game), angle) == exact_preview(game, angle)
 }
 
 // The masks are made in 32-bit floats, so they'd lose such a berry without their margins. One of
@@ -139,5 +144,20 @@ test "a graze that rounding decides is decided as it always was" (seed: u32) {
   grid = Grid { columns: 2 + rng.below(8), rows: 2 + rng.below(20) }
   for angle in samples.angles(edit rng, 50) {
     for depth in [-1e-5, -1e-15, 0.0, 1e-15, 1e-5] { expect_exact_grazes(grid, angle, depth) }
+  }
+}
+
+test "of a berry and the branch, the one that's a hair nearer stops the flight" (seed: u32) {
+  var rng = random.new(seed)
+  grid = Grid { columns: 2 + rng.below(8), rows: 1 + rng.below(20) }
+  for angle in samples.angles(edit rng, 20) {
+    line = Line(grid, angle)
+    arrival = line.point_at((line.start.y - 0.5) / line.cos)
+    for column in 0..grid.columns {
+      cell = Cell { row: 0, column }
+      for depth in [-1e-5, -1e-7, -1e-15, 0.0, 1e-15, 1e-7, 1e-5] {
+        expect_exact_beside(grid, angle, cell, (arrival.x - cell.center().x).abs() + depth)
+      }
+    }
   }
 }
