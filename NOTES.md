@@ -6,6 +6,8 @@
 - **What if a berry would stick below the last row?** The throw is refused and changes nothing, even if it would have matched. Whether that ends the game is up to the caller.
 - **How wide can a board be?** The spec gives no size. A row is one machine word, so it's 2 to 64 columns.
 - **Does each flight need masks of its own?** The spec has the package precompute the cells that each flight passes. With more than 128 angles, neighboring flights share masks that hold all of their cells, and the berries in them are measured when a flight is asked for. The answers are the same.
+- **What if a bug sends a berry to a cell that's taken?** The call panics, so the bug is noticed, but a game can't prove that its own aiming code never panics. The alternative is to take the nearest free cell and play on. No flight is known to get there.
+- **Should nearly level angles be allowed?** Any up to 89.99° is, and a preview or a throw lists all of its bounces, which on a tall, narrow grid can be millions. The alternative is a limit on the angle or on the list.
 
 ## Rules that must always hold
 1. My berry lands in the cell that the preview showed.
@@ -17,6 +19,7 @@
 
 ## Other rules
 - A berry bounces when its edge meets a wall, and takes the empty cell that's nearest to its center when it first touches something.
+- A berry that passes another at exactly the reach doesn't touch it, so at a reach of 1, a straight throw fits through a gap of one cell. At any other angle, rounding decides such a graze, in the same way for the preview and the throw.
 - A tie goes to the left, both between two cells and between two allowed angles.
 - Allowed angles may come in any order, and repeats are ignored.
 - Only the group that the thrown berry joins can match, however large any other group is.

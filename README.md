@@ -74,7 +74,9 @@ bench/levels.stet plays 2,000 levels, each with a new launcher, and with two hin
 | 64 by 64, four colors | 17,999 | 0.8 ms | 7 µs | 0.07 µs | 0.9 µs |
 | 64 by 1,000, one color | 17,999 | 7 ms | 4,500 µs | 0.4 µs | 1,600 µs |
 
-A launcher takes up to 128 bytes for each cell, 1 KB for each row and 2 bytes for each angle. That's about 45 KB for the first of those, and 9 MB for the last. The package also has a 144 KB table of sines and cosines.
+Those previews and throws are aimed within 80° of straight up. Both list every bounce, so a nearly level one costs far more. At 89.99°, a preview of an empty board has 8,000 points on the first of those grids, and on one of 2 by 1,000 it has 5 million, which take 80 MB and 90 ms. `landing` and `hint` don't list bounces.
+
+A launcher takes up to 128 bytes for each cell, 1 KB for each row and 2 bytes for each angle. That's about 45 KB for the first grid in the table, and 9 MB for the last. The package also has a 144 KB table of sines and cosines.
 
 ## What's proved
 These hold for every board, launcher and aim.

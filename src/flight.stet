@@ -12,7 +12,7 @@ const most_beams = 128
 // Mask n has the first n columns.
 const first_columns = List.filled_by(65, count => u64((i128(1) << count) - 1))
 
-// This is far more than rounding can move a length, even on the tallest grid.
+// This is far more than rounding can move a height, or how near a flight passes to a cell.
 pub const close_call = 1e-4
 
 // Three lines through a cell's corners divide its six neighbors. These point across them, and one

@@ -10,7 +10,7 @@ pub const row_height = 0.8660254037844386
 // A row has to fit in one word, and an odd row needs at least one cell.
 pub type ColumnCount = Int where 2 <= it <= 64
 
-// A flight stores a row's number in 32 bits.
+// With any more rows, the square of the distance between two cells wouldn't fit in a word.
 pub type RowCount = Int where 1 <= it < 1 << 32
 
 // The size of a board. Its rows include the empty ones between the cluster and the launcher.
