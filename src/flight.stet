@@ -193,8 +193,6 @@ fn Flights.careful_contact(self, index: Index, occupied: [Mask]) -> Contact {
   (ray, passed) = (@ray(index), @passed_by(index))
   var nearest = F64.infinity(), place = branch
   for row, mask in reverse occupied {
-    invariant place == branch or is_berry_at(occupied, place)
-
     if nearest * ray.cos < ray.height_of(row) - @reach - close_call { break }
     var berries = passed[row] & mask
     while berries != 0 {

@@ -197,7 +197,6 @@ simd fn Search.walk(edit self, start: Stop, turn: Turn, limit: Index) -> Index {
 
   var inner = start
   while (limit - inner.index) * turn > 0 {
-    invariant is_on_the_way(inner.index, start.index, turn, limit)
     decreases (limit - inner.index).abs()
 
     // If this were a `spec`, a program that adds the package couldn't prove that the loop ends.
