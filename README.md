@@ -79,14 +79,14 @@ Those previews and throws are aimed within 80° of straight up. Both list every 
 A launcher takes up to 128 bytes for each cell, 1 KB for each row and 2 bytes for each angle. That's about 45 KB for the first grid in the table, and 9 MB for the last. The package also has a 144 KB table of sines and cosines.
 
 ## What's proved
-These hold for every board, launcher and aim.
+These hold for every board, launcher and aim, in each call that doesn't panic.
 
 **Aiming**
 - An aim selects the nearest allowed angle, and a tie goes to the left.
 - `landing`, `preview` and `throw` all give the same cell.
 - That cell touches the branch or a berry, so nothing sticks in midair.
-- That the cell is empty and on the board is checked on every call, which would panic if it weren't. That no flight fails this check is only tested.
-- A throw is refused exactly when the preview shows no room, and then the board is unchanged. There's always room while the last row is empty.
+- That the cell is empty and on the board, and that there's room while the last row is empty, is checked on every call, which would panic otherwise. That no flight fails this check is only tested.
+- A throw is refused exactly when the preview shows no room, and then the board is unchanged.
 
 **A throw**
 - It matches the whole group of its color that it joins, if that's large enough, and nothing else.
