@@ -1,13 +1,7 @@
 # Notes
 
 ## Open questions about the spec
-- **What is a "useful" aim, and what makes it "forgiving"?** Here an aim is useful if it makes a match. The most forgiving one lets the finger stray furthest to both sides and still match the same berries. So an easy small match beats a hard large one.
-- **What if the caller's board has berries that are already cut off?** The board is accepted, and the next throw drops them, even if it matches nothing.
-- **What if a berry would stick below the last row?** The throw is refused and changes nothing, even if it would have matched. Whether that ends the game is up to the caller.
-- **How wide can a board be?** The spec gives no size. A row is one machine word, so it's 2 to 64 columns.
-- **Does each flight need masks of its own?** The spec has the package precompute the cells that each flight passes. With more than 128 angles, neighboring flights share masks that hold all of their cells, and the berries in them are measured when a flight is asked for. The answers are the same.
-- **What if a bug sends a berry to a cell that's taken?** The call panics, so the bug is noticed, but a game can't prove that its own aiming code never panics. The alternative is to take the nearest free cell and play on. No flight is known to get there.
-- **Should nearly level angles be allowed?** Any up to 89.99° is, and a preview or a throw lists all of its bounces, which on a tall, narrow grid can be millions. The alternative is a limit on the angle or on the list.
+None.
 
 ## Rules that must always hold
 1. My berry lands in the cell that the preview showed.
@@ -16,6 +10,9 @@
 4. My berry sticks in an empty cell, against the first thing that it touches.
 5. A match takes the whole group of my berry's color that it joins, if that's large enough, and nothing else.
 6. A hint does what it promises anywhere within its margin, no aim has a wider margin, and I get a hint whenever a match can be made.
+7. A push only lowers my berries: those before it, plus the new ones, are those left and dropped, and berries that touched before still touch.
+8. After a push, every berry that's left hangs from the branch, and none that still hung from it has dropped.
+9. However many rows have come in, my berry lands where the preview showed, and a hint keeps its promise. Rules 1 to 6 hold whether the top row is long or short.
 
 ## Other rules
 - A berry bounces when its edge meets a wall, and takes the empty cell that's nearest to its center when it first touches something.
@@ -24,6 +21,14 @@
 - Allowed angles may come in any order, and repeats are ignored.
 - Only the group that the thrown berry joins can match, however large any other group is.
 - A berry that sticks only to berries that are cut off drops with them, unless it matches.
+- A board may have berries that are already cut off. The next throw or push drops them, even if nothing matches.
+- A throw that would stick below the last row is refused, even if it would have matched. Whether that ends the game is up to the caller.
+- Any angle up to 89.99° is allowed, and there's no limit on how many bounces are listed.
+- A hint goes by its margin first, so an easy small match beats a hard large one.
 - A hint's margin ends at the outermost allowed angles.
 - Of hints with equal margins, the one that clears the most berries wins, then the straightest, and then the left one.
 - A drawing is refused if it has a cell outside the grid, even an empty one.
+- A push of more rows than there's room for is refused, even if the berries that wouldn't fit would have dropped.
+- A new row with more cells than fit is refused, even if the extra ones are gaps. The refusal names the topmost such row, and comes before one for lack of room.
+- Berries drop only once all of a push's rows are in. A new berry that drops at once is listed both as new and as dropped.
+- Only a drawing's first line can be `short`, alone but for spaces. That line isn't counted as a row in errors.
