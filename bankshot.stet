@@ -16,6 +16,7 @@ import ./src/settle
 pub type Grid = grid.Grid
 pub type ColumnCount = grid.ColumnCount
 pub type RowCount = grid.RowCount
+pub type TopRow = grid.TopRow
 pub type Cell = grid.Cell
 pub type Point = grid.Point
 

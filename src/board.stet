@@ -2,7 +2,7 @@
 part drawing
 
 import masks
-import ./grid { Cell, Grid }
+import ./grid { Cell, Grid, Point, TopRow }
 import ./cell_set { Mask }
 
 // What each color means is up to the game. A letter such as 'R' will do.
@@ -14,6 +14,7 @@ type RowColors = [Color; 64]
 
 pub type Board {
   pub readonly grid: Grid,
+  pub readonly top_row: TopRow,
   // The cells that hold a berry: bit `column` of `occupied[row]`.
   pub readonly occupied: List<Mask>,
   colors: List<RowColors>,
@@ -22,7 +23,9 @@ pub type Board {
 } where occupied.size == grid.rows and colors.size == grid.rows and depth <= grid.rows
   // Flights and hints don't look below `depth`, or past the end of a row.
   claim every row in @depth..@grid.rows { @occupied[row] == 0 }
-  claim every row in 0..@grid.rows { cell_set.fits(@occupied[row], @grid.columns_in(row)) }
+  claim every row in 0..@grid.rows {
+    cell_set.fits(@occupied[row], @top_row.columns_in(@grid, row))
+  }
 
   // Boards that look the same are equal, since `depth` is exact and an empty cell's color is 0.
   claim @depth == 0 or @occupied[@depth - 1] != 0
@@ -35,7 +38,7 @@ spec fn is_blank_outside(colors: RowColors, cells: Mask) -> Bool {
 pub Board is Equal
 
 pub proof fn boards_that_look_the_same_are_equal(a: Board, b: Board) {
-  require a.grid == b.grid, every cell: Cell { a.get(cell) == b.get(cell) }
+  require a.grid == b.grid, a.top_row == b.top_row, every cell: Cell { a.get(cell) == b.get(cell) }
   claim a == b
 
   prove every row in 0..a.grid.rows {
@@ -51,9 +54,22 @@ pub proof fn boards_that_look_the_same_are_equal(a: Board, b: Board) {
 }
 
 // Makes an empty board.
-pub fn Board.new(grid: Grid) -> Board {
-  Board { grid, occupied: cell_set.empty(grid.rows), colors: List.filled(grid.rows, [u8(0); 64]) }
+pub fn Board.new(grid: Grid, top_row: TopRow = :long) -> Board {
+  Board {
+    grid,
+    top_row,
+    occupied: cell_set.empty(grid.rows),
+    colors: List.filled(grid.rows, [u8(0); 64]),
+  }
 }
+
+pub fn Board.columns_in(self, row: Int) -> Int { @top_row.columns_in(@grid, row) }
+
+// Says whether the cell is on the board, with or without a berry.
+pub fn Board.has(self, cell: Cell) -> Bool { @top_row.has(@grid, cell) }
+
+// Returns where to draw a cell.
+pub fn Board.center(self, cell: Cell) -> Point { @top_row.center(cell) }
 
 pub fn Board.berry_count(self) -> Int { cell_set.count(@occupied) }
 
@@ -61,7 +77,7 @@ pub fn Board.berry_count(self) -> Int { cell_set.count(@occupied) }
 pub fn Board.get(self, cell: Cell) -> Color? {
   claim (result is not none) == cell_set.contains(@occupied, cell)
 
-  if not @grid.has(cell) or not cell_set.has(@occupied, cell) { return none }
+  if not @has(cell) or not cell_set.has(@occupied, cell) { return none }
   @colors[cell.row][cell.column]
 }
 
@@ -69,14 +85,21 @@ pub spec fn Board.holds(self, berry: Berry) -> Bool { @get(berry.cell) == berry.
 
 // Puts a berry in a cell, or empties it. Nothing matches or drops until the next throw.
 pub fn Board.set(edit self, cell: Cell, berry: Color?) {
-  require @grid.has(cell)
-  claim @grid == old @grid and cell_set.gains_only(old @occupied, @occupied, cell)
+  // A game that has to prove its guards may check the cell against the grid, as it could before
+  // there were short top rows. So this allows that, and the exact check is the panic below.
+  require @has(cell) or @grid.has(cell)
+  claim @grid == old @grid and @top_row == old @top_row
+  claim cell_set.gains_only(old @occupied, @occupied, cell)
   claim every other: Cell {
     @get(other) == if other == cell { berry } else { (old self).get(other) }
   }
 
   claim @berry_count()
     == (old self).berry_count() + Int(berry is not none) - Int(cell_set.has(old @occupied, cell))
+
+  if not @has(cell) {
+    panic("a cell that's set is on the board, whose top row may be short")
+  }
 
   bit = cell_set.bit(cell.column)
   proof cell_set.one_bit_counts_once(@occupied[cell.row], cell.column)
@@ -114,7 +137,7 @@ internal simd fn Board.with_color(self, color: Color) -> List<Mask> {
 // Empties these cells, and returns the berries that they held, in reading order.
 internal fn Board.remove_all(edit self, cells: [Mask]) -> List<Berry> {
   require cells.size <= @grid.rows
-  claim @grid == old @grid
+  claim @grid == old @grid and @top_row == old @top_row
   claim every row in 0..@grid.rows {
     @occupied[row] == (old @occupied)[row] & ~(cells.get(row) else 0)
   }

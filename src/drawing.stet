@@ -1,6 +1,9 @@
 // Boards as text, for levels and tests.
 part of board
 
+// The first line of a drawing whose top row is short.
+const short_heading = "short"
+
 // Rows and columns count from 0, as a Cell's do.
 pub type DrawingError = outside_grid(Cell) | unknown_symbol(Cell)
 
@@ -16,15 +19,19 @@ pub DrawingError is Shown {
 
 // Reads a drawing that has a line for each row, and spaces between its cells. A period is an empty
 // cell, and a berry is one ASCII letter or its color's number. Indentation is ignored, and whatever
-// is left out at the right or the bottom is empty.
+// is left out at the right or the bottom is empty. If the top row is short, the line `short` comes
+// first.
 pub fn Board.parse(grid: Grid, drawing: Str) -> Board fails DrawingError {
+  claim never panics
   claim if succeeds { result.grid == grid }
 
-  var board = Board(grid)
-  for row, line in drawing.lines() {
+  lines = drawing.lines()
+  is_short = lines.first() is some(line) and line.trim() == short_heading
+  var board = Board(grid, if is_short { :short } else { :long })
+  for row, line in lines[Int(is_short)..] {
     for column, symbol in line.words().list() {
       cell = Cell { row, column }
-      if not grid.has(cell) { fail :outside_grid(cell) }
+      if not board.has(cell) { fail :outside_grid(cell) }
       if symbol == "." { continue }
       color = parse_color(symbol) else fail :unknown_symbol(cell)
       board.set(cell, color)
@@ -37,11 +44,11 @@ pub fn Board.parse(grid: Grid, drawing: Str) -> Board fails DrawingError {
 // Draws every cell, in the form that `parse` reads.
 pub Board is Shown {
   fn text(self) -> Text {
-    var drawing = ""
+    var drawing = if @top_row is :short { "{short_heading}\n" } else { "" }
     for row in 0..@grid.rows {
       if row > 0 { drawing.push('\n') }
-      for column in 0..@grid.columns_in(row) {
-        if column > 0 or row % 2 == 1 { drawing.push(' ') }
+      for column in 0..@columns_in(row) {
+        if column > 0 or @top_row.indent(row) == 1 { drawing.push(' ') }
         drawing.add(symbol_for(@get(Cell { row, column })))
       }
     }

@@ -1,13 +1,13 @@
 // The staggered grid: which cells there are, which are neighbors, and where each is drawn.
 //
-//     0 1 2 3    Row 0 hangs from the branch.
-//      0 1 2     An odd row is one cell shorter, and sits half a cell to the right.
-//     0 1 2 3
+//     0 1 2 3      0 1 2     Row 0 hangs from the branch, and may be long or short.
+//      0 1 2      0 1 2 3    Long and short rows alternate.
+//     0 1 2 3      0 1 2     A short row has one cell fewer, and is half a cell in from both walls.
 
 // The distance between the centers of two rows, which is half the square root of 3.
 pub const row_height = 0.8660254037844386
 
-// A row has to fit in one word, and an odd row needs at least one cell.
+// A row has to fit in one word, and a short row needs at least one cell.
 pub type ColumnCount = Int where 2 <= it <= 64
 
 // With any more rows, the square of the distance between two cells wouldn't fit in a word.
@@ -15,6 +15,9 @@ pub type RowCount = Int where 1 <= it < 1 << 32
 
 // The size of a board. Its rows include the empty ones between the cluster and the launcher.
 pub data Grid { columns: ColumnCount, rows: RowCount }
+
+// The two kinds of board.
+pub type TopRow = long | short
 
 // Rows count down from the branch, and columns from the left wall. Both start at 0.
 pub data Cell { row: Int, column: Int }
@@ -32,18 +35,35 @@ pub table Side | rows_down: Int | halves_right: Int {
   right        | 0              | 2
 }
 
-pub fn Grid.columns_in(self, row: Int) -> Int { @columns - (row & 1) }
+// Returns how many half cells a row is in from the walls, which is 1 if it's short.
+internal inline fn TopRow.indent(self, row: Int) -> Int { (row & 1) ^ Int(self) }
 
-pub fn Grid.has(self, cell: Cell) -> Bool {
-  0 <= cell.row < @rows and 0 <= cell.column < @columns_in(cell.row)
+internal inline fn TopRow.columns_in(self, grid: Grid, row: Int) -> Int {
+  grid.columns - @indent(row)
 }
+
+internal inline fn TopRow.has(self, grid: Grid, cell: Cell) -> Bool {
+  0 <= cell.row < grid.rows and 0 <= cell.column < @columns_in(grid, cell.row)
+}
+
+internal inline fn TopRow.center(self, cell: Cell) -> Point {
+  Point {
+    x: 0.5 + F64(cell.column) + 0.5 * F64(@indent(cell.row)),
+    y: 0.5 + row_height * F64(cell.row),
+  }
+}
+
+// This is for a long top row. `Board.columns_in` is for either kind.
+pub fn Grid.columns_in(self, row: Int) -> Int { TopRow.long.columns_in(self, row) }
+
+// This is for a long top row. `Board.has` is for either kind.
+pub fn Grid.has(self, cell: Cell) -> Bool { TopRow.long.has(self, cell) }
+
+// This is for a long top row. `Board.center` is for either kind.
+pub fn Cell.center(self) -> Point { TopRow.long.center(self) }
 
 // It's on the largest grid, or in the row below that.
 internal inline fn Cell.is_in_range(self) -> Bool { 0 <= @row < 1 << 32 and 0 <= @column < 64 }
-
-pub fn Cell.center(self) -> Point {
-  Point { x: 0.5 + F64(@column) + 0.5 * F64(@row & 1), y: 0.5 + row_height * F64(@row) }
-}
 
 pub fn Point.squared_distance(self, other: Point) -> F64 {
   (across, down) = (other.x - @x, other.y - @y)

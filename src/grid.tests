@@ -1,4 +1,4 @@
-test "odd rows are one cell shorter" {
+test "without a board, odd rows are one cell shorter" {
   grid = Grid { columns: 4, rows: 2 }
   expect grid.has(Cell { row: 0, column: 3 }) and grid.has(Cell { row: 1, column: 2 })
 

@@ -60,7 +60,7 @@ pub fn Launcher.new(grid: Grid, allowed: [Angle], rules: Rules = Rules {}) -> La
 // Returns the cell that a berry would land in, or none if there's no room. An aim is in the same
 // units as an Angle, and selects the nearest allowed one.
 pub fn Launcher.landing(self, board: Board, aim: Int) -> Cell? {
-  require board.grid == @grid
+  require board.grid == @grid and board.top_row == :long
   claim never panics except [bad_landing]
   claim terminates
   claim result == @preview(board, aim).landing
@@ -70,7 +70,7 @@ pub fn Launcher.landing(self, board: Board, aim: Int) -> Cell? {
 
 // Returns what a game needs to draw the aiming line.
 pub simd fn Launcher.preview(self, board: Board, aim: Int) -> Preview {
-  require board.grid == @grid
+  require board.grid == @grid and board.top_row == :long
   claim never panics except [bad_landing]
   claim terminates
   claim @flights.angles.is_nearest(result.angle, aim)
@@ -101,7 +101,7 @@ pub simd fn Launcher.preview(self, board: Board, aim: Int) -> Preview {
 
 // Throws a berry, and removes what it matches and whatever no longer hangs from the branch.
 pub fn Launcher.throw(self, edit board: Board, aim: Int, color: Color) -> Outcome fails NoRoom {
-  require board.grid == @grid
+  require board.grid == @grid and board.top_row == :long
   claim never panics except [bad_landing]
   claim terminates
   claim board.grid == @grid
@@ -156,7 +156,7 @@ pub fn Launcher.throw(self, edit board: Board, aim: Int, color: Color) -> Outcom
 
 // Of all the allowed angles, returns the most forgiving one that makes a match, if any does.
 pub fn Launcher.hint(self, board: Board, color: Color) -> Hint? {
-  require board.grid == @grid
+  require board.grid == @grid and board.top_row == :long
   claim never panics except [bad_landing, Stop.new]
   claim terminates
 
