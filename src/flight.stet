@@ -98,7 +98,7 @@ spec fn is_berry_at(occupied: [Mask], place: Int) -> Bool {
 pub spec fn is_attached(occupied: [Mask], cell: Cell) -> Bool {
   cell.row == 0
     or cell.is_in_range()
-      and Side.all.any(side => cell_set.contains(occupied, neighbor(cell, side)))
+      and Side.all.any(side => cell_set.contains(occupied, neighbor(cell, side, :long)))
 }
 
 pub inline fn Flights.ray(self, index: Index) -> Ray {
@@ -202,7 +202,7 @@ fn Flights.careful_contact(self, index: Index, occupied: [Mask]) -> Contact {
       prove has_bit(mask, berries.trailing_zeros())
       cell = Cell { row, column: berries.trailing_zeros() }
       if ray.distance_to(cell, @reach) is some(distance) and distance < nearest {
-        (nearest, place) = (distance, places_per_row * row + cell.halves())
+        (nearest, place) = (distance, places_per_row * row + cell.halves(:long))
       }
 
       berries &= berries - 1

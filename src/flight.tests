@@ -9,7 +9,7 @@ fn contacts_in_order(field: Grid, ray: Ray, reach: Reach) -> List<Contact> {
     for column in 0..field.columns_in(row) {
       cell = Cell { row, column }
       if ray.distance_to(cell, reach) is some(distance) {
-        contacts.push(Contact { distance, place: places_per_row * row + cell.halves() })
+        contacts.push(Contact { distance, place: places_per_row * row + cell.halves(:long) })
       }
     }
   }

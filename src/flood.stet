@@ -3,17 +3,18 @@ part proofs/flood
 
 import ./cell_set { Mask }
 import ./connection { is_connected, is_island, is_subset, next_to, surround }
+import ./grid { TopRow }
 
 // Sets `reached` to the cells of `within` that are connected to the seeds, which are in one row.
 // The caller owns `reached`, so that a search can use one list for all of its floods.
-pub simd fn flood(edit reached: [Mask], within: [Mask], seed_row: Int, seeds: Mask) {
+pub simd fn flood(edit reached: [Mask], within: [Mask], seed_row: Int, seeds: Mask, top: TopRow) {
   require reached.size == within.size, 0 <= seed_row < within.size
 
   // It reaches all that's connected to the seeds, and nothing else.
   claim is_subset(reached, within)
   claim seeds & within[seed_row] & ~reached[seed_row] == 0
-  claim is_island(reached, within)
-  claim is_connected(reached, seed_row, seeds)
+  claim is_island(reached, within, top)
+  claim is_connected(reached, seed_row, seeds, top)
 
   reached.fill(0)
 
@@ -26,34 +27,41 @@ pub simd fn flood(edit reached: [Mask], within: [Mask], seed_row: Int, seeds: Ma
     invariant every other in 0..within.size { are_runs(reached[other], within[other]) }
 
     invariant every other in 0..within.size {
-      row <= other <= last or is_done(reached, within, other)
+      row <= other <= last or is_done(reached, within, other, top)
     }
 
     // Each step adds only runs that touch a seed, or a cell that was already reached.
-    invariant is_connected(reached, seed_row, seeds)
+    invariant is_connected(reached, seed_row, seeds, top)
 
     // It only steps back up after it has reached something new.
     decreases (unreached(reached), within.size - row)
 
     spec before = reached
     own_seeds = if row == seed_row { seeds } else { 0 }
-    touched = touched_in(reached, row) | own_seeds
+    touched = touched_in(reached, row, top) | own_seeds
     found = fill_runs(touched & ~reached[row], within[row])
     reached[row] |= found
     if found != 0 { last = max(last, row + 1) }
 
-    hooks_upward = row > 0 and across(found, row - 1) & within[row - 1] & ~reached[row - 1] != 0
+    hooks_upward =
+      row > 0 and across(found, row - 1, top) & within[row - 1] & ~reached[row - 1] != 0
 
     proof step_reaches_something_new(touched, before[row], within[row])
     prove unreached(reached) <= unreached(before) - Int(found != 0)
     prove found != 0 or not hooks_upward
-    proof growth_stays_connected(before, row, within[row], seed_row, seeds)
-    proof filled_row_is_done(before[row], touched_in(before, row), own_seeds, found, within[row])
-    prove is_done(reached, within, row) by { next_to_in_parts(reached, row) }
+    proof growth_stays_connected(before, row, within[row], seed_row, seeds, top)
+    proof filled_row_is_done(
+      before[row],
+      touched_in(before, row, top),
+      own_seeds,
+      found,
+      within[row],
+    )
+    prove is_done(reached, within, row, top) by { next_to_in_parts(reached, row, top) }
     prove every other in 0..within.size {
-      if other < row - Int(hooks_upward) or other > last { is_done(reached, within, other) }
+      if other < row - Int(hooks_upward) or other > last { is_done(reached, within, other, top) }
     } by {
-      other_row_stays_done(before, within, row, found, other)
+      other_row_stays_done(before, within, row, found, other, top)
     }
 
     row += if hooks_upward { -1 } else { 1 }
@@ -61,17 +69,17 @@ pub simd fn flood(edit reached: [Mask], within: [Mask], seed_row: Int, seeds: Ma
 }
 
 // Returns the cells of a row that touch the set's cells in the rows above and below it.
-inline fn touched_in(set: [Mask], row: Int) -> Mask {
+inline fn touched_in(set: [Mask], row: Int, top: TopRow) -> Mask {
   require 0 <= row < set.size
 
   above = if row > 0 { set[row - 1] } else { 0 }
   below = if row + 1 < set.size { set[row + 1] } else { 0 }
-  across(above | below, row)
+  across(above | below, row, top)
 }
 
 // Returns the cells of `row` that touch these cells of the next row up or down.
-pub inline fn across(cells: Mask, row: Int) -> Mask {
-  cells | if row & 1 == 0 { cells <<% 1 } else { cells >> 1 }
+pub inline fn across(cells: Mask, row: Int, top: TopRow) -> Mask {
+  cells | if top.indent(row) == 0 { cells <<% 1 } else { cells >> 1 }
 }
 
 // Returns each unbroken run of `within` that has a seed in it.

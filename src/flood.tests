@@ -1,9 +1,9 @@
 import random
 import ./grid { Cell, Side }
 
-fn flooded(within: [Mask], seed_row: Int, seeds: Mask) -> List<Mask> {
+fn flooded(within: [Mask], seed_row: Int, seeds: Mask, top: TopRow = :long) -> List<Mask> {
   var reached = List.filled(within.size, u64.max_value())  // What it held mustn't matter.
-  flood(edit reached, within, seed_row, seeds)
+  flood(edit reached, within, seed_row, seeds, top)
   reached
 }
 
@@ -14,14 +14,14 @@ fn cells_of(set: [Mask]) -> List<Cell> {
 }
 
 // The plain version visits one cell at a time.
-fn plain_flood(within: [Mask], seed_row: Int, seeds: Mask) -> Set<Cell> {
+fn plain_flood(within: [Mask], seed_row: Int, seeds: Mask, top: TopRow) -> Set<Cell> {
   allowed = Set.of(cells_of(within))
   var reached = Set<Cell>()
   var waiting = cells_of([seeds]).map(seed => Cell { ..seed, row: seed_row })
   while waiting.pop() is some(cell) {
     if not allowed.has(cell) or reached.has(cell) { continue }
     reached.add(cell)
-    for side in Side.all { waiting.push(grid.neighbor(cell, side)) }
+    for side in Side.all { waiting.push(grid.neighbor(cell, side, top)) }
   }
 
   reached
@@ -49,9 +49,11 @@ test "a flood follows a hook back upward" {
 test "it reaches the same cells as the plain version" (seed: u32) {
   var rng = random.new(seed)
   within = List.filled_by(1 + rng.below(12), _ => rng.next())
+  top = each(TopRow.all)
   seed_row = rng.below(within.size)
   seeds = rng.next() & rng.next() & rng.next() & rng.next()
-  expect Set.of(cells_of(flooded(within, seed_row, seeds))) == plain_flood(within, seed_row, seeds)
+  expect Set.of(cells_of(flooded(within, seed_row, seeds, top)))
+    == plain_flood(within, seed_row, seeds, top)
 }
 
 test "a flood follows one strand that winds down and up a tall board" {

@@ -71,21 +71,21 @@ pub fn Point.squared_distance(self, other: Point) -> F64 {
 }
 
 // Returns the next cell on that side, which may be off the board.
-pub fn neighbor(cell: Cell, side: Side) -> Cell {
+pub fn neighbor(cell: Cell, side: Side, top: TopRow) -> Cell {
   require 0 <= cell.row < 1 << 56, 0 <= cell.column < 64
   claim never panics
 
-  Cell { row: cell.row + side.rows_down, column: (cell.halves() + side.halves_right) >> 1 }
+  Cell { row: cell.row + side.rows_down, column: (cell.halves(top) + side.halves_right) >> 1 }
 }
 
 // Returns the square of the distance between two cells' centers, which is always a whole number.
-pub inline fn squared_spacing(a: Cell, b: Cell) -> u64 {
+pub inline fn squared_spacing(a: Cell, b: Cell, top: TopRow) -> u64 {
   require a.is_in_range() and b.is_in_range()
 
   // This is (halves² + 3 rows²) / 4, with the division done first so that it fits.
-  (halves, rows) = (b.halves() - a.halves(), u64((b.row - a.row).abs()))
+  (halves, rows) = (b.halves(top) - a.halves(top), u64((b.row - a.row).abs()))
   3 * ((rows * rows) >> 2) + ((u64(halves * halves) + 3 * (rows & 1)) >> 2)
 }
 
-// Returns how many half cells this is to the right of row 0's first cell.
-internal inline fn Cell.halves(self) -> Int { 2 * @column + (@row & 1) }
+// Returns how many half cells this is to the right of a long row's first cell.
+internal inline fn Cell.halves(self, top: TopRow) -> Int { 2 * @column + top.indent(@row) }

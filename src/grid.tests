@@ -12,11 +12,12 @@ test "the first cell touches the branch and the left wall" {
 
 test "a cell has six different neighbors, each one diameter away" {
   cell = Cell { row: each(0..4), column: each(0..3) }
-  neighbors = Side.all.map(side => neighbor(cell, side))
+  top = each(TopRow.all)
+  neighbors = Side.all.map(side => neighbor(cell, side, top))
   expect Set.of(neighbors).size == 6
 
   for other in neighbors {
-    distance = (other.center().x - cell.center().x).hypot(other.center().y - cell.center().y)
+    distance = top.center(other).squared_distance(top.center(cell)).sqrt()
     expect (distance - 1.0).abs() < 1e-12
   }
 }
@@ -29,6 +30,7 @@ test "any cell has a center, however far off the board it is" {
 test "a spacing is exact, even from one end of the tallest grid to the other" {
   near = Cell { row: each(0, 1), column: each(0, 62) }
   far = Cell { row: each(0, 1, 2, (1 << 32) - 2, (1 << 32) - 1), column: each(0, 1, 62) }
-  (halves, rows) = (i128(far.halves() - near.halves()), i128(far.row - near.row))
-  expect 4 * i128(squared_spacing(near, far)) == halves * halves + 3 * rows * rows
+  top = each(TopRow.all)
+  (halves, rows) = (i128(far.halves(top) - near.halves(top)), i128(far.row - near.row))
+  expect 4 * i128(squared_spacing(near, far, top)) == halves * halves + 3 * rows * rows
 }

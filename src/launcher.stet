@@ -85,7 +85,7 @@ pub simd fn Launcher.preview(self, board: Board, aim: Int) -> Preview {
 
   // It never sticks in midair.
   claim if result.landing is some(cell) {
-    cell.row == 0 or any side: Side { board.get(neighbor(cell, side)) is not none }
+    cell.row == 0 or any side: Side { board.get(neighbor(cell, side, board.top_row)) is not none }
   }
 
   index = @flights.angles.nearest(aim)
@@ -127,7 +127,7 @@ pub fn Launcher.throw(self, edit board: Board, aim: Int, color: Color) -> Outcom
   }
 
   // No berry is left floating, and none drops that touches the branch or a berry that stays.
-  claim if succeeds { hangs_from_branch(board.occupied) }
+  claim if succeeds { hangs_from_branch(board.occupied, board.top_row) }
   claim if succeeds {
     every berry: Berry {
       if result.has_dropped(berry) { is_cut_off(berry.cell, board) }
@@ -151,7 +151,8 @@ pub fn Launcher.throw(self, edit board: Board, aim: Int, color: Color) -> Outcom
   Preview { path, landing, .. } = @preview(board, aim)
   cell = landing else fail NoRoom {}
   thrown = Berry { cell, color }
-  Outcome(path[1..path.size - 1], thrown, settle(edit board, thrown, @match_size))
+  removal = settle(edit board, thrown, @match_size)
+  Outcome(path[1..path.size - 1], thrown, removal, board.top_row)
 }
 
 // Of all the allowed angles, returns the most forgiving one that makes a match, if any does.

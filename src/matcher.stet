@@ -2,7 +2,7 @@
 import ./board { Board, Color }
 import ./cell_set { Mask }
 import ./flood { across }
-import ./grid { Cell }
+import ./grid { Cell, TopRow }
 import ./settle { MatchSize }
 
 // Its sets stop one row below the lowest berry, since nothing lands any lower.
@@ -19,16 +19,18 @@ pub type Targets {
 pub inline fn Targets.new(board: Board, color: Color, match_size: MatchSize) -> Targets {
   claim result.cells.size <= board.grid.rows
 
-  same_color = board.with_color(color)
+  (same_color, top) = (board.with_color(color), board.top_row)
   needs_no_partner = if match_size == 2 { u64.max_value() } else { 0 }
   var cells = cell_set.empty(same_color.size), above: Mask = 0, paired_above: Mask = 0
   for row, here in same_color {
     below = same_color.get(row + 1) else 0
-    paired = here & (beside(here) | across(above | below, row) | needs_no_partner)
-    cells[row] = (beside(paired) | across(paired_above, row) | next_to_two(above, here, below, row))
+    paired = here & (beside(here) | across(above | below, row, top) | needs_no_partner)
+    cells[row] = (beside(paired)
+        | across(paired_above, row, top)
+        | next_to_two(above, here, below, row, top))
       & ~board.occupied[row]
     if row > 0 {
-      cells[row - 1] |= across(paired, row - 1) & ~board.occupied[row - 1]
+      cells[row - 1] |= across(paired, row - 1, top) & ~board.occupied[row - 1]
     }
 
     (above, paired_above) = (here, paired)
@@ -39,10 +41,10 @@ pub inline fn Targets.new(board: Board, color: Color, match_size: MatchSize) -> 
 
 inline fn beside(cells: Mask) -> Mask { (cells <<% 1) | (cells >> 1) }
 
-inline fn next_to_two(above: Mask, here: Mask, below: Mask, row: Int) -> Mask {
+inline fn next_to_two(above: Mask, here: Mask, below: Mask, row: Int, top: TopRow) -> Mask {
   either = above | below
-  shifted = if row & 1 == 0 { either <<% 1 } else { either >> 1 }
-  across(above & below, row)
+  shifted = if top.indent(row) == 0 { either <<% 1 } else { either >> 1 }
+  across(above & below, row, top)
     | (either & shifted)
     | ((here <<% 1) & (here >> 1))
     | (beside(here) & (either | shifted))
@@ -51,6 +53,7 @@ inline fn next_to_two(above: Mask, here: Mask, below: Mask, row: Int) -> Mask {
 // Compares landings with the one that's selected. Its groups leave out the berry that's thrown.
 pub type Matcher {
   occupied: [Mask],
+  top: TopRow,
   targets: Targets,
   is_match: Bool = false,
   group: List<Mask>,
@@ -69,6 +72,7 @@ pub fn Matcher.new(board: Board, take targets: Targets) -> Matcher {
   rows = targets.cells.size
   Matcher {
     occupied: board.occupied[..rows],
+    top: board.top_row,
     targets,
     group: cell_set.empty(rows),
     alike: cell_set.empty(rows),
@@ -84,7 +88,7 @@ pub fn Matcher.select(edit self, landing: Cell) -> Bool {
   if not @is_match and @try_landing(landing) {
     @is_match = true
     swap(edit @group, edit @scratch)
-    around = ring(@group, landing)
+    around = ring(@group, landing, @top)
     @is_in_one_piece = (around & ~((around << 1) | (around >> 5))).count_ones() <= 1
     @alike.fill(0)
     @alike[landing.row] = cell_set.bit(landing.column)
@@ -106,7 +110,7 @@ pub inline fn Matcher.is_alike(edit self, landing: Cell) -> Bool {
 simd fn Matcher.compare(edit self, landing: Cell) -> Bool {
   proved require landing.is_in_range() and landing.row < @occupied.size
 
-  may_be_same = ring(@group, landing) == ring(@targets.same_color, landing)
+  may_be_same = ring(@group, landing, @top) == ring(@targets.same_color, landing, @top)
   if not may_be_same { return not @is_match and not @try_landing(landing) }
   if not @is_in_one_piece {
     if not @try_landing(landing) { return not @is_match }
@@ -122,7 +126,7 @@ pub fn Matcher.matched_count(self) -> Int { cell_set.count(@group) + 1 }
 
 pub fn Matcher.dropped_count(edit self) -> Int {
   remaining = List.filled_by(@occupied.size, row => @occupied[row] & ~@group[row])
-  settle.find_hanging(edit @scratch, remaining)
+  settle.find_hanging(edit @scratch, remaining, @top)
   cell_set.count(remaining) - cell_set.count(@scratch)
 }
 
@@ -131,17 +135,17 @@ inline fn Matcher.try_landing(edit self, landing: Cell) -> Bool {
   proved require landing.is_in_range()
 
   if not cell_set.has(@targets.cells, landing) { return false }
-  size = settle.find_group(edit @scratch, edit @targets.same_color, landing)
+  size = settle.find_group(edit @scratch, edit @targets.same_color, landing, @top)
   @scratch[landing.row] &= ~cell_set.bit(landing.column)
   if size < @targets.match_size { @targets.cells[landing.row] &= ~cell_set.bit(landing.column) }
   size >= @targets.match_size
 }
 
 // Returns a bit for each of a cell's neighbors that's in the set, in order around it.
-inline fn ring(set: [Mask], cell: Cell) -> u64 {
+inline fn ring(set: [Mask], cell: Cell, top: TopRow) -> u64 {
   require 0 <= cell.row < set.size, 0 <= cell.column < 64
 
-  left = cell.column - 1 + (cell.row & 1)
+  left = cell.column - 1 + top.indent(cell.row)
   (above, here, below) = (
     three_from(set.get(cell.row - 1) else 0, left),
     three_from(set[cell.row], cell.column - 1),

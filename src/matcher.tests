@@ -20,10 +20,11 @@ fn matched_by(board: Board, landing: Cell, match_size: MatchSize) -> List<Cell> 
 }
 
 test "two landings are alike exactly if they match the same berries" (seed: u32) {
-  var rng = random.new(seed), board = Board(Grid { columns: 64, rows: 4 }), gaps = List<Cell>()
+  var rng = random.new(seed), gaps = List<Cell>()
+  var board = Board(Grid { columns: 64, rows: 4 }, each(TopRow.all))
   first_column = each(0, 59)
   for row in 0..3 {
-    for column in first_column..min(first_column + 5, board.grid.columns_in(row)) {
+    for column in first_column..min(first_column + 5, board.columns_in(row)) {
       cell = Cell { row, column }
       if column != first_column + 2 and rng.chance(0.5) {
         gaps.push(cell)

@@ -1,6 +1,6 @@
 // What a throw did, in the order that a game would show it.
 import ./board { Berry }
-import ./grid { Cell, Point }
+import ./grid { Cell, Point, TopRow }
 import ./settle { Removal }
 
 pub type Effect = bounced(Point) | stuck(Berry) | matched(Berry) | dropped(Berry)
@@ -12,7 +12,12 @@ pub data Outcome {
   effects: List<Effect>,
 }
 
-internal fn Outcome.new(bounces: [Point], thrown: Berry, take removal: Removal) -> Outcome {
+internal fn Outcome.new(
+  bounces: [Point],
+  thrown: Berry,
+  take removal: Removal,
+  top: TopRow,
+) -> Outcome {
   require thrown.cell.is_in_range()
   proved require removal.matched.all(berry => berry.cell.is_in_range())
   claim result.landing == thrown.cell and result.sticks_only(thrown)
@@ -29,7 +34,9 @@ internal fn Outcome.new(bounces: [Point], thrown: Berry, take removal: Removal) 
   var matched = removal.matched, dropped = removal.dropped
 
   // On the tallest grids a spacing needs all 64 bits, so the keys start from the lowest Int.
-  matched.sort_by_int(berry => Int.wrap(grid.squared_spacing(thrown.cell, berry.cell) ^ (1 << 63)))
+  matched.sort_by_int(
+    berry => Int.wrap(grid.squared_spacing(thrown.cell, berry.cell, top) ^ (1 << 63))
+  )
 
   // Flipping a row's bits puts the lowest first, and unlike negating it can't overflow.
   dropped.sort_by_int(berry => ~berry.cell.row)

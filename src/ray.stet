@@ -175,11 +175,11 @@ pub inline fn branch_cell(point: Point) -> Cell {
 // Returns the neighbor of a cell that's nearest to a point. A tie goes to the left.
 pub fn nearest_neighbor(field: Grid, cell: Cell, point: Point) -> Cell {
   require cell.is_in_range()
-  claim result == cell or Side.all.any(side => result == grid.neighbor(cell, side))
+  claim result == cell or Side.all.any(side => result == grid.neighbor(cell, side, :long))
 
   var nearest = cell, least = F64.infinity()
   for side in Side.all {
-    other = grid.neighbor(cell, side)
+    other = grid.neighbor(cell, side, :long)
     gap = point.squared_distance(other.center())
     if gap < least - tie_tolerance
         and other.row >= 0

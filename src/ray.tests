@@ -19,7 +19,7 @@ test "a straight throw between two cells takes the left one" {
   overhead = Cell { row: 0, column: 2 }
   expect ray.distance_to(overhead, 0.8)
       .map(it => nearest_neighbor(field, overhead, ray.point_at(it)))
-    == grid.neighbor(overhead, :lower_left)
+    == grid.neighbor(overhead, :lower_left, :long)
 }
 
 test "passing at exactly the reach isn't a touch" {

@@ -3,7 +3,7 @@ import ./board { Berry, Board }
 import ./cell_set { Mask, contains }
 import ./connection { hangs_from_branch, is_connected, is_island, is_subset }
 import ./flood { flood }
-import ./grid { Cell, Side, neighbor }
+import ./grid { Cell, Side, TopRow, neighbor }
 import ./throw_rules { is_cut_off, is_group, is_matched }
 
 // How many berries of one color make a match, counting the one that's thrown.
@@ -13,11 +13,12 @@ pub type MatchSize = Int where it >= 2
 pub data Removal { matched: List<Berry>, dropped: List<Berry> }
 
 pub fn settle(edit board: Board, thrown: Berry, match_size: MatchSize) -> Removal {
-  require board.grid.has(thrown.cell) and board.get(thrown.cell) is none
+  require board.has(thrown.cell) and board.get(thrown.cell) is none
   proved require thrown.cell.row <= board.cluster().size
+  claim board.top_row == (old board).top_row
   claim every berry in result.matched { berry.cell.is_in_range() }
   claim cell_set.gains_only((old board).occupied, board.occupied, thrown.cell)
-  claim hangs_from_branch(board.occupied)
+  claim hangs_from_branch(board.occupied, board.top_row)
   claim (old board).berry_count() + 1
     == board.berry_count() + result.matched.size + result.dropped.size
 
@@ -36,7 +37,7 @@ pub fn settle(edit board: Board, thrown: Berry, match_size: MatchSize) -> Remova
   claim every berry in result.dropped { is_cut_off(berry.cell, board) }
 
   var same_color = board.with_color(thrown.color), group = copy same_color
-  is_match = find_group(edit group, edit same_color, thrown.cell) >= match_size
+  is_match = find_group(edit group, edit same_color, thrown.cell, board.top_row) >= match_size
   prove is_group(group, board, thrown)
   board.set(thrown.cell, thrown.color)
   matched = if is_match { board.remove_all(group) } else { [] }
@@ -52,10 +53,11 @@ pub fn settle(edit board: Board, thrown: Berry, match_size: MatchSize) -> Remova
 
 // Sets `group` to the landing cell and the cells of `same_color` that it joins, and returns its
 // size. `same_color` mustn't have the landing cell, and is left as it was.
-pub fn find_group(edit group: [Mask], edit same_color: [Mask], landing: Cell) -> Int {
+pub fn find_group(edit group: [Mask], edit same_color: [Mask], landing: Cell, top: TopRow) -> Int {
   proved require landing.is_in_range() and landing.row < same_color.size == group.size
   claim result == cell_set.count(group)
-  claim contains(group, landing) and is_connected(group, landing.row, cell_set.bit(landing.column))
+  claim contains(group, landing)
+    and is_connected(group, landing.row, cell_set.bit(landing.column), top)
   claim every cell: Cell {
     if contains(group, cell) { cell == landing or contains(old same_color, cell) }
   }
@@ -63,19 +65,21 @@ pub fn find_group(edit group: [Mask], edit same_color: [Mask], landing: Cell) ->
   claim every cell: Cell {
     if contains(group, cell) {
       every side: Side {
-        if contains(old same_color, neighbor(cell, side)) { contains(group, neighbor(cell, side)) }
+        if contains(old same_color, neighbor(cell, side, top)) {
+          contains(group, neighbor(cell, side, top))
+        }
       }
     }
   }
 
   seed = cell_set.bit(landing.column)
   same_color[landing.row] |= seed
-  flood(edit group, same_color, landing.row, seed)
+  flood(edit group, same_color, landing.row, seed, top)
 
   prove every cell: Cell {
-    if contains(group, cell) { connection.has_neighbors(group, same_color, cell) }
+    if contains(group, cell) { connection.has_neighbors(group, same_color, cell, top) }
   } by {
-    connection.island_has_neighbors(group, same_color, cell)
+    connection.island_has_neighbors(group, same_color, cell, top)
   }
 
   same_color[landing.row] &= ~seed
@@ -83,33 +87,38 @@ pub fn find_group(edit group: [Mask], edit same_color: [Mask], landing: Cell) ->
 }
 
 // Sets `hanging` to the occupied cells that are connected to the branch.
-pub fn find_hanging(edit hanging: [Mask], occupied: [Mask]) {
+pub fn find_hanging(edit hanging: [Mask], occupied: [Mask], top: TopRow) {
   proved require hanging.size == occupied.size > 0
 
-  flood(edit hanging, occupied, 0, u64.max_value())
+  flood(edit hanging, occupied, 0, u64.max_value(), top)
 }
 
 fn drop_loose(edit board: Board) -> List<Berry> {
-  claim hangs_from_branch(board.occupied)
+  claim hangs_from_branch(board.occupied, board.top_row)
   claim is_subset(board.occupied, (old board).occupied)
   claim board.berry_count() + result.size == (old board).berry_count()
 
   // Nothing drops that touches the branch, or a berry that stays.
   claim board.occupied[0] == (old board).occupied[0]
-  claim is_island(board.occupied, (old board).occupied)
+  claim is_island(board.occupied, (old board).occupied, board.top_row)
   claim every berry in result { is_cut_off(berry.cell, board) }
   claim every berry: Berry {
     Int((old board).holds(berry)) == Int(board.holds(berry)) + Int(result.has(berry))
   }
 
   var hanging = cell_set.empty(board.grid.rows)
-  find_hanging(edit hanging, board.occupied)
+  find_hanging(edit hanging, board.occupied, board.top_row)
   if hanging == board.occupied { return [] }
   dropped = board.remove_all(hanging.map(mask => ~mask))
   prove board.occupied == hanging
   prove every berry in dropped { is_cut_off(berry.cell, board) } by {
     prove contains((old board).occupied, berry.cell) and not contains(hanging, berry.cell)
-    connection.outside_island_has_no_neighbors(hanging, (old board).occupied, berry.cell)
+    connection.outside_island_has_no_neighbors(
+      hanging,
+      (old board).occupied,
+      berry.cell,
+      board.top_row,
+    )
   }
 
   dropped

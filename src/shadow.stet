@@ -84,7 +84,7 @@ inline fn Shadows.beams_toward(self, targets: [Mask], occupied: [Mask]) -> [Beam
   var added = targets.size
   for row in reverse 0..targets.size {
     open = fill_runs(
-      across(open, row),
+      across(open, row, :long),
       ~occupied[row] & (u64.max_value() >> (64 - @grid.columns_in(row))),
     )
     if open == 0 { break }

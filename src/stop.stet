@@ -124,7 +124,7 @@ inline fn edge_of(center: Point, offset: F64) -> Point {
 // Returns the cell's image in the copy of the board that's this many to the right.
 inline fn Image.new(ray: Ray, copies: Int, cell: Cell) -> Image {
   span = ray.grid.columns - 1
-  halves = cell.halves() - span
+  halves = cell.halves(:long) - span
   Image {
     row: cell.row,
     halves: 2 * copies * span + if copies & 1 == 0 { halves } else { -halves },

@@ -8,15 +8,15 @@ import ./grid { Cell, Side, neighbor }
 // every berry of that color that touches it is in it.
 pub spec fn is_group(group: [Mask], board: Board, thrown: Berry) -> Bool {
   contains(group, thrown.cell)
-    and is_connected(group, thrown.cell.row, cell_set.bit(thrown.cell.column))
+    and is_connected(group, thrown.cell.row, cell_set.bit(thrown.cell.column), board.top_row)
     and (every cell: Cell {
       if contains(group, cell) { cell == thrown.cell or board.get(cell) == thrown.color }
     })
     and every cell: Cell {
       if contains(group, cell) {
         every side: Side {
-          if board.get(neighbor(cell, side)) == thrown.color {
-            contains(group, neighbor(cell, side))
+          if board.get(neighbor(cell, side, board.top_row)) == thrown.color {
+            contains(group, neighbor(cell, side, board.top_row))
           }
         }
       }
@@ -32,7 +32,7 @@ pub spec fn is_matched(berry: Berry, group: [Mask], thrown: Berry, match_size: I
 
 // The cell touches neither the branch nor any of the board's berries.
 pub spec fn is_cut_off(cell: Cell, board: Board) -> Bool {
-  board.grid.has(cell)
+  board.has(cell)
     and cell.row > 0
-    and every side: Side { board.get(neighbor(cell, side)) is none }
+    and every side: Side { board.get(neighbor(cell, side, board.top_row)) is none }
 }
