@@ -1,5 +1,5 @@
 // Neighboring flights pass nearly the same cells, so their masks are worked out together.
-import ./grid { Grid }
+import ./grid { Grid, TopRow }
 import ./ray { Reach }
 
 // Masks are worked out in 32-bit floats. These margins are wider than their rounding, both near the
@@ -70,6 +70,7 @@ inline fn length_of(slope: F32) -> F32 { (1.0 + slope * slope).sqrt() }
 pub simd fn find_columns(
   field: Grid,
   row: Size,
+  top: TopRow,
   strips: [Strip],
   edit firsts: [u8],
   edit ends: [u8],
@@ -77,7 +78,7 @@ pub simd fn find_columns(
   require strips.size <= firsts.size, strips.size <= ends.size
 
   height = F32(1.0 + grid.row_height * F64(field.rows - 1 - row))
-  (span, indent) = (F32(field.columns - 1), 0.5 * F32(row & 1))
+  (span, indent) = (F32(field.columns - 1), 0.5 * F32(top.indent(row)))
   periods_per_diameter = 0.5 / span
   for index, strip in strips {
     unfolded = 0.5 * span + strip.offset + strip.slope * height

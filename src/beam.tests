@@ -7,10 +7,10 @@ import ./ray { Angle, slope_of }
 const hair = 1e-7
 
 // One row of a grid, and a beam that goes to the right with one of its flights.
-type Crossing { field: Grid, row: Int, beam: Beam, slope: F64 }
+type Crossing { field: Grid, row: Int, top: TopRow, beam: Beam, slope: F64 }
 
 // The row may be next to the launcher, or 65,000 rows above it.
-fn Crossing.new(edit rng: Rng) -> Crossing {
+fn Crossing.new(edit rng: Rng, top: TopRow) -> Crossing {
   field = Grid { columns: 2 + rng.below(63), rows: 1 + rng.below(1 << rng.below(17)) }
   low: Angle = rng.below(min(1 << rng.below(16), 90_00))
   high: Angle = min(low + rng.below(1 << rng.below(6)), 89_99)
@@ -18,6 +18,7 @@ fn Crossing.new(edit rng: Rng) -> Crossing {
   Crossing {
     field,
     row: rng.below(field.rows),
+    top,
     beam: Beam(slope_of(low), slope_of(high)),
     slope: (F64(angle) / 100.0).to_radians().tan(),
   }
@@ -25,7 +26,7 @@ fn Crossing.new(edit rng: Rng) -> Crossing {
 
 fn Crossing.has(self, strip: Strip, column: Int) -> Bool {
   var firsts = [u8(0); 1], ends = [u8(0); 1]
-  find_columns(@field, @row, [strip], edit firsts, edit ends)
+  find_columns(@field, @row, @top, [strip], edit firsts, edit ends)
   firsts[0] <= column < ends[0]
 }
 
@@ -33,7 +34,7 @@ fn Crossing.has(self, strip: Strip, column: Int) -> Bool {
 fn Crossing.offsets(self, column: Int) -> List<F64> {
   height = 1.0 + F64(0.75).sqrt() * F64(@field.rows - 1 - @row)
   span = F64(@field.columns - 1)
-  (flight, cell) = (span / 2.0 + @slope * height, Cell { row: @row, column }.center().x - 0.5)
+  (flight, cell) = (span / 2.0 + @slope * height, @top.center(Cell { row: @row, column }).x - 0.5)
   wall = 2.0 * span * (flight / (2.0 * span)).round()
   [wall - 2.0 * span, wall, wall + 2.0 * span].flat_map(x => [x - cell - flight, x + cell - flight])
 }
@@ -50,9 +51,9 @@ fn Crossing.closest(self, column: Int, limit: F64) -> F64 {
 
 fn each_cell(seed: u32, check: fn(Crossing, Int)) {
   var rng = random.new(seed)
-  for _ in 0..100 {
-    crossing = Crossing(edit rng)
-    for column in 0..crossing.field.columns_in(crossing.row) { check(crossing, column) }
+  for top in TopRow.all.repeat(100) {
+    crossing = Crossing(edit rng, top)
+    for column in 0..top.columns_in(crossing.field, crossing.row) { check(crossing, column) }
   }
 }
 

@@ -3,7 +3,7 @@
 import ./angles { Angles, Index }
 import ./beam { Beam, Strip }
 import ./cell_set { Mask }
-import ./grid { Cell, Grid, Point, Side, neighbor, row_height }
+import ./grid { Cell, Grid, Point, Side, TopRow, neighbor, row_height }
 import ./ray { Ray, Reach, branch_cell, longest_flight, nearest_neighbor, slope_of, tie_tolerance }
 
 // With more flights than this, neighbors share their masks.
@@ -39,11 +39,12 @@ pub type Flights {
   // first two are for a throw to the right, and then for one to the left.
   images: List<[F64; 2]>,
   beam_shift: Int where 0 <= it < 16,
-  // For each beam, the set of cells that its flights pass within reach of.
-  passed: List<Mask>,
+  // For each kind of board and each beam, the set of cells that its flights pass within reach of.
+  passed: [List<Mask>; 2],
 }
   claim @rows.size == @grid().rows and @images.size == 2 * (2 * @grid().columns - 1)
-  claim @passed.size == (((@angles.size - 1) >> @beam_shift) + 1) * @grid().rows
+  claim @passed[0].size == (((@angles.size - 1) >> @beam_shift) + 1) * @grid().rows
+  claim @passed[1].size == @passed[0].size
 
 type Row { y: F64, height: F64 }
 
@@ -77,28 +78,28 @@ pub fn Flights.new(grid: Grid, take angles: Angles, reach: Reach) -> Flights {
     rows,
     images,
     beam_shift,
-    passed: cells_in(grid, strips),
+    passed: [cells_in(grid, strips, :long), cells_in(grid, strips, :short)],
   }
 }
 
 pub inline fn Flights.grid(self) -> Grid { @upward.grid }
 
 // These cells could be the top rows of a board that has the flights' grid.
-pub spec fn Flights.can_hold(self, occupied: [Mask]) -> Bool {
+pub spec fn Flights.can_hold(self, occupied: [Mask], top: TopRow) -> Bool {
   occupied.size <= @grid().rows
-    and every row in 0..occupied.size { cell_set.fits(occupied[row], @grid().columns_in(row)) }
+    and every row in 0..occupied.size { cell_set.fits(occupied[row], top.columns_in(@grid(), row)) }
 }
 
 // It's the place of one of these berries.
-spec fn is_berry_at(occupied: [Mask], place: Int) -> Bool {
-  cell_set.contains(occupied, cell_at(place)) and place & 1 == cell_at(place).row & 1
+spec fn is_berry_at(occupied: [Mask], place: Int, top: TopRow) -> Bool {
+  cell_set.contains(occupied, cell_at(place)) and place & 1 == top.indent(cell_at(place).row)
 }
 
 // The cell touches the branch, or one of these berries.
-pub spec fn is_attached(occupied: [Mask], cell: Cell) -> Bool {
+pub spec fn is_attached(occupied: [Mask], cell: Cell, top: TopRow) -> Bool {
   cell.row == 0
     or cell.is_in_range()
-      and Side.all.any(side => cell_set.contains(occupied, neighbor(cell, side, :long)))
+      and Side.all.any(side => cell_set.contains(occupied, neighbor(cell, side, top)))
 }
 
 pub inline fn Flights.ray(self, index: Index) -> Ray {
@@ -108,29 +109,35 @@ pub inline fn Flights.ray(self, index: Index) -> Ray {
 }
 
 // Returns where the berry sticks. That's just below the board if the last row is in its way.
-pub simd fn Flights.landing(self, index: Index, occupied: [Mask]) -> Cell {
-  proved require index < @angles.size and @can_hold(occupied)
+pub simd fn Flights.landing(self, index: Index, occupied: [Mask], top: TopRow) -> Cell {
+  proved require index < @angles.size and @can_hold(occupied, top)
   claim never panics except [bad_landing]
   claim terminates
 
   ray = @ray(index)
-  contact = @first_contact(index, ray, occupied)
-  @landing_at(contact, ray.point_at(contact.distance), occupied)
+  contact = @first_contact(index, ray, occupied, top)
+  @landing_at(contact, ray.point_at(contact.distance), occupied, top)
 }
 
 // Returns exactly what `careful_contact` does. It only rounds differently where a berry is grazed,
 // and then it hands over. `occupied` may leave out the empty rows at the bottom.
-pub inline fn Flights.first_contact(self, index: Index, ray: Ray, occupied: [Mask]) -> Contact {
-  proved require index < @angles.size and @can_hold(occupied)
+pub inline fn Flights.first_contact(
+  self,
+  index: Index,
+  ray: Ray,
+  occupied: [Mask],
+  top: TopRow,
+) -> Contact {
+  proved require index < @angles.size and @can_hold(occupied, top)
   claim never panics
   claim terminates
   claim result.distance <= longest_flight
-  claim result.place == branch or is_berry_at(occupied, result.place)
+  claim result.place == branch or is_berry_at(occupied, result.place, top)
 
-  passed = @passed_by(index)[..occupied.size]
+  passed = @passed_by(index, top)[..occupied.size]
   var nearest = F64.infinity(), place = 0, clearances = [1.0; 2]
   for row in reverse 0..occupied.size {
-    invariant nearest == F64.infinity() or is_berry_at(occupied, place)
+    invariant nearest == F64.infinity() or is_berry_at(occupied, place, top)
 
     var berries = passed[row] & occupied[row]
     if berries == 0 { continue }
@@ -138,11 +145,11 @@ pub inline fn Flights.first_contact(self, index: Index, ray: Ray, occupied: [Mas
     height = @rows[row].height
     is_first_lap = height * ray.sin + (@reach + close_call) < 1.5 * ray.span * ray.cos
     while berries != 0 {
-      invariant nearest == F64.infinity() or is_berry_at(occupied, place)
+      invariant nearest == F64.infinity() or is_berry_at(occupied, place, top)
       invariant berries & ~occupied[row] == 0
 
       prove has_bit(occupied[row], berries.trailing_zeros())
-      halves = 2 * berries.trailing_zeros() + (row & 1)
+      halves = 2 * berries.trailing_zeros() + top.indent(row)
       var images = copy @images[2 * halves + Int(ray.angle < 0)]
       if not is_first_lap {
         near_edge =
@@ -171,7 +178,9 @@ pub inline fn Flights.first_contact(self, index: Index, ray: Ray, occupied: [Mas
     if nearest * ray.cos < height + (row_height - close_call - @reach) { break }
   }
 
-  if least(clearances[0], clearances[1]) < close_call { return @careful_contact(index, occupied) }
+  if least(clearances[0], clearances[1]) < close_call {
+    return @careful_contact(index, occupied, top)
+  }
 
   // Most contacts are well below the branch, which saves a division.
   if nearest * ray.cos < ray.start.y - (0.5 + close_call) {
@@ -183,26 +192,26 @@ pub inline fn Flights.first_contact(self, index: Index, ray: Ray, occupied: [Mas
 }
 
 // Of two berries that are touched at once, the lower one counts, and then the left one.
-fn Flights.careful_contact(self, index: Index, occupied: [Mask]) -> Contact {
-  proved require index < @angles.size and @can_hold(occupied)
+fn Flights.careful_contact(self, index: Index, occupied: [Mask], top: TopRow) -> Contact {
+  proved require index < @angles.size and @can_hold(occupied, top)
   claim never panics
   claim terminates
   claim result.distance <= longest_flight
-  claim result.place == branch or is_berry_at(occupied, result.place)
+  claim result.place == branch or is_berry_at(occupied, result.place, top)
 
-  (ray, passed) = (@ray(index), @passed_by(index))
+  (ray, passed) = (@ray(index), @passed_by(index, top))
   var nearest = F64.infinity(), place = branch
   for row, mask in reverse occupied {
     if nearest * ray.cos < ray.height_of(row) - @reach - close_call { break }
     var berries = passed[row] & mask
     while berries != 0 {
-      invariant place == branch or is_berry_at(occupied, place)
+      invariant place == branch or is_berry_at(occupied, place, top)
       invariant berries & ~mask == 0
 
       prove has_bit(mask, berries.trailing_zeros())
       cell = Cell { row, column: berries.trailing_zeros() }
-      if ray.distance_to(cell, @reach) is some(distance) and distance < nearest {
-        (nearest, place) = (distance, places_per_row * row + cell.halves(:long))
+      if ray.distance_to(cell, @reach, top) is some(distance) and distance < nearest {
+        (nearest, place) = (distance, places_per_row * row + cell.halves(top))
       }
 
       berries &= berries - 1
@@ -213,13 +222,19 @@ fn Flights.careful_contact(self, index: Index, occupied: [Mask]) -> Contact {
 }
 
 // Returns the free cell that's nearest to `end`, which is where the contact stopped the berry.
-pub inline fn Flights.landing_at(self, contact: Contact, end: Point, occupied: [Mask]) -> Cell {
-  proved require contact.place == branch or is_berry_at(occupied, contact.place)
+pub inline fn Flights.landing_at(
+  self,
+  contact: Contact,
+  end: Point,
+  occupied: [Mask],
+  top: TopRow,
+) -> Cell {
+  proved require contact.place == branch or is_berry_at(occupied, contact.place, top)
   proved require occupied.size <= @grid().rows
-  claim is_free(@grid(), occupied, result) and is_attached(occupied, result)
+  claim is_free(@grid(), occupied, result, top) and is_attached(occupied, result, top)
 
-  cell = @cell_beside(contact, end)
-  if not is_free(@grid(), occupied, cell) { bad_landing() }
+  cell = @cell_beside(contact, end, top)
+  if not is_free(@grid(), occupied, cell, top) { bad_landing() }
   cell
 }
 
@@ -229,17 +244,17 @@ pub fn bad_landing() -> never {
 }
 
 // The cell is empty, between the walls, and at most one row below those of `occupied`.
-pub inline fn is_free(grid: Grid, occupied: [Mask], cell: Cell) -> Bool {
+pub inline fn is_free(grid: Grid, occupied: [Mask], cell: Cell, top: TopRow) -> Bool {
   proved require occupied.size <= grid.rows
 
   0 <= cell.row <= occupied.size
-    and 0 <= cell.column < grid.columns_in(cell.row)
+    and 0 <= cell.column < top.columns_in(grid, cell.row)
     and not cell_set.has(occupied, cell)
 }
 
 // Returns the contact's neighbor that's nearest to `end`.
-inline fn Flights.cell_beside(self, contact: Contact, end: Point) -> Cell {
-  if contact.place == branch { return branch_cell(end) }
+inline fn Flights.cell_beside(self, contact: Contact, end: Point, top: TopRow) -> Cell {
+  if contact.place == branch { return branch_cell(@grid(), end, top) }
   across = end.x - 0.5 * F64((contact.place & (places_per_row - 1)) + 1)
   down = end.y - @rows[contact.cell().row].y
   var beyond: u32 = 0, nearly_beyond: u32 = 0
@@ -250,7 +265,7 @@ inline fn Flights.cell_beside(self, contact: Contact, end: Point) -> Cell {
   }
 
   if beyond == nearly_beyond { return cell_at(contact.place + steps[beyond & 7]) }
-  nearest_neighbor(@grid(), contact.cell(), end)
+  nearest_neighbor(@grid(), contact.cell(), end, top)
 }
 
 // The branch is in row -1.
@@ -263,18 +278,18 @@ inline fn least(a: F64, b: F64) -> F64 {
   if a < b { a } else { b }
 }
 
-inline fn Flights.passed_by(self, index: Index) -> [Mask] {
-  @passed[(index >> @beam_shift) * @grid().rows..]
+inline fn Flights.passed_by(self, index: Index, top: TopRow) -> [Mask] {
+  @passed[Int(top)][(index >> @beam_shift) * @grid().rows..]
 }
 
 // Returns a set of cells for each strip, one after another.
-fn cells_in(grid: Grid, strips: [Strip]) -> List<Mask> {
+fn cells_in(grid: Grid, strips: [Strip], top: TopRow) -> List<Mask> {
   require strips.size <= most_beams
 
   var passed = cell_set.empty(strips.size * grid.rows)
   var firsts = [u8(0); most_beams], ends = [u8(0); most_beams]
   for row in 0..grid.rows {
-    beam.find_columns(grid, row, strips, edit firsts, edit ends)
+    beam.find_columns(grid, row, top, strips, edit firsts, edit ends)
     for index in 0..strips.size {
       passed[index * grid.rows + row] = first_columns[ends[index]] & ~first_columns[firsts[index]]
     }

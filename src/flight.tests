@@ -3,13 +3,13 @@ import sim
 import tasks
 import ./ray { Angle }
 
-fn contacts_in_order(field: Grid, ray: Ray, reach: Reach) -> List<Contact> {
+fn contacts_in_order(field: Grid, ray: Ray, reach: Reach, top: TopRow) -> List<Contact> {
   var contacts = List<Contact>()
   for row in reverse 0..field.rows {
-    for column in 0..field.columns_in(row) {
+    for column in 0..top.columns_in(field, row) {
       cell = Cell { row, column }
-      if ray.distance_to(cell, reach) is some(distance) {
-        contacts.push(Contact { distance, place: places_per_row * row + cell.halves(:long) })
+      if ray.distance_to(cell, reach, top) is some(distance) {
+        contacts.push(Contact { distance, place: places_per_row * row + cell.halves(top) })
       }
     }
   }
@@ -18,16 +18,16 @@ fn contacts_in_order(field: Grid, ray: Ray, reach: Reach) -> List<Contact> {
 }
 
 // Whichever contact stops the berry, it sticks in a cell that it had already found empty.
-fn lands_only_where_it_passed(field: Grid, angle: Angle, reach: Reach) -> Bool {
+fn lands_only_where_it_passed(field: Grid, angle: Angle, reach: Reach, top: TopRow) -> Bool {
   ray = Ray(field, angle)
   var passed = cell_set.empty(field.rows)
-  for contact in contacts_in_order(field, ray, reach) {
-    landing = nearest_neighbor(field, contact.cell(), ray.point_at(contact.distance))
+  for contact in contacts_in_order(field, ray, reach, top) {
+    landing = nearest_neighbor(field, contact.cell(), ray.point_at(contact.distance), top)
     if landing.row != field.rows and not cell_set.has(passed, landing) { return false }
     passed[contact.cell().row] |= cell_set.bit(contact.cell().column)
   }
 
-  cell_set.has(passed, branch_cell(ray.point_at(ray.distance_to_branch())))
+  cell_set.has(passed, branch_cell(field, ray.point_at(ray.distance_to_branch()), top))
 }
 
 test "no board could make a berry land on another" (
@@ -36,31 +36,36 @@ test "no board could make a berry land on another" (
   reach: Reach,
 ) {
   field = Grid { columns, rows: each(1, 2, 9) }
-  expect lands_only_where_it_passed(field, angle, reach)
+  expect lands_only_where_it_passed(field, angle, reach, each(TopRow.all))
 }
 
 test "nor at any angle, on the narrowest boards" {
   field = Grid { columns: each(2, 3), rows: 4 }
-  reach = each(0.6, 1.0)
-  for angle in -89_99..=89_99 { expect lands_only_where_it_passed(field, angle, reach) }
+  (reach, top) = (each(0.6, 1.0), each(TopRow.all))
+  for angle in -89_99..=89_99 { expect lands_only_where_it_passed(field, angle, reach, top) }
 }
 
 test "nor on a tall board, where rounding is at its worst" {
   field = Grid { columns: each(2, 64), rows: 1000 }
-  expect lands_only_where_it_passed(field, each(-89_99, 0, 30_00, 60_00, 89_99), each(0.6, 1.0))
+  expect lands_only_where_it_passed(
+    field,
+    each(-89_99, 0, 30_00, 60_00, 89_99),
+    each(0.6, 1.0),
+    each(TopRow.all),
+  )
 }
 
 test "the masks find the same contact as a search of them all" (angle: Angle, seed: u32) {
   var rng = random.new(seed)
-  field = Grid { columns: 9, rows: 12 }
+  (field, top) = (Grid { columns: 9, rows: 12 }, each(TopRow.all))
   flights = Flights(field, Angles([angle]), 1.0)
-  contacts = contacts_in_order(field, Ray(field, angle), 1.0)
+  contacts = contacts_in_order(field, Ray(field, angle), 1.0, top)
   for _ in 0..50 {
     occupied = List.filled_by(12, row => {
-      rng.next() & rng.next() & rng.next() & (cell_set.bit(field.columns_in(row)) - 1)
+      rng.next() & rng.next() & rng.next() & (cell_set.bit(top.columns_in(field, row)) - 1)
     })
 
-    first = flights.first_contact(0, flights.ray(0), occupied)
+    first = flights.first_contact(0, flights.ray(0), occupied, top)
     found: Contact? = if first.place == branch { none } else { first }
     expect found == contacts.first_where(contact => cell_set.has(occupied, contact.cell()))
   }
@@ -68,21 +73,23 @@ test "the masks find the same contact as a search of them all" (angle: Angle, se
 
 test "the shortcuts change nothing, whichever berry is in the way" (angle: Angle, reach: Reach) {
   field = Grid { columns: each(2, 3, 8), rows: 7 }
+  top = each(TopRow.all)
   flights = Flights(field, Angles([angle, -60_00, 0, 30_00]), reach)
   for index in 0..flights.angles.size {
     ray = flights.ray(index)
     var occupied = cell_set.empty(field.rows)
-    expect flights.first_contact(index, ray, occupied) == flights.careful_contact(index, occupied)
-    for contact in reverse contacts_in_order(field, ray, reach) {
+    expect flights.first_contact(index, ray, occupied, top)
+      == flights.careful_contact(index, occupied, top)
+    for contact in reverse contacts_in_order(field, ray, reach, top) {
       occupied[contact.cell().row] |= cell_set.bit(contact.cell().column)
-      expect flights.first_contact(index, ray, occupied) == contact
-      expect flights.careful_contact(index, occupied) == contact
+      expect flights.first_contact(index, ray, occupied, top) == contact
+      expect flights.careful_contact(index, occupied, top) == contact
 
       (_, end) = ray.path(contact.distance)
       expect end == ray.point_at(contact.distance)
-      landing = nearest_neighbor(field, contact.cell(), end)
-      expect flights.cell_beside(contact, end) == landing
-      expect flights.landing_at(contact, end, occupied) == landing
+      landing = nearest_neighbor(field, contact.cell(), end, top)
+      expect flights.cell_beside(contact, end, top) == landing
+      expect flights.landing_at(contact, end, occupied, top) == landing
     }
   }
 }
@@ -93,8 +100,8 @@ test "a flight that went through a berry isn't quietly given another cell" {
   contact = Contact { distance: 1.0, place: 2 }
   end = Point { x: 2.0, y: 1.2 }
   flights = Flights(field, Angles([0]), 0.8)
-  expect flights.landing_at(contact, end, [0b1111, 0b101]) == Cell { row: 1, column: 1 }
+  expect flights.landing_at(contact, end, [0b1111, 0b101], :long) == Cell { row: 1, column: 1 }
 
   sim.allow_panics(1)
-  expect tasks.isolated(() => flights.landing_at(contact, end, [0b1111, 0b011])) fails _
+  expect tasks.isolated(() => flights.landing_at(contact, end, [0b1111, 0b011], :long)) fails _
 }

@@ -45,7 +45,7 @@ type Search {
   best: Window? = none,
   best_margin: Index = 0,
 }
-  claim @flights.can_hold(@cluster)
+  claim @flights.can_hold(@cluster, :long)
   claim every waiting in @untried {
     waiting.span.is_within(@flights.angles.size)
       and waiting.width == width_of(@flights.angles, waiting.span)
@@ -65,9 +65,9 @@ spec fn is_sound(window: Window, flights: Flights, cluster: [Mask]) -> Bool {
 // The hint has this flight's angle, and its landing.
 pub spec fn is_aimed_at(hint: Hint, index: Index, flights: Flights, cluster: [Mask]) -> Bool {
   index < flights.angles.size
-    and flights.can_hold(cluster)
+    and flights.can_hold(cluster, :long)
     and hint.angle == flights.angles.at(index)
-    and hint.landing == flights.landing(index, cluster)
+    and hint.landing == flights.landing(index, cluster, :long)
 }
 
 pub simd fn best_hint(
@@ -268,7 +268,7 @@ fn Search.hint_for(edit self, window: Window) -> Hint {
   Hint {
     angle: @flights.angles.at(window.safest),
     margin: @best_margin,
-    landing: @flights.landing(window.safest, @cluster),
+    landing: @flights.landing(window.safest, @cluster, :long),
     matched_count: @matcher.matched_count(),
     dropped_count: @matcher.dropped_count(),
   }

@@ -60,17 +60,17 @@ pub fn Launcher.new(grid: Grid, allowed: [Angle], rules: Rules = Rules {}) -> La
 // Returns the cell that a berry would land in, or none if there's no room. An aim is in the same
 // units as an Angle, and selects the nearest allowed one.
 pub fn Launcher.landing(self, board: Board, aim: Int) -> Cell? {
-  require board.grid == @grid and board.top_row == :long
+  require board.grid == @grid
   claim never panics except [bad_landing]
   claim terminates
   claim result == @preview(board, aim).landing
 
-  @on_board(@flights.landing(@flights.angles.nearest(aim), board.cluster()))
+  @on_board(@flights.landing(@flights.angles.nearest(aim), board.cluster(), board.top_row))
 }
 
 // Returns what a game needs to draw the aiming line.
 pub simd fn Launcher.preview(self, board: Board, aim: Int) -> Preview {
-  require board.grid == @grid and board.top_row == :long
+  require board.grid == @grid
   claim never panics except [bad_landing]
   claim terminates
   claim @flights.angles.is_nearest(result.angle, aim)
@@ -78,7 +78,7 @@ pub simd fn Launcher.preview(self, board: Board, aim: Int) -> Preview {
 
   // It lands in an empty cell of the board, and there's always room while the last row is empty.
   claim if result.landing is some(cell) {
-    @grid.has(cell) and board.get(cell) is none and cell.row <= board.cluster().size
+    board.has(cell) and board.get(cell) is none and cell.row <= board.cluster().size
   } else {
     board.occupied[@grid.rows - 1] != 0
   }
@@ -90,21 +90,21 @@ pub simd fn Launcher.preview(self, board: Board, aim: Int) -> Preview {
 
   index = @flights.angles.nearest(aim)
   ray = @flights.ray(index)
-  contact = @flights.first_contact(index, ray, board.cluster())
+  contact = @flights.first_contact(index, ray, board.cluster(), board.top_row)
   (path, end) = ray.path(contact.distance)
   Preview {
     angle: ray.angle,
     path,
-    landing: @on_board(@flights.landing_at(contact, end, board.cluster())),
+    landing: @on_board(@flights.landing_at(contact, end, board.cluster(), board.top_row)),
   }
 }
 
 // Throws a berry, and removes what it matches and whatever no longer hangs from the branch.
 pub fn Launcher.throw(self, edit board: Board, aim: Int, color: Color) -> Outcome fails NoRoom {
-  require board.grid == @grid and board.top_row == :long
+  require board.grid == @grid
   claim never panics except [bad_landing]
   claim terminates
-  claim board.grid == @grid
+  claim board.grid == @grid and board.top_row == (old board).top_row
 
   // The berry lands where the preview showed. If that showed no room, nothing changes.
   claim @preview(old board, aim).landing == if succeeds { some(result.landing) } else { none }

@@ -3,7 +3,7 @@
 // A ray that bounces between two walls is a straight line through mirror images of the board, laid
 // side by side. So nothing here steps along the ray, and a low throw that bounces thousands of
 // times costs no more to trace than a straight one.
-import ./grid { Cell, Grid, Point, Side }
+import ./grid { Cell, Grid, Point, Side, TopRow }
 
 // Lengths that are closer than this count as equal, so that rounding doesn't decide a tie.
 pub const tie_tolerance = 1e-9
@@ -133,8 +133,8 @@ pub inline fn Ray.distance_to_branch(self) -> F64 {
 }
 
 // Returns how far the berry flies before it first comes within reach of a cell, if it ever does.
-pub fn Ray.distance_to(self, cell: Cell, reach: Reach) -> F64? {
-  center = cell.center()
+pub fn Ray.distance_to(self, cell: Cell, reach: Reach, top: TopRow) -> F64? {
+  center = top.center(cell)
   sideways = @sign * (center.x - @start.x)
   height = @start.y - center.y
   distance = min(
@@ -168,22 +168,24 @@ inline fn Ray.distance_to_images(self, sideways: F64, height: F64, reach: F64) -
 }
 
 // Returns where a berry sticks if it reaches the branch at this point. A tie goes to the left.
-pub inline fn branch_cell(point: Point) -> Cell {
-  Cell { row: 0, column: (point.x - tie_tolerance).to_int_clamped(0, 63) }
+pub inline fn branch_cell(field: Grid, point: Point, top: TopRow) -> Cell {
+  // A berry that's against a wall is on the very edge of a short row's outermost cell.
+  along = point.x - 0.5 * F64(top.indent(0)) - tie_tolerance
+  Cell { row: 0, column: along.to_int_clamped(0, top.columns_in(field, 0) - 1) }
 }
 
 // Returns the neighbor of a cell that's nearest to a point. A tie goes to the left.
-pub fn nearest_neighbor(field: Grid, cell: Cell, point: Point) -> Cell {
+pub fn nearest_neighbor(field: Grid, cell: Cell, point: Point, top: TopRow) -> Cell {
   require cell.is_in_range()
-  claim result == cell or Side.all.any(side => result == grid.neighbor(cell, side, :long))
+  claim result == cell or Side.all.any(side => result == grid.neighbor(cell, side, top))
 
   var nearest = cell, least = F64.infinity()
   for side in Side.all {
-    other = grid.neighbor(cell, side, :long)
-    gap = point.squared_distance(other.center())
+    other = grid.neighbor(cell, side, top)
+    gap = point.squared_distance(top.center(other))
     if gap < least - tie_tolerance
         and other.row >= 0
-        and 0 <= other.column < field.columns_in(other.row) {
+        and 0 <= other.column < top.columns_in(field, other.row) {
       (nearest, least) = (other, gap)
     }
   }

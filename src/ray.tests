@@ -13,29 +13,37 @@ test "a berry bounces when its edge meets a wall" {
 
 test "a straight throw between two cells takes the left one" {
   between = Ray(Grid { columns: 4, rows: 3 }, 0)
-  expect branch_cell(between.point_at(between.distance_to_branch())) == Cell { row: 0, column: 1 }
+  expect branch_cell(between.grid, between.point_at(between.distance_to_branch()), :long)
+    == Cell { row: 0, column: 1 }
 
   ray = Ray(field, 0)
   overhead = Cell { row: 0, column: 2 }
-  expect ray.distance_to(overhead, 0.8)
-      .map(it => nearest_neighbor(field, overhead, ray.point_at(it)))
+  expect ray.distance_to(overhead, 0.8, :long)
+      .map(it => nearest_neighbor(field, overhead, ray.point_at(it), :long))
     == grid.neighbor(overhead, :lower_left, :long)
 }
 
+test "a berry that meets the branch at a wall takes the end of a short top row" {
+  (x, column) = each((0.5, 0), (1.5, 0), (1.501, 1), (4.5, 3))
+  rounding = if x == 1.5 { 0.0 } else { each(-1e-6, 0.0, 1e-6) }
+  expect branch_cell(field, Point { x: x + rounding, y: 0.5 }, :short) == Cell { row: 0, column }
+}
+
 test "passing at exactly the reach isn't a touch" {
-  expect Ray(field, 0).distance_to(Cell { row: 4, column: each(1, 3) }, 1.0) is none
+  expect Ray(field, 0).distance_to(Cell { row: 4, column: each(1, 3) }, 1.0, :long) is none
 }
 
 test "a touch is at the reach, and nothing earlier is closer" (angle: Angle) {
   ray = Ray(Grid { columns: 3, rows: 4 }, angle)
   cell = Cell { row: each(0..4), column: each(0..2) }
-  touch = ray.distance_to(cell, 0.8)
+  top = each(TopRow.all)
+  touch = ray.distance_to(cell, 0.8, top)
   if touch is some(distance) {
-    expect (ray.point_at(distance).squared_distance(cell.center()) - 0.64).abs() < 1e-9
+    expect (ray.point_at(distance).squared_distance(top.center(cell)) - 0.64).abs() < 1e-9
   }
 
   clear = touch else ray.distance_to_branch()
   for step in 0..200 {
-    expect ray.point_at(clear * F64(step) / 200.0).squared_distance(cell.center()) > 0.64
+    expect ray.point_at(clear * F64(step) / 200.0).squared_distance(top.center(cell)) > 0.64
   }
 }

@@ -169,7 +169,7 @@ simd fn cast(
   strips = List.filled_by(beam_count, index => strip_of(Beam(slopes[index], slopes[index + 1])))
   var firsts = [u8(0); beam_count], ends = [u8(0); beam_count]
   for number in 0..grid.rows {
-    beam.find_columns(grid, number, strips, edit firsts, edit ends)
+    beam.find_columns(grid, number, :long, strips, edit firsts, edit ends)
     for column in 0..grid.columns {
       var set = [u64(0); words]
       for k in 0..words {

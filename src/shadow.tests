@@ -12,7 +12,7 @@ test "no angle is ruled out of the cell that it lands in" (seed: u32, reach: Rea
   })
 
   for index in 0..angles.size {
-    landing = flights.landing(index, occupied)
+    landing = flights.landing(index, occupied, :long)
     var targets = cell_set.empty(depth + 1)
     targets[landing.row] = cell_set.bit(landing.column)
     spans = shadows.spans_toward(targets, occupied)

@@ -29,12 +29,12 @@ pub type Stop {
 pub type Turn = Int where -1 <= it <= 1 and it != 0
 
 pub simd fn Stop.new(flights: Flights, index: Index, occupied: [Mask]) -> Stop {
-  proved require index < flights.angles.size and flights.can_hold(occupied)
+  proved require index < flights.angles.size and flights.can_hold(occupied, :long)
   claim result.index == index
 
   ray = flights.ray(index)
-  touch = flights.first_contact(index, ray, occupied)
-  cell = flights.landing_at(touch, ray.point_at(touch.distance), occupied)
+  touch = flights.first_contact(index, ray, occupied, :long)
+  cell = flights.landing_at(touch, ray.point_at(touch.distance), occupied, :long)
   copies = (ray.sign * ray.bounces_at(touch.distance)).to_int(-(1 << 45), 1 << 45)
     else panic("a grid has fewer than 2^32 rows")
   landing = Image(ray, copies, cell)

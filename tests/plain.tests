@@ -1,11 +1,15 @@
 // A slow and obvious version of the game, which shares no code with the package. It flies a berry
 // from wall to wall, and keeps the cluster in a Map.
-import bankshot { Berry, Cell, Color, Effect, Grid, Point, Rules }
+import bankshot { Berry, Cell, Color, Effect, Grid, Point, Rules, TopRow }
 
-pub data Game { grid: Grid, rules: Rules, berries: Map<Cell, Color> }
+pub data Game { grid: Grid, rules: Rules, top_row: TopRow = :long, berries: Map<Cell, Color> }
 
-pub fn center(cell: Cell) -> Point {
-  indent = if cell.row % 2 == 0 { 0.5 } else { 1.0 }
+pub fn Game.is_short(self, row: Int) -> Bool { (row % 2 == 0) == (@top_row == :short) }
+
+pub fn Game.columns_in(self, row: Int) -> Int { @grid.columns - Int(@is_short(row)) }
+
+pub fn Game.center(self, cell: Cell) -> Point {
+  indent = if @is_short(cell.row) { 1.0 } else { 0.5 }
   Point { x: indent + F64(cell.column), y: 0.5 + F64(cell.row) * F64(0.75).sqrt() }
 }
 
@@ -14,7 +18,7 @@ pub fn distance(a: Point, b: Point) -> F64 { (a.x - b.x).hypot(a.y - b.y) }
 pub fn Game.path(self, angle: Int) -> List<Point> {
   radians = (F64(angle) / 100.0).to_radians()
   width = F64(@grid.columns)
-  var at = Point { x: width / 2.0, y: center(Cell { row: @grid.rows - 1, column: 0 }).y + 1.0 }
+  var at = Point { x: width / 2.0, y: @center(Cell { row: @grid.rows - 1, column: 0 }).y + 1.0 }
   var heading = Point { x: radians.sin(), y: -radians.cos() }
   var points: List<Point> = [at]
   loop {
@@ -32,7 +36,7 @@ pub fn Game.path(self, angle: Int) -> List<Point> {
 fn Game.distance_to_contact(self, at: Point, heading: Point) -> F64 {
   var least = (0.5 - at.y) / heading.y
   for cell, _ in @berries {
-    (x, y) = (center(cell).x - at.x, center(cell).y - at.y)
+    (x, y) = (@center(cell).x - at.x, @center(cell).y - at.y)
     ahead = x * heading.x + y * heading.y
     aside = x * heading.y - y * heading.x
     if ahead > 0.0 and aside.abs() < @rules.reach {
@@ -48,9 +52,9 @@ pub fn Game.landing(self, angle: Int) -> Cell? {
   stop = @path(angle).last() else panic("a path has an end")
   var nearest: Cell? = none, least = F64.infinity()
   for row in 0..=@grid.rows {
-    for column in 0..@grid.columns - row % 2 {
+    for column in 0..@columns_in(row) {
       cell = Cell { row, column }
-      gap = distance(center(cell), Point { ..stop, x: stop.x - 1e-12 })
+      gap = distance(@center(cell), Point { ..stop, x: stop.x - 1e-12 })
       if gap < least and not @berries.has(cell) {
         least = gap
         nearest = if row < @grid.rows { cell } else { none }
@@ -71,9 +75,9 @@ pub fn Game.throw(edit self, angle: Int, color: Color) -> List<Effect>? {
   @berries[landing] = color
   var effects: List<Effect> = [:stuck(Berry { cell: landing, color })]
 
-  group = connected([landing], @cells().filter(cell => @berries.get(cell) == color))
+  group = @connected([landing], @cells().filter(cell => @berries.get(cell) == color))
   if group.size >= @rules.match_size {
-    for cell in group.sorted_by(cell => (distance(center(cell), center(landing)) * 1e4).round()) {
+    for cell in group.sorted_by(cell => (distance(@center(cell), @center(landing)) * 1e4).round()) {
       effects.push(:matched(@pick(cell)))
     }
   }
@@ -83,7 +87,7 @@ pub fn Game.throw(edit self, angle: Int, color: Color) -> List<Effect>? {
 }
 
 fn Game.loose(self) -> List<Cell> {
-  hanging = Set.of(connected(@cells().filter(cell => cell.row == 0), @cells()))
+  hanging = Set.of(@connected(@cells().filter(cell => cell.row == 0), @cells()))
   @cells().filter(cell => not hanging.has(cell))
 }
 
@@ -94,7 +98,7 @@ fn Game.pick(edit self, cell: Cell) -> Berry {
 }
 
 // Returns the cells that a chain of touching cells links to one of the starts.
-fn connected(starts: [Cell], cells: [Cell]) -> List<Cell> {
+fn Game.connected(self, starts: [Cell], cells: [Cell]) -> List<Cell> {
   var unreached = Set.of(cells), waiting = copy starts
   while waiting.pop() is some(cell) {
     if not unreached.has(cell) { continue }
@@ -102,7 +106,7 @@ fn connected(starts: [Cell], cells: [Cell]) -> List<Cell> {
     for row in cell.row - 1..=cell.row + 1 {
       for column in cell.column - 1..=cell.column + 1 {
         other = Cell { row, column }
-        if distance(center(cell), center(other)) < 1.01 { waiting.push(other) }
+        if distance(@center(cell), @center(other)) < 1.01 { waiting.push(other) }
       }
     }
   }

@@ -1,4 +1,4 @@
-import bankshot { Board, Cell, Grid, Launcher, Rules }
+import bankshot { Board, Cell, Grid, Launcher, Rules, TopRow }
 import random
 import ./plain
 import ./samples
@@ -7,6 +7,13 @@ const grid = Grid { columns: 5, rows: 6 }
 
 test "a berry that meets nothing sticks to the branch" {
   expect Launcher(grid, [0]).landing(Board(grid), 0) == Cell { row: 0, column: 2 }
+}
+
+test "the cell at the branch depends on the kind of board" {
+  small = Grid { columns: 4, rows: 5 }
+  (top_row, column) = each((TopRow.short, 2), (TopRow.long, 3))
+  var board = Board(small, top_row)
+  expect Launcher(small, [17_00]).throw(edit board, 17_00, 'R').landing == Cell { row: 0, column }
 }
 
 test "a berry that stops exactly between two cells takes the left one" {
@@ -48,15 +55,15 @@ test "any aim selects the nearest allowed angle" {
 
 test "the lowest throws arrive, after thousands of bounces" {
   angle = each(-89_99, 89_99)
-  game = plain.Game { grid, rules: Rules {}, berries: Map() }
-  preview = Launcher(grid, [angle]).preview(Board(grid), angle)
+  game = plain.Game { grid, rules: Rules {}, top_row: each(TopRow.all), berries: Map() }
+  preview = Launcher(grid, [angle]).preview(samples.board_of(game), angle)
   expect preview.landing == game.landing(angle)
   expect preview.path.size == game.path(angle).size and preview.path.size > 7000
 }
 
 test "a preview follows the plain version's flight" (seed: u32) {
   var rng = random.new(seed)
-  game = samples.game(edit rng)
+  game = samples.game(edit rng, each(TopRow.all))
   board = samples.board_of(game)
   allowed = samples.angles(edit rng, 30)
   launcher = Launcher(game.grid, allowed, game.rules)
@@ -74,7 +81,7 @@ test "a preview follows the plain version's flight" (seed: u32) {
 // These run along the grid's own lines, where ties are likeliest.
 test "round angles land where the plain version's do" (seed: u32) {
   var rng = random.new(seed)
-  game = samples.game(edit rng)
+  game = samples.game(edit rng, each(TopRow.all))
   angle = each(-60_00, -30_00, 0, 30_00, 45_00, 60_00)
   expect Launcher(game.grid, [angle], game.rules).landing(samples.board_of(game), angle)
     == game.landing(angle)

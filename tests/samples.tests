@@ -1,16 +1,16 @@
 // Random games, for comparing the package with the plain version.
-import bankshot { Angle, Board, Cell, Grid, Rules }
+import bankshot { Angle, Board, Cell, Grid, Rules, TopRow }
 import random { Rng }
 import ./plain { Game }
 
 // The cluster may be empty, ragged, solid or down to the last row, and parts of it may be cut off.
-pub fn game(edit rng: Rng) -> Game {
+pub fn game(edit rng: Rng, top_row: TopRow = :long) -> Game {
   grid = Grid { columns: [2, 3, 5, 8, 11, 64][rng.below(6)], rows: 1 + rng.below(9) }
   rules = Rules { reach: [0.6, 0.8, 1.0][rng.below(3)], match_size: 2 + rng.below(3) }
-  var sample = Game { grid, rules, berries: Map() }
+  var sample = Game { grid, rules, top_row, berries: Map() }
   density = [0.2, 0.6, 0.8, 1.0][rng.below(4)]
   for row in 0..rng.below(grid.rows + 1) {
-    for column in 0..grid.columns - row % 2 {
+    for column in 0..sample.columns_in(row) {
       if rng.chance(density) { sample.berries[Cell { row, column }] = color(edit rng) }
     }
   }
@@ -20,15 +20,23 @@ pub fn game(edit rng: Rng) -> Game {
 
 // A cluster in the middle of a level, with a ragged edge and strands that hang far below it. At a
 // reach of 0.866, the berries on both sides of a gap just close it.
-pub fn large_game(edit rng: Rng) -> Game {
+pub fn large_game(edit rng: Rng, top_row: TopRow = :long) -> Game {
   grid = Grid { columns: [2, 4, 9, 12, 17, 33, 64][rng.below(7)], rows: 10 + rng.below(51) }
   reach = [0.6, 0.8, 0.8, F64(0.75).sqrt(), 1.0, 0.6 + 0.4 * rng.float()][rng.below(6)]
-  var sample = Game { grid, rules: Rules { reach, match_size: 2 + rng.below(4) }, berries: Map() }
+  var sample = Game {
+    grid,
+    rules: Rules { reach, match_size: 2 + rng.below(4) },
+    top_row,
+    berries: Map(),
+  }
+
   for column in 0..grid.columns {
     depth = grid.rows / 3 + rng.below(if rng.chance(0.2) { grid.rows / 2 } else { 3 })
     for row in 0..depth {
       cell = Cell { row, column }
-      if grid.has(cell) and rng.chance(0.9) { sample.berries[cell] = color(edit rng) }
+      if column < sample.columns_in(row) and rng.chance(0.9) {
+        sample.berries[cell] = color(edit rng)
+      }
     }
   }
 
@@ -36,11 +44,17 @@ pub fn large_game(edit rng: Rng) -> Game {
 }
 
 // A few rows of berries, far above the launcher.
-pub fn tall_game(edit rng: Rng) -> Game {
+pub fn tall_game(edit rng: Rng, top_row: TopRow = :long) -> Game {
   grid = Grid { columns: 5 + rng.below(20), rows: 100 + rng.below(150) }
-  var sample = Game { grid, rules: Rules { reach: 0.6 + 0.4 * rng.float() }, berries: Map() }
+  var sample = Game {
+    grid,
+    rules: Rules { reach: 0.6 + 0.4 * rng.float() },
+    top_row,
+    berries: Map(),
+  }
+
   for row in 0..2 + rng.below(4) {
-    for column in 0..grid.columns_in(row) {
+    for column in 0..sample.columns_in(row) {
       if rng.chance(0.8) { sample.berries[Cell { row, column }] = color(edit rng) }
     }
   }
@@ -70,7 +84,7 @@ pub fn dense_angles(edit rng: Rng) -> List<Angle> {
 }
 
 pub fn board_of(sample: Game) -> Board {
-  var board = Board(sample.grid)
+  var board = Board(sample.grid, sample.top_row)
   for cell, berry in sample.berries { board.set(cell, berry) }
   board
 }

@@ -1,4 +1,4 @@
-import bankshot { Board, Cell, Effect, Grid, Launcher, NoRoom, Outcome, Rules }
+import bankshot { Board, Cell, Effect, Grid, Launcher, NoRoom, Outcome, Rules, TopRow }
 import random
 import ./plain
 import ./samples
@@ -56,7 +56,8 @@ test "a throw with no room changes nothing, even if it would match" {
 }
 
 test "a whole game goes as the plain version's does" (seed: u32) {
-  var rng = random.new(seed), game = samples.game(edit rng), board = samples.board_of(game)
+  var rng = random.new(seed)
+  var game = samples.game(edit rng, each(TopRow.all)), board = samples.board_of(game)
   allowed = samples.angles(edit rng, 20)
   launcher = Launcher(game.grid, allowed, game.rules)
   for aim in samples.angles(edit rng, 20) {
