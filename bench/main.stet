@@ -1,5 +1,5 @@
 // Times the package on a phone's board, and on far larger ones.
-import bankshot { Angle, Board, Cell, Color, Grid, Launcher }
+import bankshot { Angle, Board, Cell, Color, Grid, Launcher, TopRow }
 import random
 import extra/timing
 
@@ -49,8 +49,12 @@ fn measure(scene: Scene) {
   )
   Console.print("{angles.size} flights traced in {elapsed}")
 
-  board = half_full(scene, 0)
-  boards = timing.inputs(List.filled_by(8, seed => half_full(scene, seed)))
+  for top_row in TopRow.all { time_calls(scene, launcher, top_row) }
+}
+
+fn time_calls(scene: Scene, launcher: Launcher, top_row: TopRow) {
+  board = half_full(scene, top_row, 0)
+  boards = timing.inputs(List.filled_by(8, seed => half_full(scene, top_row, seed)))
   aims = timing.inputs(List.filled_by(161, step => 1_00 * step - 80_00))
   report = timing.run((edit bench) => {
     bench.time("hint", boards, other => launcher.hint(other, 0))
@@ -62,13 +66,13 @@ fn measure(scene: Scene) {
     })
   })
 
-  Console.print("{report.text()}\n")
+  Console.print("With a {top_row.name} top row\n{report.text()}\n")
 }
 
-fn half_full(scene: Scene, seed: Int) -> Board {
-  var rng = random.new(seed), board = Board(scene.grid)
+fn half_full(scene: Scene, top_row: TopRow, seed: Int) -> Board {
+  var rng = random.new(seed), board = Board(scene.grid, top_row)
   for row in 0..scene.grid.rows / 2 {
-    for column in 0..scene.grid.columns_in(row) {
+    for column in 0..board.columns_in(row) {
       board.set(Cell { row, column }, Color(rng.below(scene.color_count)))
     }
   }

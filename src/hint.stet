@@ -7,7 +7,7 @@ import ./angles { Angles, Index, Span }
 import ./board { Board, Color }
 import ./cell_set { Mask }
 import ./flight { Flights, bad_landing }
-import ./grid { Cell }
+import ./grid { Cell, TopRow }
 import ./matcher { Matcher, Targets }
 import ./ray { Angle }
 import ./settle { MatchSize }
@@ -39,35 +39,42 @@ spec fn angles_in(untried: [Untried]) -> Int { untried.sum(waiting => waiting.sp
 type Search {
   flights: read Flights,
   cluster: [Mask],
+  top: TopRow,
   matcher: Matcher,
   // No window that could be the best runs past an end of one of these.
   untried: List<Untried> = [],
   best: Window? = none,
   best_margin: Index = 0,
 }
-  claim @flights.can_hold(@cluster, :long)
+  claim @flights.can_hold(@cluster, @top)
   claim every waiting in @untried {
     waiting.span.is_within(@flights.angles.size)
       and waiting.width == width_of(@flights.angles, waiting.span)
   }
-  claim if @best is some(window) { is_sound(window, @flights, @cluster) }
+  claim if @best is some(window) { is_sound(window, @flights, @cluster, @top) }
 
 // Its angle is allowed, and any hint that it has saved is for that angle.
-spec fn is_sound(window: Window, flights: Flights, cluster: [Mask]) -> Bool {
+spec fn is_sound(window: Window, flights: Flights, cluster: [Mask], top: TopRow) -> Bool {
   window.safest < flights.angles.size
     and window.cell.is_in_range()
     and (window.hint is none
       or window.hint is some(hint)
-        and is_aimed_at(hint, window.safest, flights, cluster)
+        and is_aimed_at(hint, window.safest, flights, cluster, top)
         and can_rank(hint))
 }
 
 // The hint has this flight's angle, and its landing.
-pub spec fn is_aimed_at(hint: Hint, index: Index, flights: Flights, cluster: [Mask]) -> Bool {
+pub spec fn is_aimed_at(
+  hint: Hint,
+  index: Index,
+  flights: Flights,
+  cluster: [Mask],
+  top: TopRow,
+) -> Bool {
   index < flights.angles.size
-    and flights.can_hold(cluster, :long)
+    and flights.can_hold(cluster, top)
     and hint.angle == flights.angles.at(index)
-    and hint.landing == flights.landing(index, cluster, :long)
+    and hint.landing == flights.landing(index, cluster, top)
 }
 
 pub simd fn best_hint(
@@ -80,14 +87,22 @@ pub simd fn best_hint(
   proved require flights.grid() == board.grid and shadows.grid == board.grid
   proved require shadows.angle_count == flights.angles.size
   claim if result is some(hint) {
-    any index in 0..flights.angles.size { is_aimed_at(hint, index, flights, board.cluster()) }
+    any index in 0..flights.angles.size {
+      is_aimed_at(hint, index, flights, board.cluster(), board.top_row)
+    }
   }
 
   targets = Targets(board, color, match_size)
-  spans = shadows.spans_toward(targets.cells, board.occupied)
+  spans = shadows.spans_toward(targets.cells, board.occupied, board.top_row)
   if spans.is_empty() { return none }
 
-  var search = Search { flights, cluster: board.cluster(), matcher: Matcher(board, targets) }
+  var search = Search {
+    flights,
+    cluster: board.cluster(),
+    top: board.top_row,
+    matcher: Matcher(board, targets),
+  }
+
   search.untried.reserve(spans.size + 4)
   for span in spans { search.add(span) }
 
@@ -166,7 +181,7 @@ inline fn Search.probe(edit self, span: Span) -> Span {
   claim identical(@untried, old @untried)
   claim result.first <= (span.first + span.last) >> 1 <= result.last
 
-  middle = Stop(@flights, (span.first + span.last) >> 1, @cluster)
+  middle = Stop(@flights, (span.first + span.last) >> 1, @cluster, @top)
   if not @matcher.select(middle.cell) {
     // What's left at each end can go untried, if it's too narrow to hold the best window.
     angles = @flights.angles
@@ -204,7 +219,7 @@ simd fn Search.walk(edit self, start: Stop, turn: Turn, limit: Index) -> Index {
     end = inner.arc_end(@flights, turn)
     var edge = inner.last_before(@flights, turn, end)
     steps = ((edge - inner.index) * turn + 1).clamp(1, (limit - inner.index) * turn)
-    var outer = Stop(@flights, inner.index + turn * steps, @cluster)
+    var outer = Stop(@flights, inner.index + turn * steps, @cluster, @top)
     if inner.ends_at(@flights, turn, end, outer) and not @matcher.is_alike(outer.cell) {
       return outer.index - turn
     }
@@ -227,7 +242,7 @@ simd fn Search.walk(edit self, start: Stop, turn: Turn, limit: Index) -> Index {
 
       to_edge = (edge - inner.index) * turn
       to_next = if -1 <= to_edge <= gap { to_edge.clamp(1, gap - 1) } else { gap >> 1 }
-      next = Stop(@flights, inner.index + turn * to_next, @cluster)
+      next = Stop(@flights, inner.index + turn * to_next, @cluster, @top)
       if inner.meets(next) and @matcher.is_alike(next.cell) { inner = next } else { outer = next }
     }
 
@@ -243,7 +258,7 @@ spec fn is_on_the_way(index: Int, start: Int, turn: Turn, limit: Int) -> Bool {
 }
 
 fn Search.offer(edit self, window: Window, margin: Index) {
-  proved require is_sound(window, @flights, @cluster)
+  proved require is_sound(window, @flights, @cluster, @top)
 
   if margin < @best_margin { return }
   if margin == @best_margin and @best is some(best) {
@@ -260,15 +275,15 @@ fn Search.offer(edit self, window: Window, margin: Index) {
 
 // The window has to have the best margin.
 fn Search.hint_for(edit self, window: Window) -> Hint {
-  proved require is_sound(window, @flights, @cluster)
-  claim is_aimed_at(result, window.safest, @flights, @cluster) and can_rank(result)
+  proved require is_sound(window, @flights, @cluster, @top)
+  claim is_aimed_at(result, window.safest, @flights, @cluster, @top) and can_rank(result)
 
   if window.hint is some(known) { return known }
   _ = @matcher.select(window.cell)
   Hint {
     angle: @flights.angles.at(window.safest),
     margin: @best_margin,
-    landing: @flights.landing(window.safest, @cluster, :long),
+    landing: @flights.landing(window.safest, @cluster, @top),
     matched_count: @matcher.matched_count(),
     dropped_count: @matcher.dropped_count(),
   }

@@ -157,7 +157,7 @@ pub fn Launcher.throw(self, edit board: Board, aim: Int, color: Color) -> Outcom
 
 // Of all the allowed angles, returns the most forgiving one that makes a match, if any does.
 pub fn Launcher.hint(self, board: Board, color: Color) -> Hint? {
-  require board.grid == @grid and board.top_row == :long
+  require board.grid == @grid
   claim never panics except [bad_landing, Stop.new]
   claim terminates
 

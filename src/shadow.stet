@@ -5,7 +5,7 @@ import ./angles { Angles, Index, Span }
 import ./beam { Beam, Strip }
 import ./cell_set { Mask }
 import ./flood { across, fill_runs }
-import ./grid { Grid }
+import ./grid { Grid, TopRow }
 import ./ray { Angle, Reach, slope_of }
 
 const words = 8
@@ -21,12 +21,13 @@ type Shadow { crossing: BeamSet, stopped: BeamSet }
 pub type Shadows {
   pub readonly grid: Grid,
   pub readonly angle_count: Index,
+  // Each row has the cells that it would have if it were long, and then those if it were short.
   cells: List<Shadow> = [],
   // For each beam's inner edge on each side, how many of the angles are to its left.
   edges: List<[u16; 2]> = [],
 } where angle_count > 0
   claim @cells.is_empty()
-    or @cells.size == @grid.rows * @grid.columns and @edges.size == beam_count + 1
+    or @cells.size == first_cell(@grid, @grid.rows, 0) and @edges.size == beam_count + 1
   claim every edge in @edges { edge[0] <= @angle_count and edge[1] <= @angle_count }
 
 pub fn Shadows.new(grid: Grid, angles: Angles, reach: Reach) -> Shadows {
@@ -43,25 +44,28 @@ pub fn Shadows.new(grid: Grid, angles: Angles, reach: Reach) -> Shadows {
     slopes[index] = slope_of(min(angle, widest))
   }
 
-  var cells =
-    List.filled(grid.rows * grid.columns, Shadow { crossing: [0; words], stopped: [0; words] })
+  var cells = List.filled(first_cell(grid, grid.rows, 0), Shadow {
+    crossing: [0; words],
+    stopped: [0; words],
+  })
+
   cast(grid, slopes, it => it.crossed(), (cell, set) => { cells[cell].crossing = set })
   cast(grid, slopes, it => it.stopped_by(reach), (cell, set) => { cells[cell].stopped = set })
   Shadows { grid, angle_count: angles.size, cells, edges }
 }
 
 // Returns spans that hold every angle that lands in one of the targets. No two are adjacent.
-pub fn Shadows.spans_toward(self, targets: [Mask], occupied: [Mask]) -> List<Span> {
+pub fn Shadows.spans_toward(self, targets: [Mask], occupied: [Mask], top: TopRow) -> List<Span> {
   proved require targets.size <= occupied.size == @grid.rows
   proved require every row in 0..occupied.size {
-    cell_set.fits(occupied[row], @grid.columns_in(row))
+    cell_set.fits(occupied[row], top.columns_in(@grid, row))
   }
 
   claim every span in result { span.is_within(@angle_count) }
 
   if @cells.is_empty() { return [Span { first: 0, last: @angle_count - 1 }] }
 
-  [left, right] = @beams_toward(targets, occupied)
+  [left, right] = @beams_toward(targets, occupied, top)
   var spans = List<Span>()
   spans.reserve(16)
   each_run(left, (inner, outer) => add(edit spans, @edges[outer][0], @edges[inner][0]))
@@ -71,11 +75,16 @@ pub fn Shadows.spans_toward(self, targets: [Mask], occupied: [Mask]) -> List<Spa
 }
 
 // Works upward through the empty cells that are open from below. Returns the left and right beams.
-inline fn Shadows.beams_toward(self, targets: [Mask], occupied: [Mask]) -> [BeamSet; 2] {
+inline fn Shadows.beams_toward(
+  self,
+  targets: [Mask],
+  occupied: [Mask],
+  top: TopRow,
+) -> [BeamSet; 2] {
   require targets.size <= occupied.size
   proved require not @cells.is_empty() and occupied.size == @grid.rows
   proved require every row in 0..occupied.size {
-    cell_set.fits(occupied[row], @grid.columns_in(row))
+    cell_set.fits(occupied[row], top.columns_in(@grid, row))
   }
 
   var found = [[u64(0); words]; 2], stopped = [[u64(0); words]; 2], open = u64.max_value()
@@ -84,20 +93,20 @@ inline fn Shadows.beams_toward(self, targets: [Mask], occupied: [Mask]) -> [Beam
   var added = targets.size
   for row in reverse 0..targets.size {
     open = fill_runs(
-      across(open, row, :long),
-      ~occupied[row] & (u64.max_value() >> (64 - @grid.columns_in(row))),
+      across(open, row, top),
+      ~occupied[row] & (u64.max_value() >> (64 - top.columns_in(@grid, row))),
     )
     if open == 0 { break }
     if targets[row] & open == 0 { continue }
 
     for lower in row + 1..added {
-      @each_shadow(lower, occupied[lower], (side, shadow) => {
+      @each_shadow(lower, occupied[lower], top, (side, shadow) => {
         for k in 0..words { stopped[side][k] |= shadow.stopped[k] }
       })
     }
 
     added = row + 1
-    @each_shadow(row, targets[row] & open, (side, shadow) => {
+    @each_shadow(row, targets[row] & open, top, (side, shadow) => {
       for k in 0..words { found[side][k] |= shadow.crossing[k] & ~stopped[side][k] }
     })
   }
@@ -106,12 +115,12 @@ inline fn Shadows.beams_toward(self, targets: [Mask], occupied: [Mask]) -> [Beam
 }
 
 // Visits each cell's shadow on the left, which is side 0, and on the right.
-inline fn Shadows.each_shadow(self, row: Int, cells: Mask, visit: fn(Int, Shadow)) {
+inline fn Shadows.each_shadow(self, row: Int, cells: Mask, top: TopRow, visit: fn(Int, Shadow)) {
   proved require not @cells.is_empty() and 0 <= row < @grid.rows
-  proved require cell_set.fits(cells, @grid.columns_in(row))
+  proved require cell_set.fits(cells, top.columns_in(@grid, row))
   claim never panics
 
-  shadows = @cells[row * @grid.columns..][..@grid.columns_in(row)]
+  shadows = @cells[first_cell(@grid, row, top.indent(row))..][..top.columns_in(@grid, row)]
   var remaining = cells
   while remaining != 0 {
     invariant remaining & ~cells == 0
@@ -122,6 +131,11 @@ inline fn Shadows.each_shadow(self, row: Int, cells: Mask, visit: fn(Int, Shadow
     visit(1, shadows[column])
     remaining &= remaining - 1
   }
+}
+
+// Returns where a row's shadows begin, for a row that's indented by this many half cells.
+inline fn first_cell(grid: Grid, row: Int, indent: Int) -> Int {
+  row * (2 * grid.columns - 1) + indent * grid.columns
 }
 
 // Visits each unbroken run of beams, with its first beam and the one after its last.
@@ -169,16 +183,18 @@ simd fn cast(
   strips = List.filled_by(beam_count, index => strip_of(Beam(slopes[index], slopes[index + 1])))
   var firsts = [u8(0); beam_count], ends = [u8(0); beam_count]
   for number in 0..grid.rows {
-    beam.find_columns(grid, number, :long, strips, edit firsts, edit ends)
-    for column in 0..grid.columns {
-      var set = [u64(0); words]
-      for k in 0..words {
-        set[k] = masks.bitmask_x64(
-          n => (firsts[64 * k + n] <= u8(column)) & (u8(column) < ends[64 * k + n])
-        )
-      }
+    for top in TopRow.all {
+      beam.find_columns(grid, number, top, strips, edit firsts, edit ends)
+      for column in 0..top.columns_in(grid, number) {
+        var set = [u64(0); words]
+        for k in 0..words {
+          set[k] = masks.bitmask_x64(
+            n => (firsts[64 * k + n] <= u8(column)) & (u8(column) < ends[64 * k + n])
+          )
+        }
 
-      store(number * grid.columns + column, set)
+        store(first_cell(grid, number, top.indent(number)) + column, set)
+      }
     }
   }
 }

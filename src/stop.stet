@@ -6,7 +6,7 @@
 import ./angles { Index }
 import ./cell_set { Mask }
 import ./flight { Flights, close_call }
-import ./grid { Cell, Point, row_height }
+import ./grid { Cell, Point, TopRow, row_height }
 import ./ray { Ray }
 
 const hundredths_per_radian = F64(100).to_degrees()
@@ -28,20 +28,20 @@ pub type Stop {
 // The aim turns left for -1, and right for 1.
 pub type Turn = Int where -1 <= it <= 1 and it != 0
 
-pub simd fn Stop.new(flights: Flights, index: Index, occupied: [Mask]) -> Stop {
-  proved require index < flights.angles.size and flights.can_hold(occupied, :long)
+pub simd fn Stop.new(flights: Flights, index: Index, occupied: [Mask], top: TopRow) -> Stop {
+  proved require index < flights.angles.size and flights.can_hold(occupied, top)
   claim result.index == index
 
   ray = flights.ray(index)
-  touch = flights.first_contact(index, ray, occupied, :long)
-  cell = flights.landing_at(touch, ray.point_at(touch.distance), occupied, :long)
+  touch = flights.first_contact(index, ray, occupied, top)
+  cell = flights.landing_at(touch, ray.point_at(touch.distance), occupied, top)
   copies = (ray.sign * ray.bounces_at(touch.distance)).to_int(-(1 << 45), 1 << 45)
     else panic("a grid has fewer than 2^32 rows")
-  landing = Image(ray, copies, cell)
+  landing = Image(ray, copies, cell, top)
   contact = if touch.cell().row < 0 {
     Image { ..landing, row: -1 }
   } else {
-    Image(ray, copies, touch.cell())
+    Image(ray, copies, touch.cell(), top)
   }
 
   Stop { index, cell, distance: touch.distance, landing, contact }
@@ -122,9 +122,9 @@ inline fn edge_of(center: Point, offset: F64) -> Point {
 }
 
 // Returns the cell's image in the copy of the board that's this many to the right.
-inline fn Image.new(ray: Ray, copies: Int, cell: Cell) -> Image {
+inline fn Image.new(ray: Ray, copies: Int, cell: Cell, top: TopRow) -> Image {
   span = ray.grid.columns - 1
-  halves = cell.halves(:long) - span
+  halves = cell.halves(top) - span
   Image {
     row: cell.row,
     halves: 2 * copies * span + if copies & 1 == 0 { halves } else { -halves },

@@ -7,14 +7,15 @@ import ./ray { Angle, Reach }
 fn stops_on_any_board(seed: u32, reach: Reach) -> (Flights, List<Stop>) {
   var rng = random.new(seed)
   field = Grid { columns: 2 + rng.below(10), rows: 1 + rng.below(12) }
+  top = each(TopRow.all)
   step = 10 + rng.below(90)
   angles = Angles(List.filled_by(2 * (85_00 / step) + 1, n => Angle(step * (n - 85_00 / step))))
   occupied = List.filled_by(rng.below(field.rows + 1), row => {
-    (rng.next() & (rng.next() | rng.next())) >> (64 - field.columns_in(row))
+    (rng.next() & (rng.next() | rng.next())) >> (64 - top.columns_in(field, row))
   })
 
   flights = Flights(field, angles, reach)
-  stops = List.filled_by(angles.size, index => Stop(flights, index, occupied))
+  stops = List.filled_by(angles.size, index => Stop(flights, index, occupied, top))
   (flights, stops)
 }
 

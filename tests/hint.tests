@@ -1,4 +1,4 @@
-import bankshot { Angle, Board, Cell, Color, Effect, Grid, Hint, Launcher, Rules }
+import bankshot { Angle, Board, Cell, Color, Effect, Grid, Hint, Launcher, Rules, TopRow }
 import random
 import ./plain { Game }
 import ./samples
@@ -26,6 +26,20 @@ test "a window spans all the cells that match the same berries" {
   expect hint.angle == 0 and hint.matched_count == 4
   expect launcher().landing(board, -hint.margin) == Cell { row: 0, column: 1 }
   expect launcher().landing(board, hint.margin) == Cell { row: 0, column: 5 }
+}
+
+test "a hint goes by the board's own rows" {
+  small = Grid { columns: 4, rows: 5 }
+  thrower = Launcher(small, every_step_of(1_00, 70_00))
+  board = Board.parse(small, "short\nR R G\nR G B Y\nR . B")
+  expect thrower.hint(board, 'G') is none
+  expect thrower.hint(board, 'R') == Hint {
+    angle: -23_00,
+    margin: 30_50,
+    landing: Cell { row: 3, column: 1 },
+    matched_count: 5,
+    dropped_count: 0,
+  }
 }
 
 test "a lone angle has no margin" {
@@ -93,7 +107,7 @@ fn best_of(hints: [Hint]) -> Hint? {
 // Evenly spaced angles make ties common.
 test "the hint is the best that the plain version can find" (seed: u32, is_even: Bool) {
   var rng = random.new(seed)
-  game = samples.game(edit rng)
+  game = samples.game(edit rng, each(TopRow.all))
   color = samples.color(edit rng)
   allowed = if is_even {
     List.filled_by(21, step => Angle(7_00 * step - 70_00))
@@ -149,7 +163,13 @@ fn hint_from_throws(thrower: Launcher, board: Board, allowed: [Angle], color: Co
 
 test "the angles that a hint skips never hide a better one" (seed: u32) {
   var rng = random.new(seed)
-  game = if rng.chance(0.5) { samples.game(edit rng) } else { samples.large_game(edit rng) }
+  top_row = each(TopRow.all)
+  game = if rng.chance(0.5) {
+    samples.game(edit rng, top_row)
+  } else {
+    samples.large_game(edit rng, top_row)
+  }
+
   allowed = samples.dense_angles(edit rng)
   thrower = Launcher(game.grid, allowed, game.rules)
   var board = samples.board_of(game)
@@ -162,7 +182,7 @@ test "the angles that a hint skips never hide a better one" (seed: u32) {
 
 test "a throw anywhere in the margin does what the hint promised" (seed: u32) {
   var rng = random.new(seed)
-  game = samples.game(edit rng)
+  game = samples.game(edit rng, each(TopRow.all))
   color = samples.color(edit rng)
   thrower = Launcher(game.grid, samples.angles(edit rng, 200), game.rules)
   before = samples.board_of(game)
@@ -194,7 +214,7 @@ fn every_step_of(step: Int, widest: Int = 85_00) -> List<Angle> {
 // than the search compares at once.
 test "the best window is found among hundreds of spans" (seed: u32) {
   var rng = random.new(seed)
-  game = samples.tall_game(edit rng)
+  game = samples.tall_game(edit rng, each(TopRow.all))
   allowed = every_step_of(2 + rng.below(9))
   (thrower, board) = (Launcher(game.grid, allowed, game.rules), samples.board_of(game))
   for color in samples.colors {
@@ -251,8 +271,8 @@ test "nor on any board that's mostly gaps" (seed: u32) {
   allowed = samples.dense_angles(edit rng)
   rules = Rules { reach: 0.6 + 0.4 * rng.float(), match_size: 2 + rng.below(3) }
   thrower = Launcher(sparse, allowed, rules)
-  for _ in 0..10 {
-    board = samples.sparse_board(edit rng, sparse)
+  for top_row in TopRow.all.repeat(10) {
+    board = samples.sparse_board(edit rng, sparse, top_row)
     expect thrower.hint(board, 0) == hint_from_throws(thrower, board, allowed, 0)
   }
 }

@@ -4,7 +4,7 @@ import random { Rng }
 import ./plain { Game }
 
 // The cluster may be empty, ragged, solid or down to the last row, and parts of it may be cut off.
-pub fn game(edit rng: Rng, top_row: TopRow = :long) -> Game {
+pub fn game(edit rng: Rng, top_row: TopRow) -> Game {
   grid = Grid { columns: [2, 3, 5, 8, 11, 64][rng.below(6)], rows: 1 + rng.below(9) }
   rules = Rules { reach: [0.6, 0.8, 1.0][rng.below(3)], match_size: 2 + rng.below(3) }
   var sample = Game { grid, rules, top_row, berries: Map() }
@@ -20,7 +20,7 @@ pub fn game(edit rng: Rng, top_row: TopRow = :long) -> Game {
 
 // A cluster in the middle of a level, with a ragged edge and strands that hang far below it. At a
 // reach of 0.866, the berries on both sides of a gap just close it.
-pub fn large_game(edit rng: Rng, top_row: TopRow = :long) -> Game {
+pub fn large_game(edit rng: Rng, top_row: TopRow) -> Game {
   grid = Grid { columns: [2, 4, 9, 12, 17, 33, 64][rng.below(7)], rows: 10 + rng.below(51) }
   reach = [0.6, 0.8, 0.8, F64(0.75).sqrt(), 1.0, 0.6 + 0.4 * rng.float()][rng.below(6)]
   var sample = Game {
@@ -44,7 +44,7 @@ pub fn large_game(edit rng: Rng, top_row: TopRow = :long) -> Game {
 }
 
 // A few rows of berries, far above the launcher.
-pub fn tall_game(edit rng: Rng, top_row: TopRow = :long) -> Game {
+pub fn tall_game(edit rng: Rng, top_row: TopRow) -> Game {
   grid = Grid { columns: 5 + rng.below(20), rows: 100 + rng.below(150) }
   var sample = Game {
     grid,
@@ -90,11 +90,11 @@ pub fn board_of(sample: Game) -> Board {
 }
 
 // Most of its berries float, so flights slip between them, and one often hides another.
-pub fn sparse_board(edit rng: Rng, grid: Grid) -> Board {
-  var board = Board(grid)
+pub fn sparse_board(edit rng: Rng, grid: Grid, top_row: TopRow) -> Board {
+  var board = Board(grid, top_row)
   density = 0.05 + 0.3 * rng.float()
   for row in 0..rng.below(grid.rows + 1) {
-    for column in 0..grid.columns_in(row) {
+    for column in 0..board.columns_in(row) {
       if rng.chance(density) { board.set(Cell { row, column }, color(edit rng)) }
     }
   }
