@@ -24,6 +24,8 @@ pub type Board = board.Board
 pub type Color = board.Color
 pub type Berry = board.Berry
 pub type DrawingError = board.DrawingError
+pub type Push = board.Push
+pub type PushError = board.PushError
 
 pub type Launcher = launcher.Launcher
 pub type Angle = ray.Angle

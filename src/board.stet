@@ -1,9 +1,10 @@
 // The berries that hang from the branch, stored so that a whole row can be tested at once.
-part drawing
+part drawing, push
 
 import masks
 import ./grid { Cell, Grid, Point, TopRow }
 import ./cell_set { Mask }
+import ./settle
 
 // What each color means is up to the game. A letter such as 'R' will do.
 pub type Color = u8
@@ -83,7 +84,8 @@ pub fn Board.get(self, cell: Cell) -> Color? {
 
 pub spec fn Board.holds(self, berry: Berry) -> Bool { @get(berry.cell) == berry.color }
 
-// Puts a berry in a cell, or empties it. Nothing matches or drops until the next throw.
+// Puts a berry in a cell, or empties it. Nothing matches or drops until the next throw
+// or push.
 pub fn Board.set(edit self, cell: Cell, berry: Color?) {
   // A game that has to prove its guards may check the cell against the grid, as it could before
   // there were short top rows. So this allows that, and the exact check is the panic below.

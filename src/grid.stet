@@ -38,6 +38,11 @@ pub table Side | rows_down: Int | halves_right: Int {
 // Returns how many half cells a row is in from the walls, which is 1 if it's short.
 internal inline fn TopRow.indent(self, row: Int) -> Int { (row & 1) ^ Int(self) }
 
+// Every row keeps its length as it's pushed down.
+internal inline fn TopRow.after_push(self, new_rows: Int) -> TopRow {
+  if @indent(new_rows) == 0 { :long } else { :short }
+}
+
 internal inline fn TopRow.columns_in(self, grid: Grid, row: Int) -> Int {
   grid.columns - @indent(row)
 }

@@ -38,8 +38,7 @@ internal fn Outcome.new(
     berry => Int.wrap(grid.squared_spacing(thrown.cell, berry.cell, top) ^ (1 << 63))
   )
 
-  // Flipping a row's bits puts the lowest first, and unlike negating it can't overflow.
-  dropped.sort_by_int(berry => ~berry.cell.row)
+  dropped.sort_by_int(settle.lowest_first)
 
   var effects = List<Effect>()
   effects.reserve(bounces.size + 1 + matched.size + dropped.size)

@@ -93,7 +93,11 @@ pub fn find_hanging(edit hanging: [Mask], occupied: [Mask], top: TopRow) {
   flood(edit hanging, occupied, 0, u64.max_value(), top)
 }
 
-fn drop_loose(edit board: Board) -> List<Berry> {
+// A key that sorts drops. Unlike negating a row, flipping its bits can't overflow.
+pub inline fn lowest_first(berry: Berry) -> Int { ~berry.cell.row }
+
+// Removes the berries that don't hang from the branch, and returns them in reading order.
+pub fn drop_loose(edit board: Board) -> List<Berry> {
   claim hangs_from_branch(board.occupied, board.top_row)
   claim is_subset(board.occupied, (old board).occupied)
   claim board.berry_count() + result.size == (old board).berry_count()

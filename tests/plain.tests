@@ -1,6 +1,6 @@
 // A slow and obvious version of the game, which shares no code with the package. It flies a berry
 // from wall to wall, and keeps the cluster in a Map.
-import bankshot { Berry, Cell, Color, Effect, Grid, Point, Rules, TopRow }
+import bankshot { Berry, Cell, Color, Effect, Grid, Point, Push, PushError, Rules, TopRow }
 
 pub data Game { grid: Grid, rules: Rules, top_row: TopRow = :long, berries: Map<Cell, Color> }
 
@@ -84,6 +84,38 @@ pub fn Game.throw(edit self, angle: Int, color: Color) -> List<Effect>? {
 
   for cell in @loose().sorted_by(cell => -cell.row) { effects.push(:dropped(@pick(cell))) }
   effects
+}
+
+pub fn Game.room(self) -> Int {
+  @grid.rows - (@cells().last().map(cell => cell.row + 1) else 0)
+}
+
+pub fn Game.refusal(self, rows: [List<Color?>]) -> PushError? {
+  for row, cells in rows {
+    // The new rows carry on the pattern above the old top row.
+    if cells.size > @columns_in(row - rows.size) { return :row_too_long(row) }
+  }
+
+  if rows.size > @room() { :no_room } else { none }
+}
+
+// Slides the rows in one at a time, and lets nothing drop until the last is in.
+pub fn Game.push(edit self, rows: [List<Color?>]) -> Push {
+  for cells in reverse rows {
+    @top_row = if @top_row == :long { :short } else { :long }
+    @berries =
+      Map.of_pairs(@berries.map((cell, color) => (Cell { ..cell, row: cell.row + 1 }, color)))
+    for column, berry in cells {
+      if berry is some(color) { @berries[Cell { row: 0, column }] = color }
+    }
+  }
+
+  added = @cells()
+    .filter(cell => cell.row < rows.size)
+    .map(cell => Berry { cell, color: @berries.get(cell) else panic("the cell has a berry") })
+  var dropped = List<Berry>()
+  for cell in @loose().sorted_by(cell => -cell.row) { dropped.push(@pick(cell)) }
+  Push { added, dropped }
 }
 
 fn Game.loose(self) -> List<Cell> {
