@@ -1,5 +1,5 @@
 // Neighboring flights pass nearly the same cells, so their masks are worked out together.
-import ./grid { Grid, TopRow }
+import ./grid { Grid }
 import ./ray { Reach }
 
 // Masks are worked out in 32-bit floats. These margins are wider than their rounding, both near the
@@ -65,12 +65,12 @@ pub inline fn Beam.stopped_by(self, reach: Reach) -> Strip {
 // Returns how far a flight goes as it rises by one diameter.
 inline fn length_of(slope: F32) -> F32 { (1.0 + slope * slope).sqrt() }
 
-// Finds the first column of a row that's in each strip, and the one after the last. One range
-// covers any number of bounces, since no mirror image is nearer to a point than the cell itself is.
-pub simd fn find_columns(
+// Finds the first center in a row that's in each strip, and the one after the last. They're in half
+// cells, as `Cell.halves` is, so they serve whether the row is long or short. One range covers any
+// number of bounces, since no mirror image is nearer to a point than the cell itself is.
+pub simd fn find_halves(
   field: Grid,
   row: Size,
-  top: TopRow,
   strips: [Strip],
   edit firsts: [u8],
   edit ends: [u8],
@@ -78,16 +78,16 @@ pub simd fn find_columns(
   require strips.size <= firsts.size, strips.size <= ends.size
 
   height = F32(1.0 + grid.row_height * F64(field.rows - 1 - row))
-  (span, indent) = (F32(field.columns - 1), 0.5 * F32(top.indent(row)))
+  span = F32(field.columns - 1)
   periods_per_diameter = 0.5 / span
   for index, strip in strips {
     unfolded = 0.5 * span + strip.offset + strip.slope * height
     periods = (unfolded * periods_per_diameter).round_half_even()
-    middle = (unfolded - 2.0 * span * periods).abs() - indent
+    middle = (unfolded - 2.0 * span * periods).abs()
     radius = strip.radius + strip.growth * height
-    firsts[index] = column_from(middle - radius)
-    ends[index] = column_from(middle + radius)
+    firsts[index] = halves_from(middle - radius)
+    ends[index] = halves_from(middle + radius)
   }
 }
 
-inline fn column_from(position: F32) -> u8 { u8(position.ceil().to_int_clamped(0, 64)) }
+inline fn halves_from(position: F32) -> u8 { u8((2.0 * position).ceil().to_int_clamped(0, 127)) }

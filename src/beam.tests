@@ -1,7 +1,7 @@
 // A strip is only wrong if rounding carries a cell across its edge, which a random reach almost
 // never shows. So these measure each cell in 64-bit floats, and pick a reach that's a hair off.
 import random { Rng }
-import ./grid { Cell }
+import ./grid { Cell, TopRow }
 import ./ray { Angle, slope_of }
 
 const hair = 1e-7
@@ -26,8 +26,8 @@ fn Crossing.new(edit rng: Rng, top: TopRow) -> Crossing {
 
 fn Crossing.has(self, strip: Strip, column: Int) -> Bool {
   var firsts = [u8(0); 1], ends = [u8(0); 1]
-  find_columns(@field, @row, @top, [strip], edit firsts, edit ends)
-  firsts[0] <= column < ends[0]
+  find_halves(@field, @row, [strip], edit firsts, edit ends)
+  firsts[0] <= Cell { row: @row, column }.halves(@top) < ends[0]
 }
 
 // Returns how far the cell's nearest mirror images are to the right of the flight, in their row.

@@ -9,8 +9,15 @@ import ./ray { Ray, Reach, branch_cell, longest_flight, nearest_neighbor, slope_
 // With more flights than this, neighbors share their masks.
 const most_beams = 128
 
-// Mask n has the first n columns.
-const first_columns = List.filled_by(65, count => u64((i128(1) << count) - 1))
+// Item n has the cells that are less than n half cells along, in a long row and in a short one.
+const cells_before =
+  List.filled_by(128, halves => [first_columns((halves + 1) / 2), first_columns(halves / 2)])
+
+fn first_columns(count: Int) -> Mask {
+  require 0 <= count <= 64
+
+  u64((i128(1) << count) - 1)
+}
 
 // This is far more than rounding can move a height, or how near a flight passes to a cell.
 pub const close_call = 1e-4
@@ -39,12 +46,12 @@ pub type Flights {
   // first two are for a throw to the right, and then for one to the left.
   images: List<[F64; 2]>,
   beam_shift: Int where 0 <= it < 16,
-  // For each kind of board and each beam, the set of cells that its flights pass within reach of.
-  passed: [List<Mask>; 2],
+  // For each beam and row, the cells that its flights pass within reach of, if the row is long and
+  // if it's short.
+  passed: List<[Mask; 2]>,
 }
   claim @rows.size == @grid().rows and @images.size == 2 * (2 * @grid().columns - 1)
-  claim @passed[0].size == (((@angles.size - 1) >> @beam_shift) + 1) * @grid().rows
-  claim @passed[1].size == @passed[0].size
+  claim @passed.size == (((@angles.size - 1) >> @beam_shift) + 1) * @grid().rows
 
 type Row { y: F64, height: F64 }
 
@@ -78,7 +85,7 @@ pub fn Flights.new(grid: Grid, take angles: Angles, reach: Reach) -> Flights {
     rows,
     images,
     beam_shift,
-    passed: [cells_in(grid, strips, :long), cells_in(grid, strips, :short)],
+    passed: cells_in(grid, strips),
   }
 }
 
@@ -134,12 +141,12 @@ pub inline fn Flights.first_contact(
   claim result.distance <= longest_flight
   claim result.place == branch or is_berry_at(occupied, result.place, top)
 
-  passed = @passed_by(index, top)[..occupied.size]
+  passed = @passed_by(index)[..occupied.size]
   var nearest = F64.infinity(), place = 0, clearances = [1.0; 2]
   for row in reverse 0..occupied.size {
     invariant nearest == F64.infinity() or is_berry_at(occupied, place, top)
 
-    var berries = passed[row] & occupied[row]
+    var berries = passed[row][top.indent(row)] & occupied[row]
     if berries == 0 { continue }
 
     height = @rows[row].height
@@ -199,11 +206,11 @@ fn Flights.careful_contact(self, index: Index, occupied: [Mask], top: TopRow) ->
   claim result.distance <= longest_flight
   claim result.place == branch or is_berry_at(occupied, result.place, top)
 
-  (ray, passed) = (@ray(index), @passed_by(index, top))
+  (ray, passed) = (@ray(index), @passed_by(index))
   var nearest = F64.infinity(), place = branch
   for row, mask in reverse occupied {
     if nearest * ray.cos < ray.height_of(row) - @reach - close_call { break }
-    var berries = passed[row] & mask
+    var berries = passed[row][top.indent(row)] & mask
     while berries != 0 {
       invariant place == branch or is_berry_at(occupied, place, top)
       invariant berries & ~mask == 0
@@ -278,20 +285,21 @@ inline fn least(a: F64, b: F64) -> F64 {
   if a < b { a } else { b }
 }
 
-inline fn Flights.passed_by(self, index: Index, top: TopRow) -> [Mask] {
-  @passed[Int(top)][(index >> @beam_shift) * @grid().rows..]
+inline fn Flights.passed_by(self, index: Index) -> [[Mask; 2]] {
+  @passed[(index >> @beam_shift) * @grid().rows..]
 }
 
-// Returns a set of cells for each strip, one after another.
-fn cells_in(grid: Grid, strips: [Strip], top: TopRow) -> List<Mask> {
+// Returns the cells of each strip, one after another.
+fn cells_in(grid: Grid, strips: [Strip]) -> List<[Mask; 2]> {
   require strips.size <= most_beams
 
-  var passed = cell_set.empty(strips.size * grid.rows)
+  var passed = List.filled(strips.size * grid.rows, [u64(0); 2])
   var firsts = [u8(0); most_beams], ends = [u8(0); most_beams]
   for row in 0..grid.rows {
-    beam.find_columns(grid, row, top, strips, edit firsts, edit ends)
+    beam.find_halves(grid, row, strips, edit firsts, edit ends)
     for index in 0..strips.size {
-      passed[index * grid.rows + row] = first_columns[ends[index]] & ~first_columns[firsts[index]]
+      (end, first) = (cells_before[ends[index]], cells_before[firsts[index]])
+      passed[index * grid.rows + row] = [end[0] & ~first[0], end[1] & ~first[1]]
     }
   }
 

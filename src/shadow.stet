@@ -21,13 +21,13 @@ type Shadow { crossing: BeamSet, stopped: BeamSet }
 pub type Shadows {
   pub readonly grid: Grid,
   pub readonly angle_count: Index,
-  // Each row has the cells that it would have if it were long, and then those if it were short.
+  // A row has one at every half cell, so that it serves whether it's long or short.
   cells: List<Shadow> = [],
   // For each beam's inner edge on each side, how many of the angles are to its left.
   edges: List<[u16; 2]> = [],
 } where angle_count > 0
   claim @cells.is_empty()
-    or @cells.size == first_cell(@grid, @grid.rows, 0) and @edges.size == beam_count + 1
+    or @cells.size == @grid.rows * cells_per_row(@grid) and @edges.size == beam_count + 1
   claim every edge in @edges { edge[0] <= @angle_count and edge[1] <= @angle_count }
 
 pub fn Shadows.new(grid: Grid, angles: Angles, reach: Reach) -> Shadows {
@@ -44,7 +44,7 @@ pub fn Shadows.new(grid: Grid, angles: Angles, reach: Reach) -> Shadows {
     slopes[index] = slope_of(min(angle, widest))
   }
 
-  var cells = List.filled(first_cell(grid, grid.rows, 0), Shadow {
+  var cells = List.filled(grid.rows * cells_per_row(grid), Shadow {
     crossing: [0; words],
     stopped: [0; words],
   })
@@ -120,23 +120,21 @@ inline fn Shadows.each_shadow(self, row: Int, cells: Mask, top: TopRow, visit: f
   proved require cell_set.fits(cells, top.columns_in(@grid, row))
   claim never panics
 
-  shadows = @cells[first_cell(@grid, row, top.indent(row))..][..top.columns_in(@grid, row)]
+  shadows = @cells[row * cells_per_row(@grid)..][..cells_per_row(@grid)]
   var remaining = cells
   while remaining != 0 {
     invariant remaining & ~cells == 0
 
     column = remaining.trailing_zeros()
     prove has_bit(cells, column)
-    visit(0, shadows[shadows.size - 1 - column])
-    visit(1, shadows[column])
+    halves = 2 * column + top.indent(row)
+    visit(0, shadows[shadows.size - 1 - halves])
+    visit(1, shadows[halves])
     remaining &= remaining - 1
   }
 }
 
-// Returns where a row's shadows begin, for a row that's indented by this many half cells.
-inline fn first_cell(grid: Grid, row: Int, indent: Int) -> Int {
-  row * (2 * grid.columns - 1) + indent * grid.columns
-}
+inline fn cells_per_row(grid: Grid) -> Int { 2 * grid.columns - 1 }
 
 // Visits each unbroken run of beams, with its first beam and the one after its last.
 inline fn each_run(beams: BeamSet, visit: fn(Int, Int)) {
@@ -183,18 +181,16 @@ simd fn cast(
   strips = List.filled_by(beam_count, index => strip_of(Beam(slopes[index], slopes[index + 1])))
   var firsts = [u8(0); beam_count], ends = [u8(0); beam_count]
   for number in 0..grid.rows {
-    for top in TopRow.all {
-      beam.find_columns(grid, number, top, strips, edit firsts, edit ends)
-      for column in 0..top.columns_in(grid, number) {
-        var set = [u64(0); words]
-        for k in 0..words {
-          set[k] = masks.bitmask_x64(
-            n => (firsts[64 * k + n] <= u8(column)) & (u8(column) < ends[64 * k + n])
-          )
-        }
-
-        store(first_cell(grid, number, top.indent(number)) + column, set)
+    beam.find_halves(grid, number, strips, edit firsts, edit ends)
+    for halves in 0..cells_per_row(grid) {
+      var set = [u64(0); words]
+      for k in 0..words {
+        set[k] = masks.bitmask_x64(
+          n => (firsts[64 * k + n] <= u8(halves)) & (u8(halves) < ends[64 * k + n])
+        )
       }
+
+      store(number * cells_per_row(grid) + halves, set)
     }
   }
 }
