@@ -72,6 +72,17 @@ pub proof fn island_has_neighbors(island: [Mask], set: [Mask], cell: Cell, top: 
       has_bit(next_to(island, neighbor(cell, side, top).row, top), neighbor(cell, side, top).column)
     }
   } by {
+    neighbor_is_next_to(island, cell, side, top)
+  }
+}
+
+proof fn neighbor_is_next_to(set: [Mask], cell: Cell, side: Side, top: TopRow) {
+  require contains(set, cell), set.size <= 1 << 48
+
+  spec other = neighbor(cell, side, top)
+  claim if 0 <= other.column < 64 { has_bit(next_to(set, other.row, top), other.column) } by {
+    prove (top.indent(other.row) == top.indent(cell.row)) == (other.row == cell.row)
+    prove other.halves(top) == cell.halves(top) + side.halves_right
     cases side
   }
 }

@@ -54,6 +54,9 @@ fn Board.lower(edit self, count: Size) {
 
 // Puts berries in the empty rows at the top, and returns them in reading order.
 fn Board.fill(edit self, rows: [List<Color?>]) -> List<Berry> {
+  proved require rows.size <= @grid.rows
+  proved require every row in 0..rows.size { rows[row].size <= @columns_in(row) }
+
   var added = List<Berry>()
   for row, cells in rows {
     for column, berry in cells {
