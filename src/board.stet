@@ -2,9 +2,11 @@
 part drawing, push
 
 import masks
-import ./grid { Cell, Grid, Point, TopRow }
+import ./grid { Cell, Grid, Point, Side, TopRow, neighbor }
 import ./cell_set { Mask }
+import ./connection
 import ./settle
+import ./throw_rules
 
 // What each color means is up to the game. A letter such as 'R' will do.
 pub type Color = u8
