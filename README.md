@@ -35,6 +35,13 @@ fn main() {
     }
   }
 
+  // A new row comes in at the branch, and pushes the rest down. `none` is a gap.
+  if board.room() > 0 {
+    push = board.push([['G', 'G', none, 'B', 'B']])
+    for berry in push.added { Console.print("Add at x = {board.center(berry.cell).x}") }
+    for berry in push.dropped { Console.print("Lose {berry.cell}") }
+  }
+
   Console.print("{board}")
 }
 ```

@@ -1,4 +1,4 @@
-// Plays a level by following the hints, and draws each throw's flight.
+// Plays a level by following the hints, and draws each throw's flight. A new row comes in midway.
 import bankshot { Angle, Board, Cell, Color, Grid, Launcher, Preview }
 
 const level = """
@@ -8,14 +8,20 @@ const level = """
    . . B R Y R . .
   . . . Y R . . . .
   """
-const supply = "RYGYGBRR"
+const supply = "RYGYRBG"
+const throws_before_push = 4
 
 fn main() {
   grid = Grid { columns: 9, rows: 9 }
   launcher = Launcher(grid, List.filled_by(301, step => Angle(50 * step - 75_00)))
   var board = Board.parse(grid, level)
 
-  for color in supply.bytes {
+  for turn, color in supply.bytes {
+    if turn == throws_before_push {
+      push = board.push([['R', 'R', none, 'B', 'B', 'G', 'G']])
+      Console.print("A new row comes in: {push.added.size} added, {push.dropped.size} dropped\n")
+    }
+
     aim = choose_aim(launcher, board, color)
     Console.print(picture(board, launcher.preview(board, aim)))
 
@@ -45,12 +51,17 @@ fn picture(board: Board, preview: Preview) -> Text {
   var lines: List<Text> = ["=".repeat(width + 2)]
   for row in 0..board.grid.rows {
     var line = List.filled(width, u8(' '))
-    if path_x(preview, Cell { row, column: 0 }.center().y) is some(x) { stamp(edit line, x, " * ") }
+    if path_x(preview, board.center(Cell { row, column: 0 }).y) is some(x) {
+      stamp(edit line, x, " * ")
+    }
 
-    for column in 0..board.grid.columns_in(row) {
+    for column in 0..board.columns_in(row) {
       cell = Cell { row, column }
-      if board.get(cell) is some(color) { stamp(edit line, cell.center().x, "({Char(color)})") }
-      if cell == preview.landing { stamp(edit line, cell.center().x, "[*]") }
+      if board.get(cell) is some(color) {
+        stamp(edit line, board.center(cell).x, "({Char(color)})")
+      }
+
+      if cell == preview.landing { stamp(edit line, board.center(cell).x, "[*]") }
     }
 
     lines.push("|{line.utf8_lossy()}|")
