@@ -82,8 +82,6 @@ proof fn neighbor_is_next_to(set: [Mask], cell: Cell, side: Side, top: TopRow) {
   spec other = neighbor(cell, side, top)
   claim if 0 <= other.column < 64 { has_bit(next_to(set, other.row, top), other.column) } by {
     prove (top.indent(other.row) == top.indent(cell.row)) == (other.row == cell.row)
-    prove other.halves(top) == cell.halves(top) + side.halves_right
-    cases side
   }
 }
 
@@ -94,7 +92,6 @@ pub proof fn outside_island_has_no_neighbors(island: [Mask], set: [Mask], cell: 
     set.size <= 1 << 48
   claim every side: Side { not contains(island, neighbor(cell, side, top)) } by {
     prove not has_bit(next_to(island, cell.row, top), cell.column)
-    cases side
   }
 }
 

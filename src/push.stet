@@ -152,18 +152,7 @@ fn Board.fill(edit self, rows: [List<Color?>]) -> List<Berry> {
 
   var added = List<Berry>()
   for row, cells in rows {
-    invariant @grid == old @grid and @top_row == old @top_row
-    invariant @berry_count() == (old self).berry_count() + added.size
-    invariant every berry: Berry {
-      @holds(berry) == ((old self).holds(berry) or added.has(berry))
-    }
-
-    invariant every berry: Berry {
-      added.has(berry) == (is_listed(berry, rows) and berry.cell.row < row)
-    }
-
     for column, content in cells {
-      invariant @grid == old @grid and @top_row == old @top_row
       invariant @berry_count() == (old self).berry_count() + added.size
       invariant every berry: Berry {
         @holds(berry) == ((old self).holds(berry) or added.has(berry))
@@ -177,9 +166,7 @@ fn Board.fill(edit self, rows: [List<Color?>]) -> List<Berry> {
 
       color = content else continue
       cell = Cell { row, column }
-      prove every other: Color { not (old self).holds(Berry { cell, color: other }) }
       prove if @get(cell) is some(other) { not @holds(Berry { cell, color: other }) }
-      prove @get(cell) is none
       @set(cell, color)
       added.push(Berry { cell, color })
     }
