@@ -1,6 +1,6 @@
 # bankshot
 
-A Stet package for games about throwing sticky berries into a hanging hexagonal cluster. You supply the board, the colors and the allowed angles. It returns where each throw lands, what matches and drops, and the most forgiving aim that makes a match. It does no input or output.
+A Stet package for games about throwing sticky berries into a hanging hexagonal cluster. You supply the board, the colors and the allowed angles. It returns where each throw lands, what matches and drops, and the most forgiving aim that makes a match. It also pushes new rows in from the branch. It does no input or output.
 
 ## Start here
 Add the package with `stet add PATH/TO/THIS/FOLDER games/bankshot`.
@@ -46,21 +46,26 @@ fn main() {
 }
 ```
 
-demo/main.stet plays a whole level, and draws each flight. Build it with `stet build demo/main.stet -o tmp/demo`, and run `tmp/demo`.
+demo/main.stet plays a whole level with a push in it, and draws each flight. Build it with `stet build demo/main.stet -o tmp/demo`, and run `tmp/demo`.
 
 ## Calls
 | Call | What it does |
 |-|-|
-| `Board(grid)`, `Board.parse(grid, drawing)` | Makes an empty board, or reads one. `"{board}"` draws it again. |
+| `Board(grid)`, `Board(grid, :short)` | Makes an empty board, whose top row is long or short. `board.top_row` says which. |
+| `Board.parse(grid, drawing)` | Reads a board, and `"{board}"` draws it again. If the top row is short, the drawing begins with the line `short`. |
 | `board.get(cell)`, `board.set(cell, color)`, `board.berry_count()` | Reads or edits the berries. A color is any byte, and `none` empties the cell. |
-| `cell.center()` | Says where to draw a cell. |
-| `Launcher(grid, angles, rules)` | Precomputes the flights. It serves any board that has that grid. |
+| `board.columns_in(row)`, `board.has(cell)`, `board.center(cell)` | Says how many cells a row has, whether a cell is on the board, and where to draw it. |
+| `board.room()` | Says how many rows can be pushed in, which is how many are empty below the lowest berry. |
+| `board.push(rows)` | Pushes rows in from the branch, and returns the berries `added` and those `dropped`. It fails with a `PushError`, which is `:row_too_long(row)` or else `:no_room`, and then changes nothing. |
+| `Launcher(grid, angles, rules)` | Precomputes the flights. It serves any board that has that grid, of either kind. |
 | `launcher.landing(board, aim)` | Returns the landing cell, or none if the berry would stick below the last row. |
 | `launcher.preview(board, aim)` | Returns that cell, the angle that the aim selects, and the line to draw. |
 | `launcher.throw(edit board, aim, color)` | Plays the throw, and returns its effects in order. If there's no landing cell, it fails with `NoRoom`. |
 | `launcher.hint(board, color)` | Returns the angle that you can miss by the most and still match the same berries, with that margin and what it clears. It's none if no angle makes a match. |
 
-- **The grid** has 2 to 64 columns. Row 0 hangs from the branch, and odd rows are one cell shorter. The launcher is centered just below the last row, so count the empty rows too.
+- **The grid** has 2 to 64 columns. Row 0 hangs from the branch. Long and short rows alternate, and a short one has one cell fewer and is half a cell in from both walls. The launcher is centered just below the last row, so count the empty rows too.
+- **A push** takes any number of rows, top row first. Each lists colors or gaps from the left, and the rest of it is empty. The old berries move straight down, so an odd push switches the top row between long and short. Nothing matches, but whatever then doesn't hang from the branch drops. The new berries are listed in reading order, and the dropped ones from the lowest row up, all at their cells after the move.
+- **`grid.columns_in(row)`, `grid.has(cell)` and `cell.center()` are for a long top row only.** They don't apply to a board whose top row is short, so a game that pushes rows should ask the board instead.
 - **Points** are in berry diameters, from the left wall and down from the branch.
 - **Angles** are hundredths of a degree from straight up, and positive to the right. An aim can be any Int, and selects the nearest allowed angle.
 - **Rules** are optional. By default, a match takes three berries (`match_size`), and berries stick when their centers come within 0.8 diameters (`reach`, from 0.6 to 1).
@@ -73,20 +78,20 @@ Each row of the board is one word. Floods fill whole runs of a row at once, and 
 - **A flight** has a precomputed mask of the cells that it passes in each row, so one AND rules out a row, and only the berries that are left get measured. With more than 128 angles, neighboring flights share their masks.
 - **A hint** accounts for every angle, but usually flies only a dozen or so. Each cell has masks of the angles that can reach it and that it stops, which rule out most of them. Two flights that stop side by side then settle all the angles between them.
 
-bench/levels.stet plays 2,000 levels, each with a new launcher, and with two hints, 60 previews and a throw in each turn. That takes about 2 s and 0.8 MB. bench/main.stet measured the calls below, with half-full boards. Both ran on one core of an x86-64 server, and neither has been timed on a phone. A frame at 60 Hz is 16,700 µs.
+bench/levels.stet plays 2,000 levels, each with a new launcher, and with two hints, 60 previews and a throw in each turn. That takes about 2 s and 1 MB. bench/main.stet measured the calls below, with half-full boards, and they take about as long with either top row. Both ran on one core of an x86-64 server, and neither has been timed on a phone. A frame at 60 Hz is 16,700 µs.
 
 | Grid | Angles | Precomputing | Hint | Preview | Throw |
 |-|-:|-:|-:|-:|-:|
 | 11 by 16, four colors | 1,601 | 0.1 ms | 1.3 µs | 0.05 µs | 0.3 µs |
-| 64 by 64, four colors | 17,999 | 0.8 ms | 7 µs | 0.07 µs | 0.9 µs |
-| 64 by 1,000, one color | 17,999 | 7 ms | 4,500 µs | 0.4 µs | 1,600 µs |
+| 64 by 64, four colors | 17,999 | 1.3 ms | 7 µs | 0.07 µs | 0.9 µs |
+| 64 by 1,000, one color | 17,999 | 10 ms | 4,500 µs | 0.4 µs | 1,600 µs |
 
 Those previews and throws are aimed within 80° of straight up. Both list every bounce, so a nearly level one costs far more. At 89.99°, a preview of an empty board has 8,000 points on the first of those grids, and on one of 2 by 1,000 it has 5 million, which take 80 MB and 90 ms. `landing` and `hint` don't list bounces.
 
-A launcher takes up to 128 bytes for each cell, 1 KB for each row and 2 bytes for each angle. That's about 45 KB for the first grid in the table, and 9 MB for the last. The package also has a 144 KB table of sines and cosines.
+A launcher has the masks for both kinds of board, so a push precomputes nothing. It takes up to 256 bytes for each cell, 2 KB for each row and 2 bytes for each angle. That's about 75 KB for the first grid in the table, and 17 MB for the last. The package also has a 144 KB table of sines and cosines.
 
 ## What's proved
-These hold for every board, launcher and aim, in each call that doesn't panic.
+These hold for every board of either kind, and every launcher and aim, in each call that doesn't panic.
 
 **Aiming**
 - An aim selects the nearest allowed angle, and a tie goes to the left.
@@ -100,9 +105,15 @@ These hold for every board, launcher and aim, in each call that doesn't panic.
 - Afterward, every remaining berry is connected to the branch. No berry drops that touches the branch, or a berry that stays.
 - Each berry, including the one thrown, has just one fate: it stays in its cell with its color, or the effects list it as matched or as dropped. No other berry appears, on the board or in the effects, and the counts add up.
 
+**A push**
+- It's refused exactly when a row is too long or there are more rows than empty ones below the lowest berry, and then the board is unchanged. The refusal names the topmost row that's too long, if any is. A push never panics.
+- The new berries are those that the rows list. Each old one moves straight down with its color, and keeps its distance from the left wall and its neighbor on each side.
+- Each berry, old or new, either stays or is listed as dropped. No other berry appears, and the counts add up.
+- Afterward, every remaining berry is connected to the branch. No berry drops that touches the branch, or a berry that stays.
+
 **A board**
-- `set` changes only its own cell, and boards with the same grid and berries are equal.
-- No berry is outside the grid, or below the depth at which flights and hints stop looking.
+- `set` changes only its own cell, and boards with the same grid, top row and berries are equal.
+- No berry is off the board, or below the depth at which flights and hints stop looking.
 
 **A hint**
 - Its angle is an allowed one. If the preview of that angle shows a cell, it's the hint's.
@@ -111,10 +122,10 @@ These hold for every board, launcher and aim, in each call that doesn't panic.
 **Panics and loops**
 - Every loop ends, and no index, sum or conversion in the package can fail.
 - Apart from the caller's mistakes that are listed above and running out of memory, only two checks can panic: the one on the landing cell, and a hint's check that a flight bounces at most 2^45 times.
-- `stet add` reports those checks, and also 7 guards and 2 loops, since it counts without using the claims. Your program can say `must terminate`, which slow/importer.sh tries. It can't say `must not panic`, which doesn't use the claims either.
+- `stet add` reports those checks and the one in `set`, and also 7 guards and 2 loops, since it counts without using the claims. Your program can say `must terminate`, which slow/importer.sh tries. It can't say `must not panic`, which doesn't use the claims either.
 
 ## What's only tested
 Most of this is compared with a plain version of the game in tests/.
 - **The geometry:** the line that a berry flies, what it touches first, and that its cell is the nearest one and lies against that. The masks' margins are tried with berries that are only just grazed.
 - **The rest of a hint:** that you get one whenever a match can be made, that its throw has room and does what it promises anywhere in its margin, and that no aim is better. That includes which angles it skips. Hints are compared with a throw at every angle.
-- **The order of the effects,** and reading and writing drawings.
+- **The order of the effects and of a push's berries,** and reading and writing drawings.
