@@ -122,7 +122,7 @@ These hold for every board of either kind, and every launcher and aim, in each c
 **Panics and loops**
 - Every loop ends, and no index, sum or conversion in the package can fail.
 - Apart from the caller's mistakes that are listed above and running out of memory, only two checks can panic: the one on the landing cell, and a hint's check that a flight bounces at most 2^45 times.
-- `stet add` reports those checks and the one in `set`, and also 7 guards and 2 loops, since it counts without using the claims. Your program can say `must terminate`, which slow/importer.sh tries. It can't say `must not panic`, which doesn't use the claims either.
+- `stet add` reports those checks and the one in `set`, and also 7 guards and 2 loops, since it counts without using the claims. Your program can say `must terminate`, which slow/importer.sh tries, so long as it calls `landing` or `hint` somewhere. Without either, the prover leaves one of the package's claims unproved. It can't say `must not panic`, which doesn't use the claims either.
 
 ## What's only tested
 Most of this is compared with a plain version of the game in tests/.
