@@ -1,7 +1,7 @@
 # Notes
 
 ## Open questions about the spec
-None.
+**What should a throw list when its sticking, matches and drops alone are more than the effect limit?** The ticket that added the limit says that a throw is cut down to it, but none of its cases gets past the bounces. Cutting further would make berries vanish, against rule 3: the effects are the only record of what matched and dropped, and the counts come from them. So such a throw lists no bounces and all of its berries, and is over the limit. On `R R G Y / B`, a red throw 75° left lists 5 effects at any limit from 1 to 5. A game with a fixed queue still has to allow for that. If the limit should be strict, rule 3 has to change, or an outcome needs another place for those berries.
 
 ## Rules that must always hold
 1. My berry lands in the cell that the preview showed.
@@ -13,6 +13,8 @@ None.
 7. A push only lowers my berries: those before it, plus the new ones, are those left and dropped, and berries that touched before still touch.
 8. After a push, every berry that's left hangs from the branch, and none that still hung from it has dropped.
 9. However many rows have come in, my berry lands where the preview showed, and a hint keeps its promise. Rules 1 to 6 hold whether the top row is long or short.
+10. A limit on effects never changes where my berry lands, or the board that my throw leaves.
+11. The bounces that I'm shown are the first ones of my flight, in order.
 
 ## Other rules
 - A berry bounces when its edge meets a wall, and takes the empty cell that's nearest to its center when it first touches something.
@@ -23,7 +25,8 @@ None.
 - A berry that sticks only to berries that are cut off drops with them, unless it matches.
 - A board may have berries that are already cut off. The next throw or push drops them, even if nothing matches.
 - A throw that would stick below the last row is refused, even if it would have matched. Whether that ends the game is up to the caller.
-- Any angle up to 89.99° is allowed, and there's no limit on how many bounces are listed.
+- Any angle up to 89.99° is allowed. A preview lists every bounce, and so does a throw unless the rules limit its effects.
+- A throw with more effects than the limit loses its last bounces, and no more of them than it has to. It never loses anything else.
 - A hint goes by its margin first, so an easy small match beats a hard large one.
 - A hint's margin ends at the outermost allowed angles.
 - Of hints with equal margins, the one that clears the most berries wins, then the straightest, and then the left one.
