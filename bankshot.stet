@@ -32,6 +32,7 @@ pub type Angle = ray.Angle
 pub type Rules = launcher.Rules
 pub type Reach = ray.Reach
 pub type MatchSize = settle.MatchSize
+pub type EffectLimit = outcome.EffectLimit
 pub type Preview = launcher.Preview
 pub type Outcome = outcome.Outcome
 pub type Effect = outcome.Effect

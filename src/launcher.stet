@@ -6,19 +6,21 @@ import ./connection { hangs_from_branch }
 import ./flight { Flights, bad_landing }
 import ./grid { Cell, Grid, Point, Side, neighbor }
 import ./hint { Hint, best_hint }
-import ./outcome { Outcome }
+import ./outcome { EffectLimit, Outcome, room_for_bounces }
 import ./ray { Angle, Reach }
 import ./settle { MatchSize, settle }
 import ./shadow { Shadows }
 import ./stop { Stop }
 import ./throw_rules { is_cut_off, is_group, is_matched }
 
-pub data Rules { reach: Reach = 0.8, match_size: MatchSize = 3 }
+// With no `effect_limit`, a throw lists all of its effects.
+pub data Rules { reach: Reach = 0.8, match_size: MatchSize = 3, effect_limit: EffectLimit? = none }
 
 // It holds no berries, so one launcher serves every board that has its grid.
 pub type Launcher {
   pub readonly grid: Grid,
   match_size: MatchSize,
+  effect_limit: EffectLimit?,
   flights: Flights,
   shadows: Shadows,
 }
@@ -52,6 +54,7 @@ pub fn Launcher.new(grid: Grid, allowed: [Angle], rules: Rules = Rules {}) -> La
   Launcher {
     grid,
     match_size: rules.match_size,
+    effect_limit: rules.effect_limit,
     shadows: Shadows(grid, angles, rules.reach),
     flights: Flights(grid, angles, rules.reach),
   }
@@ -100,7 +103,8 @@ pub simd fn Launcher.preview(self, board: Board, aim: Int) -> Preview {
 }
 
 // Throws a berry, and removes what it matches and whatever no longer hangs from the branch.
-pub fn Launcher.throw(self, edit board: Board, aim: Int, color: Color) -> Outcome fails NoRoom {
+pub simd fn Launcher.throw(self, edit board: Board, aim: Int, color: Color) -> Outcome
+    fails NoRoom {
   require board.grid == @grid
   claim never panics except [bad_landing]
   claim terminates
@@ -148,10 +152,27 @@ pub fn Launcher.throw(self, edit board: Board, aim: Int, color: Color) -> Outcom
     }
   }
 
-  Preview { path, landing, .. } = @preview(board, aim)
-  cell = landing else fail NoRoom {}
+  index = @flights.angles.nearest(aim)
+  ray = @flights.ray(index)
+  contact = @flights.first_contact(index, ray, board.cluster(), board.top_row)
+
+  // How many bounces fit in a limit isn't known until the berry has settled, so they wait for that.
+  // With no limit, it's quicker to trace them now.
+  var (path, end) = if @effect_limit is none {
+    ray.path(contact.distance)
+  } else {
+    (List<Point>(), ray.point_at(contact.distance))
+  }
+
+  landing = @flights.landing_at(contact, end, board.cluster(), board.top_row)
+  cell = @on_board(landing) else fail NoRoom {}
   thrown = Berry { cell, color }
   removal = settle(edit board, thrown, @match_size)
+
+  if @effect_limit is some(limit) {
+    path = ray.path(contact.distance, room_for_bounces(limit, removal)).0
+  }
+
   Outcome(path[1..path.size - 1], thrown, removal, board.top_row)
 }
 

@@ -5,6 +5,10 @@ import ./settle { Removal }
 
 pub type Effect = bounced(Point) | stuck(Berry) | matched(Berry) | dropped(Berry)
 
+// The most effects that a throw lists. Only bounces are left out to meet it, since the effects are
+// the only record of what became of each berry. So a throw that removes many berries can exceed it.
+pub type EffectLimit = Int where it >= 1
+
 pub data Outcome {
   landing: Cell,
   // First come the bounces, and the berry sticks. Then a match spreads outward from that berry, and
@@ -47,6 +51,11 @@ internal fn Outcome.new(
   for berry in matched { effects.push(:matched(berry)) }
   for berry in dropped { effects.push(:dropped(berry)) }
   Outcome { landing: thrown.cell, effects }
+}
+
+// Returns how many bounces fit in the limit, beside the berry that sticks and those it removes.
+pub fn room_for_bounces(limit: EffectLimit, removal: Removal) -> Int {
+  max(limit - (1 + removal.matched.size + removal.dropped.size), 0)
 }
 
 // A match includes the berry that was thrown.

@@ -92,7 +92,8 @@ inline fn Ray.point_after(self, distance: F64, bounces: F64) -> Point {
 
 // Returns where the berry's center is at the start, at each bounce and once it has flown this far,
 // and that last point again. Each is exactly what `point_at` gives, but counts its bounces sooner.
-pub inline fn Ray.path(self, distance: F64) -> (List<Point>, Point) {
+// Any bounces after the first `most_bounces` are left out, and cost nothing.
+pub inline fn Ray.path(self, distance: F64, most_bounces: Int? = none) -> (List<Point>, Point) {
   // With a `proved require`, a program that adds the package couldn't prove that the loop ends.
   require distance <= longest_flight
   claim terminates
@@ -107,6 +108,7 @@ pub inline fn Ray.path(self, distance: F64) -> (List<Point>, Point) {
     invariant 0 <= count <= 1 << 50 and wall >= 0.5 * F64(count)
     decreases (1 << 50) - count
 
+    if most_bounces is some(most) and points.size > most { break }
     spec count += 1
     flown = wall / @sin
     sideways = flown * @sin
@@ -118,7 +120,8 @@ pub inline fn Ray.path(self, distance: F64) -> (List<Point>, Point) {
   }
 
   // At a wall, `point_at` may round up to the next bounce. That's rare, so the processor runs ahead
-  // with the loop's count, and doesn't wait for the division that confirms it.
+  // with the loop's count, and doesn't wait for the division that confirms it. The count also
+  // falls short if bounces were left out.
   var end = @point_after(distance, bounces)
   if @bounces_at(distance).bits() != bounces.bits() { end = @point_at(distance) }
 

@@ -86,6 +86,17 @@ pub fn Game.throw(edit self, angle: Int, color: Color) -> List<Effect>? {
   effects
 }
 
+// While a throw's effects are over the limit, the last bounce goes. A berry's effect never does.
+pub fn Game.listed(self, all: [Effect]) -> List<Effect> {
+  var effects = copy all
+  while @rules.effect_limit is some(limit) and effects.size > limit {
+    last = effects.find_last_where(effect => effect is :bounced(_)) else break
+    _ = effects.remove(last)
+  }
+
+  effects
+}
+
 pub fn Game.room(self) -> Int {
   @grid.rows - (@cells().last().map(cell => cell.row + 1) else 0)
 }

@@ -58,6 +58,7 @@ test "a throw with no room changes nothing, even if it would match" {
 test "a whole game goes as the plain version's does" (seed: u32) {
   var rng = random.new(seed)
   var game = samples.game(edit rng, each(TopRow.all)), board = samples.board_of(game)
+  game.rules.effect_limit = each(none, some(1 + rng.below(12)))
   allowed = samples.angles(edit rng, 20)
   launcher = Launcher(game.grid, allowed, game.rules)
   for aim in samples.angles(edit rng, 20) {
@@ -67,7 +68,7 @@ test "a whole game goes as the plain version's does" (seed: u32) {
     count = board.berry_count()
     if game.throw(plain.nearest_angle(allowed, aim), color) is some(effects) {
       outcome = launcher.throw(edit board, aim, color)
-      expect outcome.effects == bounces + effects
+      expect outcome.effects == game.listed(bounces + effects)
       expect outcome.landing == preview.landing
       expect count + 1 == board.berry_count() + outcome.matched_count() + outcome.dropped_count()
     } else {
