@@ -48,6 +48,7 @@ pub fn Launcher.new(grid: Grid, allowed: [Angle], rules: Rules = Rules {}) -> La
   require allowed.size > 0
   claim never panics
   claim result.grid == grid and result.match_size == rules.match_size
+  claim result.effect_limit == rules.effect_limit
   claim every angle: Angle { result.flights.angles.has(angle) == allowed.has(angle) }
 
   angles = Angles(allowed)
@@ -150,6 +151,20 @@ pub simd fn Launcher.throw(self, edit board: Board, aim: Int, color: Color) -> O
       Int((old board).holds(berry)) + Int(berry == Berry { cell: result.landing, color })
         == Int(board.holds(berry)) + Int(result.has_matched(berry)) + Int(result.has_dropped(berry))
     }
+  }
+
+  // The bounces that are listed are the preview's first ones, in order. They're all there, unless
+  // that would break the limit, and then there are as many as fit beside the berries' effects.
+  claim if succeeds {
+    spec line = @preview(old board, aim).path
+    spec others = 1 + result.matched_count() + result.dropped_count()
+    spec listed = if @effect_limit is some(limit) and line.size - 2 + others > limit {
+      max(limit - others, 0)
+    } else {
+      line.size - 2
+    }
+
+    result.effects.size == listed + others and result.bounces_only(line[1..1 + listed])
   }
 
   index = @flights.angles.nearest(aim)

@@ -1,6 +1,7 @@
 // What a throw did, in the order that a game would show it.
 import ./board { Berry }
 import ./grid { Cell, Point, TopRow }
+import ./ray { BounceCount }
 import ./settle { Removal }
 
 pub type Effect = bounced(Point) | stuck(Berry) | matched(Berry) | dropped(Berry)
@@ -25,6 +26,8 @@ internal fn Outcome.new(
   require thrown.cell.is_in_range()
   proved require removal.matched.all(berry => berry.cell.is_in_range())
   claim result.landing == thrown.cell and result.sticks_only(thrown)
+  claim result.bounces_only(bounces)
+  claim result.effects.size == bounces.size + 1 + result.matched_count() + result.dropped_count()
   claim result.matched_count() == (old removal).matched.size
   claim result.dropped_count() == (old removal).dropped.size
   claim every berry: Berry {
@@ -54,7 +57,7 @@ internal fn Outcome.new(
 }
 
 // Returns how many bounces fit in the limit, beside the berry that sticks and those it removes.
-pub fn room_for_bounces(limit: EffectLimit, removal: Removal) -> Int {
+pub fn room_for_bounces(limit: EffectLimit, removal: Removal) -> BounceCount {
   max(limit - (1 + removal.matched.size + removal.dropped.size), 0)
 }
 
@@ -62,6 +65,17 @@ pub fn room_for_bounces(limit: EffectLimit, removal: Removal) -> Int {
 pub fn Outcome.matched_count(self) -> Int { @effects.count(effect => effect is :matched(_)) }
 
 pub fn Outcome.dropped_count(self) -> Int { @effects.count(effect => effect is :dropped(_)) }
+
+// The effects begin with bounces at these points, and have no others.
+internal spec fn Outcome.bounces_only(self, points: [Point]) -> Bool {
+  points.size <= @effects.size and every index, effect in @effects {
+    if effect is :bounced(point) {
+      index < points.size and identical(point, points[index])
+    } else {
+      index >= points.size
+    }
+  }
+}
 
 internal spec fn Outcome.sticks_only(self, berry: Berry) -> Bool {
   @effects.has(:stuck(berry)) and @effects.count(effect => effect is :stuck(_)) == 1

@@ -20,6 +20,8 @@ pub type Reach = F64 where 0.6 <= it <= 1.0
 // No flight is longer than this, even the lowest one on the tallest grid.
 pub const longest_flight = 1e14
 
+pub type BounceCount = Int where it >= 0
+
 data Direction { sin: F64, cos: F64 }
 
 const directions = List.filled_by(90_00, angle => {
@@ -93,11 +95,20 @@ inline fn Ray.point_after(self, distance: F64, bounces: F64) -> Point {
 // Returns where the berry's center is at the start, at each bounce and once it has flown this far,
 // and that last point again. Each is exactly what `point_at` gives, but counts its bounces sooner.
 // Any bounces after the first `most_bounces` are left out, and cost nothing.
-pub inline fn Ray.path(self, distance: F64, most_bounces: Int? = none) -> (List<Point>, Point) {
+pub inline fn Ray.path(
+  self,
+  distance: F64,
+  most_bounces: BounceCount? = none,
+) -> (List<Point>, Point) {
   // With a `proved require`, a program that adds the package couldn't prove that the loop ends.
   require distance <= longest_flight
   claim terminates
   claim result.0.size >= 2 and identical(result.1, @point_at(distance))
+
+  // The bounces are the flight's first, and go on until it ends or there are `most_bounces`.
+  claim @are_first_bounces(result.0[1..result.0.size - 1], distance)
+  claim if most_bounces is some(most) { result.0.size - 2 <= most }
+  claim most_bounces == result.0.size - 2 or not @meets_wall(result.0.size - 2, distance)
 
   var points = List<Point>(), bounces = 0.0, heading = @sign, wall = 0.5 * @span
   points.reserve(8)
@@ -106,6 +117,9 @@ pub inline fn Ray.path(self, distance: F64, most_bounces: Int? = none) -> (List<
   while wall < distance * @sin {
     // The walls keep coming, even after rounding, so the loop ends at the flight's length.
     invariant 0 <= count <= 1 << 50 and wall >= 0.5 * F64(count)
+    invariant points.size == count + 1 and identical(Leg { bounces, heading, wall }, @leg(count))
+    invariant @are_first_bounces(points[1..], distance)
+    invariant if most_bounces is some(most) { count <= most }
     decreases (1 << 50) - count
 
     if most_bounces is some(most) and points.size > most { break }
@@ -127,6 +141,37 @@ pub inline fn Ray.path(self, distance: F64, most_bounces: Int? = none) -> (List<
 
   points.push(end)
   (points, end)
+}
+
+// A stretch of the flight that ends at a wall, which is this far sideways from the start.
+data Leg { bounces: F64, heading: F64, wall: F64 }
+
+spec fn Ray.leg(self, index: Int) -> Leg {
+  if index <= 0 {
+    return Leg { bounces: 0.0, heading: @sign, wall: 0.5 * @span }
+  }
+
+  last = @leg(index - 1)
+  Leg { bounces: last.bounces + 1.0, heading: -last.heading, wall: last.wall + @span }
+}
+
+spec fn Ray.meets_wall(self, index: Int, distance: F64) -> Bool {
+  @leg(index).wall < distance * @sin
+}
+
+// Where a bounce is depends only on how many came before it, and not on how many are asked for.
+spec fn Ray.bounce(self, index: Int) -> Point {
+  Leg { bounces, heading, wall } = @leg(index)
+  flown = wall / @sin
+  before = flown * @sin - bounces * @span
+  offset = if flown * @sin / @span + 0.5 < bounces + 1.0 { before } else { @span - before }
+  Point { x: @start.x + heading * offset, y: @start.y - flown * @cos }
+}
+
+spec fn Ray.are_first_bounces(self, points: [Point], distance: F64) -> Bool {
+  every index in 0..points.size {
+    @meets_wall(index, distance) and identical(points[index], @bounce(index))
+  }
 }
 
 pub inline fn Ray.distance_to_branch(self) -> F64 {
