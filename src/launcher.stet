@@ -104,8 +104,7 @@ pub simd fn Launcher.preview(self, board: Board, aim: Int) -> Preview {
 }
 
 // Throws a berry, and removes what it matches and whatever no longer hangs from the branch.
-pub simd fn Launcher.throw(self, edit board: Board, aim: Int, color: Color) -> Outcome
-    fails NoRoom {
+pub fn Launcher.throw(self, edit board: Board, aim: Int, color: Color) -> Outcome fails NoRoom {
   require board.grid == @grid
   claim never panics except [bad_landing]
   claim terminates
@@ -167,27 +166,26 @@ pub simd fn Launcher.throw(self, edit board: Board, aim: Int, color: Color) -> O
     result.effects.size == listed + others and result.bounces_only(line[1..1 + listed])
   }
 
-  index = @flights.angles.nearest(aim)
-  ray = @flights.ray(index)
-  contact = @flights.first_contact(index, ray, board.cluster(), board.top_row)
-
-  // How many bounces fit in a limit isn't known until the berry has settled, so they wait for that.
-  // With no limit, it's quicker to trace them now.
-  var (path, end) = if @effect_limit is none {
-    ray.path(contact.distance)
-  } else {
-    (List<Point>(), ray.point_at(contact.distance))
+  // How many bounces fit in a limit isn't known until the berry has settled, so they're traced
+  // last.
+  if @effect_limit is some(limit) {
+    index = @flights.angles.nearest(aim)
+    ray = @flights.ray(index)
+    contact = @flights.first_contact(index, ray, board.cluster(), board.top_row)
+    end = ray.point_at(contact.distance)
+    landing = @flights.landing_at(contact, end, board.cluster(), board.top_row)
+    cell = @on_board(landing) else fail NoRoom {}
+    thrown = Berry { cell, color }
+    removal = settle(edit board, thrown, @match_size)
+    (path, _) = ray.path(contact.distance, room_for_bounces(limit, removal))
+    return Outcome(path[1..path.size - 1], thrown, removal, board.top_row)
   }
 
-  landing = @flights.landing_at(contact, end, board.cluster(), board.top_row)
-  cell = @on_board(landing) else fail NoRoom {}
+  // With no limit, it's quicker to share the preview's code, which a game has just been running.
+  Preview { path, landing, .. } = @preview(board, aim)
+  cell = landing else fail NoRoom {}
   thrown = Berry { cell, color }
   removal = settle(edit board, thrown, @match_size)
-
-  if @effect_limit is some(limit) {
-    path = ray.path(contact.distance, room_for_bounces(limit, removal)).0
-  }
-
   Outcome(path[1..path.size - 1], thrown, removal, board.top_row)
 }
 
@@ -210,4 +208,28 @@ pub fn Launcher.hint(self, board: Board, color: Color) -> Hint? {
 
 inline fn Launcher.on_board(self, landing: Cell) -> Cell? {
   if landing.row == @grid.rows { none } else { landing }
+}
+
+// This is only here for its claim. Whatever the limit is changed to, a throw lands in the same cell
+// or is refused alike, and leaves the same board.
+pub fn limit_changes_no_play(
+  allowed: [Angle],
+  rules: Rules,
+  effect_limit: EffectLimit?,
+  board: Board,
+  aim: Int,
+  color: Color,
+) -> Bool {
+  require allowed.size > 0
+  claim result
+
+  launcher = Launcher(board.grid, allowed, rules)
+  other = Launcher(board.grid, allowed, Rules { ..rules, effect_limit })
+  prove identical(other.flights, launcher.flights)
+  prove launcher.preview(board, aim).landing == other.preview(board, aim).landing
+  var played = copy board, replayed = copy board
+  landing = some(launcher.throw(edit played, aim, color).landing) catch _ { none }
+  other_landing = some(other.throw(edit replayed, aim, color).landing) catch _ { none }
+  prove landing == other_landing
+  landing == other_landing and played == replayed
 }

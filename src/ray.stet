@@ -110,32 +110,23 @@ pub inline fn Ray.path(
   claim if most_bounces is some(most) { result.0.size - 2 <= most }
   claim most_bounces == result.0.size - 2 or not @meets_wall(result.0.size - 2, distance)
 
-  var points = List<Point>(), bounces = 0.0, heading = @sign, wall = 0.5 * @span
+  var points = List<Point>(), count = 0
   points.reserve(8)
   points.push(@start)
-  spec var count = 0
-  while wall < distance * @sin {
+  while @meets_wall(count, distance) and most_bounces != count {
     // The walls keep coming, even after rounding, so the loop ends at the flight's length.
-    invariant 0 <= count <= 1 << 50 and wall >= 0.5 * F64(count)
-    invariant points.size == count + 1 and identical(Leg { bounces, heading, wall }, @leg(count))
-    invariant @are_first_bounces(points[1..], distance)
-    invariant if most_bounces is some(most) { count <= most }
+    invariant 0 <= count <= 1 << 50
+    invariant points.size == count + 1 and @are_first_bounces(points[1..], distance)
     decreases (1 << 50) - count
 
-    if most_bounces is some(most) and points.size > most { break }
-    spec count += 1
-    flown = wall / @sin
-    sideways = flown * @sin
-    before = sideways - bounces * @span
-    bounces += 1.0
-    offset = if sideways / @span + 0.5 < bounces { before } else { @span - before }
-    points.push(Point { x: @start.x + heading * offset, y: @start.y - flown * @cos })
-    (heading, wall) = (-heading, wall + @span)
+    points.push(@bounce(count))
+    count += 1
   }
 
   // At a wall, `point_at` may round up to the next bounce. That's rare, so the processor runs ahead
   // with the loop's count, and doesn't wait for the division that confirms it. The count also
   // falls short if bounces were left out.
+  bounces = F64(count)
   var end = @point_after(distance, bounces)
   if @bounces_at(distance).bits() != bounces.bits() { end = @point_at(distance) }
 
@@ -143,28 +134,18 @@ pub inline fn Ray.path(
   (points, end)
 }
 
-// A stretch of the flight that ends at a wall, which is this far sideways from the start.
-data Leg { bounces: F64, heading: F64, wall: F64 }
+// Returns how far sideways the wall is that the berry meets after this many bounces.
+inline fn Ray.wall(self, count: Int) -> F64 { (F64(count) + 0.5) * @span }
 
-spec fn Ray.leg(self, index: Int) -> Leg {
-  if index <= 0 {
-    return Leg { bounces: 0.0, heading: @sign, wall: 0.5 * @span }
-  }
+inline fn Ray.meets_wall(self, count: Int, distance: F64) -> Bool { @wall(count) < distance * @sin }
 
-  last = @leg(index - 1)
-  Leg { bounces: last.bounces + 1.0, heading: -last.heading, wall: last.wall + @span }
-}
-
-spec fn Ray.meets_wall(self, index: Int, distance: F64) -> Bool {
-  @leg(index).wall < distance * @sin
-}
-
-// Where a bounce is depends only on how many came before it, and not on how many are asked for.
-spec fn Ray.bounce(self, index: Int) -> Point {
-  Leg { bounces, heading, wall } = @leg(index)
-  flown = wall / @sin
-  before = flown * @sin - bounces * @span
-  offset = if flown * @sin / @span + 0.5 < bounces + 1.0 { before } else { @span - before }
+// Returns where the berry meets that wall.
+inline fn Ray.bounce(self, count: Int) -> Point {
+  flown = @wall(count) / @sin
+  sideways = flown * @sin
+  before = sideways - F64(count) * @span
+  offset = if sideways / @span + 0.5 < F64(count) + 1.0 { before } else { @span - before }
+  heading = if count & 1 == 0 { @sign } else { -@sign }
   Point { x: @start.x + heading * offset, y: @start.y - flown * @cos }
 }
 
