@@ -1,5 +1,5 @@
 // Times the package on a phone's board, and on far larger ones.
-import bankshot { Angle, Board, Cell, Color, Grid, Launcher, TopRow }
+import bankshot { Angle, Board, Cell, Color, Grid, Launcher, Rules, TopRow }
 import random
 import extra/timing
 
@@ -35,6 +35,8 @@ const scenes = [
 
 fn main() {
   for scene in scenes { measure(scene) }
+  time_level_throws(Grid { columns: 11, rows: 16 })
+  time_level_throws(Grid { columns: 2, rows: 1000 })
 }
 
 fn measure(scene: Scene) {
@@ -67,6 +69,26 @@ fn time_calls(scene: Scene, launcher: Launcher, top_row: TopRow) {
   })
 
   Console.print("With a {top_row.name} top row\n{report.text()}\n")
+}
+
+fn time_level_throws(grid: Grid) {
+  angles: List<Angle> = [-89_99, 89_99]
+  (whole, limited) = (Launcher(grid, angles), Launcher(grid, angles, Rules { effect_limit: 3 }))
+  (board, aims) = (Board(grid), timing.inputs(angles))
+  report = timing.run((edit bench) => {
+    bench.time("landing", aims, aim => whole.landing(board, aim))
+    bench.time("throw, with a limit of 3", aims, aim => {
+      var played = copy board
+      limited.throw(edit played, aim, 0)
+    })
+
+    bench.time("throw, with no limit", aims, aim => {
+      var played = copy board
+      whole.throw(edit played, aim, 0)
+    })
+  })
+
+  Console.print("Nearly level, on an empty {grid.columns} by {grid.rows}\n{report.text()}\n")
 }
 
 fn half_full(scene: Scene, top_row: TopRow, seed: Int) -> Board {
