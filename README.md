@@ -68,9 +68,11 @@ demo/main.stet plays a whole level with a push in it, and draws each flight. Bui
 - **`grid.columns_in(row)`, `grid.has(cell)` and `cell.center()` are for a long top row only.** They don't apply to a board whose top row is short, so a game that pushes rows should ask the board instead.
 - **Points** are in berry diameters, from the left wall and down from the branch.
 - **Angles** are hundredths of a degree from straight up, and positive to the right. An aim can be any Int, and selects the nearest allowed angle.
-- **Rules** are optional. By default, a match takes three berries (`match_size`), and berries stick when their centers come within 0.8 diameters (`reach`, from 0.6 to 1).
+- **Rules** are optional. By default, a match takes three berries (`match_size`), and berries stick when their centers come within 0.8 diameters (`reach`, from 0.6 to 1). There's no `effect_limit`.
 - **Effects** come in this order: the bounces, the berry sticking, the match from that berry outward, and the drops from the lowest row up.
-- **A caller's mistake panics:** no angles, a board whose grid isn't the launcher's, or setting a cell that's off the board.
+- **An effect limit,** as in `Rules { effect_limit: 32 }`, is the most effects that a throw lists, from 1 up. A throw that has more loses its last bounces, and only as many as it has to. Previews still give the whole line, and nothing else changes.
+- **Only bounces are ever left out,** so that no berry vanishes without an effect. If the sticking, the matches and the drops alone are more than the limit, the throw lists them all, with no bounces, and **is over the limit.** A game whose queue has a fixed size has to allow for that. It can't happen if the limit is more than the board has cells.
+- **A caller's mistake panics:** a rule that's out of its range, no angles, a board whose grid isn't the launcher's, or setting a cell that's off the board.
 
 ## Speed
 Each row of the board is one word. Floods fill whole runs of a row at once, and shift them to the staggered rows above and below.
@@ -88,6 +90,8 @@ bench/levels.stet plays 2,000 levels, each with a new launcher, and with two hin
 
 Those previews and throws are aimed within 80° of straight up. Both list every bounce, so a nearly level one costs far more. At 89.99°, a preview of an empty board has 8,000 points on the first of those grids, and on one of 2 by 1,000 it has 5 million, which take 80 MB and 90 ms. `landing` and `hint` don't list bounces.
 
+With an effect limit, a throw doesn't trace the bounces that it leaves out, so a nearly level one costs about what a straight one does. With a limit of 3, those two throws take 0.2 µs and 3 µs, which includes copying the board, and not 45 µs and 65 ms.
+
 A launcher has the masks for both kinds of board, so a push precomputes nothing. It takes up to 256 bytes for each cell, 2 KB for each row and 2 bytes for each angle. That's about 75 KB for the first grid in the table, and 17 MB for the last. The package also has a 144 KB table of sines and cosines.
 
 ## What's proved
@@ -104,6 +108,8 @@ These hold for every board of either kind, and every launcher and aim, in each c
 - It matches the whole group of its color that it joins, if that's large enough, and nothing else.
 - Afterward, every remaining berry is connected to the branch. No berry drops that touches the branch, or a berry that stays.
 - Each berry, including the one thrown, has just one fate: it stays in its cell with its color, or the effects list it as matched or as dropped. No other berry appears, on the board or in the effects, and the counts add up.
+- The bounces that it lists are the preview's first ones, in order and at the same points, and come before its other effects. It lists them all unless that would break the effect limit, and then as many as fit, if any do.
+- An effect limit never changes whether it's refused, where the berry lands or the board that's left.
 
 **A push**
 - It's refused exactly when a row is too long or there are more rows than empty ones below the lowest berry, and then the board is unchanged. The refusal names the topmost row that's too long, if any is. A push never panics.
@@ -122,10 +128,11 @@ These hold for every board of either kind, and every launcher and aim, in each c
 **Panics and loops**
 - Every loop ends, and no index, sum or conversion in the package can fail.
 - Apart from the caller's mistakes that are listed above and running out of memory, only two checks can panic: the one on the landing cell, and a hint's check that a flight bounces at most 2^45 times.
-- `stet add` reports those checks and the one in `set`, and also 7 guards and 2 loops, since it counts without using the claims. Your program can say `must terminate`, which slow/importer.sh tries, so long as it calls `landing` or `hint` somewhere. Without either, the prover leaves one of the package's claims unproved. It can't say `must not panic`, which doesn't use the claims either.
+- `stet add` reports those checks and the one in `set`, and also 7 guards and 1 loop, since it counts without using the claims. Your program can say `must terminate`, which slow/importer.sh tries, so long as it calls `landing` or `hint` somewhere. Without either, the prover leaves one of the package's claims unproved. It can't say `must not panic`, which doesn't use the claims either.
 
 ## What's only tested
 Most of this is compared with a plain version of the game in tests/.
 - **The geometry:** the line that a berry flies, what it touches first, and that its cell is the nearest one and lies against that. The masks' margins are tried with berries that are only just grazed.
 - **The rest of a hint:** that you get one whenever a match can be made, that its throw has room and does what it promises anywhere in its margin, and that no aim is better. That includes which angles it skips. Hints are compared with a throw at every angle.
-- **The order of the effects and of a push's berries,** and reading and writing drawings.
+- **The rest of an effect limit:** that it changes no preview's line, no hint, and nothing in the effects that follow the bounces, and that the bounces which are left out take no time.
+- **The order of the effects after the bounces, and of a push's berries,** and reading and writing drawings.

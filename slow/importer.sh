@@ -26,14 +26,14 @@ stet prove
 cat > src/main.stet <<'END'
 must terminate
 
-import games/bankshot { Board, Cell, Grid, Launcher, TopRow }
+import games/bankshot { Board, Cell, Grid, Launcher, Rules, TopRow }
 
 fn main() {
   grid = Grid { columns: 7, rows: 8 }
   cell = Cell { row: 0, column: 3 }
   var board = Board.parse(grid, "R R")
   board.set(cell, Board(grid).get(cell))
-  launcher = Launcher(grid, [0, 1_00])
+  launcher = Launcher(grid, [0, 1_00], Rules { effect_limit: 8 })
   _ = launcher.landing(board, 0)
   _ = launcher.preview(board, 0)
   _ = launcher.hint(board, 'R')
