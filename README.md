@@ -72,7 +72,7 @@ demo/main.stet plays a whole level with a push in it, and draws each flight. Bui
 - **Effects** come in this order: the bounces, the berry sticking, the match from that berry outward, and the drops from the lowest row up.
 - **An effect limit,** as in `Rules { effect_limit: 32 }`, is the most effects that a throw lists, from 1 up. A throw that has more loses its last bounces, and only as many as it has to. Previews still give the whole line, and nothing else changes.
 - **Only bounces are ever left out,** so that no berry vanishes without an effect. If the sticking, the matches and the drops alone are more than the limit, the throw lists them all, with no bounces, and **is over the limit.** A game whose queue has a fixed size has to allow for that. It can't happen if the limit is more than the board has cells.
-- **A caller's mistake panics:** a rule that's out of its range, no angles, a board whose grid isn't the launcher's, or setting a cell that's off the board.
+- **A caller's mistake panics:** a rule or a grid size that's out of its range, an allowed angle of 90° or more to either side, no angles, a board whose grid isn't the launcher's, or setting a cell that's off the board.
 
 ## Speed
 Each row of the board is one word. Floods fill whole runs of a row at once, and shift them to the staggered rows above and below.
@@ -101,14 +101,15 @@ These hold for every board of either kind, and every launcher and aim, in each c
 - An aim selects the nearest allowed angle, and a tie goes to the left.
 - `landing`, `preview` and `throw` all give the same cell.
 - That cell touches the branch or a berry, so nothing sticks in midair.
-- That the cell is empty and on the board, and that there's room while the last row is empty, is checked on every call, which would panic otherwise. That no flight fails this check is only tested.
+- That cell is empty and on the board, and there's always room while the last row is empty. This is checked on every call, which panics if it's false. That the check never fails is only tested.
 - A throw is refused exactly when the preview shows no room, and then the board is unchanged.
 
 **A throw**
 - It matches the whole group of its color that it joins, if that's large enough, and nothing else.
 - Afterward, every remaining berry is connected to the branch. No berry drops that touches the branch, or a berry that stays.
 - Each berry, including the one thrown, has just one fate: it stays in its cell with its color, or the effects list it as matched or as dropped. No other berry appears, on the board or in the effects, and the counts add up.
-- The bounces that it lists are the preview's first ones, in order and at the same points, and come before its other effects. It lists them all unless that would break the effect limit, and then as many as fit, if any do.
+- The bounces that it lists are the preview's first ones, in order and at the same points, and come before its other effects.
+- With an effect limit, it lists as many bounces as fit beside its other effects. Those others are always listed, even over the limit. With no limit, it lists every bounce.
 - An effect limit never changes whether it's refused, where the berry lands or the board that's left.
 
 **A push**
@@ -119,16 +120,20 @@ These hold for every board of either kind, and every launcher and aim, in each c
 
 **A board**
 - `set` changes only its own cell, and boards with the same grid, top row and berries are equal.
-- No berry is off the board, or below the depth at which flights and hints stop looking.
+- No berry is ever off the board.
 
 **A hint**
 - Its angle is an allowed one. If the preview of that angle shows a cell, it's the hint's.
-- Two steps of the search are proved: the queue of ranges to try never discards one that could equal the best margin so far, and the angle that's picked in a range has that range's widest margin, which is exactly how far an aim can stray and stay in the range.
+- Its match, its counts and its margin are only tested, though two inner steps of the search for it are proved.
 
 **Panics and loops**
 - Every loop ends, and no index, sum or conversion in the package can fail.
 - Apart from the caller's mistakes that are listed above and running out of memory, only two checks can panic: the one on the landing cell, and a hint's check that a flight bounces at most 2^45 times.
-- `stet add` reports those checks and the one in `set`, and also 7 guards and 1 loop, since it counts without using the claims. Your program can say `must terminate`, which slow/importer.sh tries, so long as it calls `landing` or `hint` somewhere. Without either, the prover leaves one of the package's claims unproved. It can't say `must not panic`, which doesn't use the claims either.
+
+**In your own program**
+- **For now, it has to call `landing` or `hint` somewhere.** Otherwise its `stet prove` and `stet release` fail on one of the package's claims, even if it has no `must` line. That's a bug, which REVIEWS.md describes.
+- It can say `must terminate`, which slow/importer.sh tries, but not `must not panic`.
+- `stet add` reports 3 calls of `panic`, which are the two checks above and the one in `set`. It also reports 7 guards and 1 loop, since it doesn't use the package's proofs.
 
 ## What's only tested
 Most of this is compared with a plain version of the game in tests/.
