@@ -1,5 +1,36 @@
 # Reviews
 
+## 2027-01-08, at cff0c69
+A second review, of what the one below left out. I found one small bug, in what a hint promises, and no wrong landing, throw or push. The bug below is still there, and also stops the release of a program that only reads and prints a board.
+
+### Bug: another aim often has a wider margin than the hint
+**Input.** The grid has 7 columns and 8 rows, and the rules are the defaults. Ask for a hint for red. A slash separates lines.
+1. Allow every 3.75° from 75° left to 75° right, on `B R Y Y B G R / B R B B G R`.
+2. Allow every 5° from 70° left to 70° right, on `B B G B G G R / Y G B G G R`.
+
+**The right answer.** Rule 6 in NOTES.md says that "no aim has a wider margin" than the hint, and the README says that an aim can be any Int. Throwing at each aim shows that:
+1. Every aim from 16.88° to 39.37° right matches the two reds on the right, so an aim of 28.12° has a margin of 11.24°.
+2. Every aim from 17.51° to 37.5° right matches the two reds, so an aim of 27.5° has a margin of 9.99°.
+
+**What it did.**
+1. It hinted 15° left, with a margin of 9.37°. That's the two reds on the left, which clear no more berries and are harder to hit: their aims cover 18.74°, against 22.49°.
+2. It hinted 30° right, with a margin of 7.5°.
+
+Of 699 hints on random boards of that size, 310 were beaten by another aim when each whole degree was allowed, though by no more than half a degree. With 15 unevenly spaced angles, 566 were beaten, and 104 pointed at a harder match than the easiest.
+
+Each hint did what it promised within its margin, and was the best of the *allowed angles*. The README does say that a hint's angle is an allowed one. If that's all the owner wants, then the fault is in rule 6 and the README's "no aim is better".
+
+### For the owner to decide
+The three points in the review below still stand, and there's one more. Nothing promises this, so it isn't counted as a bug.
+
+**A phone game can't hand the package's records to Kotlin or Swift.** In a library that adds the package, an `export fn` that returns a `Hint`, an `Outcome` or a `Push` is refused for Kotlin, Swift, Python, Rust and Go, with "Its result has Hint, which isn't pub, or is in a private module". The same exports release for C, JavaScript and Wasm, and a record that another package declares in its `pub module` builds for Kotlin, Swift and Python. A game can return the fields in tuples instead, but the README doesn't mention it.
+
+### What I tried
+- **Other builds:** 1,500 games of 12 turns, with hints, previews, throws, pushes and limits, on 2 to 64 columns. They printed the same bytes from JavaScript, Wasm and native builds, optimized or not, and with `--no-avx512`. An ARM Linux build compiled, but I ran nothing on ARM or on a phone.
+- **Tall grids:** 865 boards of 5,000 to 400,000 rows. I compared 101,000 landings with a separate model that follows the long part of each flight to 50 digits, and each board's hint with the landings at every allowed angle. None differed.
+- **The slowest hint:** I timed striped and random boards, and then kept each change that made the hint slower. The worst took 0.04 ms on 11 by 16 with 1,601 angles, 1.1 ms on 64 by 64 with 17,999, and 9 ms on 64 by 1,000.
+- **Importing:** games with a `const` launcher, a grid from their arguments, a record that holds the board and launcher, or `must terminate` with only `landing`. All released, as did one that proves its own claim from the package's, and the package itself. The demo, both benchmarks and slow/importer.sh ran.
+
 ## 2027-01-08, at c076bf7
 One bug, in how a game imports the package. I found no wrong landing, throw, push or hint.
 
