@@ -1,20 +1,12 @@
 #!/bin/sh
-# Adds the package to a new program, as a game would. A program proves less from a package's claims
-# than the package itself does, so only this shows what its users can count on.
-set -eu
-
-package=$PWD
-game=$(mktemp -d)
-trap 'rm -rf "$game"' EXIT
-cd "$game"
-stet new . tool empty
-rm -f src/main.tests
-stet add "$package" games/bankshot
+# What a game can promise when it uses the package.
+. test/support/project.sh
+new_project tool empty
 
 # The README's example runs, and a program that has to terminate may use it.
 {
   printf 'must terminate\n\n'
-  sed -n '/^```stet$/,/^```$/p' "$package/README.md" | grep -v '^```'
+  readme_example 'Start here'
 } > src/main.stet
 
 stet run src/main.stet > printed.txt
