@@ -15,6 +15,7 @@
 9. However many rows have come in, my berry lands where the preview showed, and a hint keeps its promise. Rules 1 to 6 hold whether the top row is long or short.
 10. A limit on effects never changes where my berry lands, or the board that my throw leaves.
 11. The bounces that I'm shown are the first ones of my flight, in order.
+12. My game can be released whichever of the package's calls it uses, with or without a promise to terminate.
 
 ## Other rules
 - A berry bounces when its edge meets a wall, and takes the empty cell that's nearest to its center when it first touches something.

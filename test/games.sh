@@ -3,6 +3,14 @@
 . test/support/project.sh
 new_project tool empty
 
+# It makes no call at all, so it fails if any claim that every game has to prove rests on code that
+# a game may leave out. slow/every_call.sh tries each call.
+ship <<'END'
+import games/bankshot { Grid }
+
+fn main() { Console.print("{Grid { columns: 7, rows: 8 }}") }
+END
+
 # It previews and throws, and asks for no hint or landing.
 ship <<'END'
 import games/bankshot { Board, Grid, Launcher }
