@@ -131,8 +131,8 @@ These hold for every board of either kind, and every launcher and aim, in each c
 - Apart from the caller's mistakes that are listed above and running out of memory, only two checks can panic: the one on the landing cell, and a hint's check that a flight bounces at most 2^45 times.
 
 **In your own program**
-- **For now, it has to call `landing` or `hint` somewhere.** Otherwise its `stet prove` and `stet release` fail on one of the package's claims, even if it has no `must` line. That's a bug, which REVIEWS.md describes.
-- It can say `must terminate`, which slow/importer.sh tries, but not `must not panic`.
+- It can be proved and released whichever calls it uses. That's only tested: test/games.sh releases some small games, and slow/every_call.sh one for each call, and for every choice of `landing`, `preview`, `throw`, `hint` and `push`.
+- It can say `must terminate`, which those scripts try too, but not `must not panic`.
 - `stet add` reports 3 calls of `panic`, which are the two checks above and the one in `set`. It also reports 7 guards and 1 loop, since it doesn't use the package's proofs.
 
 ## What's only tested

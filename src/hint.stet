@@ -28,8 +28,12 @@ pub data Hint {
 }
 
 // The index of a window's safest angle, and one of the cells that the window lands in. Most windows
-// win or lose on their margin alone, so the rest of a hint is only worked out when it's needed.
-type Window { safest: Index, cell: Cell, hint: Hint? = none }
+// win or lose on their margin alone, so what one clears is only counted when it's needed.
+type Window { safest: Index, cell: Cell, counts: Counts? = none }
+
+type Counts { matched: Int, dropped: Int }
+  // They can be added without overflowing.
+  claim @matched.abs() <= 1 << 40 and @dropped.abs() <= 1 << 40
 
 // A span that's still to be tried, and how far apart its outermost aims are.
 type Untried { span: Span, width: Int }
@@ -51,16 +55,12 @@ type Search {
     waiting.span.is_within(@flights.angles.size)
       and waiting.width == width_of(@flights.angles, waiting.span)
   }
-  claim if @best is some(window) { is_sound(window, @flights, @cluster, @top) }
+  claim if @best is some(window) { is_sound(window, @flights) }
 
-// Its angle is allowed, and any hint that it has saved is for that angle.
-spec fn is_sound(window: Window, flights: Flights, cluster: [Mask], top: TopRow) -> Bool {
-  window.safest < flights.angles.size
-    and window.cell.is_in_range()
-    and (window.hint is none
-      or window.hint is some(hint)
-        and is_aimed_at(hint, window.safest, flights, cluster, top)
-        and can_rank(hint))
+// Every program that adds the package has to prove the claims above, even if it asks for no hint.
+// So they can't mention `Flights.landing`, whose claims are only proved in a program that calls it.
+spec fn is_sound(window: Window, flights: Flights) -> Bool {
+  window.safest < flights.angles.size and window.cell.is_in_range()
 }
 
 // The hint has this flight's angle, and its landing.
@@ -120,7 +120,15 @@ pub simd fn best_hint(
 
   // The count never cuts the search short.
   prove search.untried.is_empty()
-  search.hint_for(try search.best)
+  best = try search.best
+  counts = search.counts_for(best)
+  Hint {
+    angle: flights.angles.at(best.safest),
+    margin: search.best_margin,
+    landing: flights.landing(best.safest, board.cluster(), board.top_row),
+    matched_count: counts.matched,
+    dropped_count: counts.dropped,
+  }
 }
 
 inline fn Search.add(edit self, span: Span) {
@@ -258,45 +266,31 @@ spec fn is_on_the_way(index: Int, start: Int, turn: Turn, limit: Int) -> Bool {
 }
 
 fn Search.offer(edit self, window: Window, margin: Index) {
-  proved require is_sound(window, @flights, @cluster, @top)
+  proved require is_sound(window, @flights)
 
   if margin < @best_margin { return }
   if margin == @best_margin and @best is some(best) {
-    (held, offered) = (@hint_for(best), @hint_for(window))
-    @best = if rank(offered) > rank(held) {
-      Window { ..window, hint: offered }
+    (held, offered) = (@counts_for(best), @counts_for(window))
+    angles = @flights.angles
+    @best = if rank(offered, angles.at(window.safest)) > rank(held, angles.at(best.safest)) {
+      Window { ..window, counts: offered }
     } else {
-      Window { ..best, hint: held }
+      Window { ..best, counts: held }
     }
   } else {
     (@best, @best_margin) = (window, margin)
   }
 }
 
-// The window has to have the best margin.
-fn Search.hint_for(edit self, window: Window) -> Hint {
-  proved require is_sound(window, @flights, @cluster, @top)
-  claim is_aimed_at(result, window.safest, @flights, @cluster, @top) and can_rank(result)
+fn Search.counts_for(edit self, window: Window) -> Counts {
+  proved require window.cell.is_in_range()
 
-  if window.hint is some(known) { return known }
+  if window.counts is some(known) { return known }
   _ = @matcher.select(window.cell)
-  Hint {
-    angle: @flights.angles.at(window.safest),
-    margin: @best_margin,
-    landing: @flights.landing(window.safest, @cluster, @top),
-    matched_count: @matcher.matched_count(),
-    dropped_count: @matcher.dropped_count(),
-  }
+  Counts { matched: @matcher.matched_count(), dropped: @matcher.dropped_count() }
 }
 
-// The widest margin wins, then the most berries cleared, the straightest throw, and the left one.
-fn rank(hint: Hint) -> (Int, Int, Int, Int) {
-  proved require can_rank(hint)
-
-  (hint.margin, hint.matched_count + hint.dropped_count, -hint.angle.abs(), -hint.angle)
-}
-
-// Its counts can be added without overflowing.
-spec fn can_rank(hint: Hint) -> Bool {
-  hint.matched_count.abs() <= 1 << 40 and hint.dropped_count.abs() <= 1 << 40
+// Of equal margins, the most berries cleared wins, then the straightest throw, and the left one.
+fn rank(counts: Counts, angle: Angle) -> (Int, Int, Int) {
+  (counts.matched + counts.dropped, -angle.abs(), -angle)
 }
