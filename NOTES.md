@@ -36,3 +36,4 @@
 - A new row with more cells than fit is refused, even if the extra ones are gaps. The refusal names the topmost such row, and comes before one for lack of room.
 - Berries drop only once all of a push's rows are in. A new berry that drops at once is listed both as new and as dropped.
 - Only a drawing's first line can be `short`, alone but for spaces. That line isn't counted as a row in errors.
+- A library can pass any of the package's types to or from a phone app as plain data, failures included, apart from a board and a launcher. A game can't reach inside those.
