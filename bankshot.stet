@@ -13,6 +13,9 @@ import ./src/outcome
 import ./src/ray
 import ./src/settle
 
+// An alias is enough for a game in Stet, but a phone app can only be handed a type whose own module
+// says `pub module`. So each of these does. Games still can't import one, since it's in a
+// subfolder.
 pub type Grid = grid.Grid
 pub type ColumnCount = grid.ColumnCount
 pub type RowCount = grid.RowCount

@@ -1,4 +1,7 @@
 // The berries that hang from the branch, stored so that a whole row can be tested at once.
+
+pub module
+
 part drawing, push
 
 import masks

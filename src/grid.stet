@@ -4,8 +4,10 @@
 //      0 1 2      0 1 2 3    Long and short rows alternate.
 //     0 1 2 3      0 1 2     A short row has one cell fewer, and is half a cell in from both walls.
 
+pub module
+
 // The distance between the centers of two rows, which is half the square root of 3.
-pub const row_height = 0.8660254037844386
+internal const row_height = 0.8660254037844386
 
 // A row has to fit in one word, and a short row needs at least one cell.
 pub type ColumnCount = Int where 2 <= it <= 64
@@ -26,13 +28,13 @@ pub data Cell { row: Int, column: Int }
 pub data Point { x: F64, y: F64 }
 
 // The six sides of a cell from left to right, with how far away the neighbor on each is.
-pub table Side | rows_down: Int | halves_right: Int {
-  left         | 0              | -2
-  lower_left   | 1              | -1
-  upper_left   | -1             | -1
-  lower_right  | 1              | 1
-  upper_right  | -1             | 1
-  right        | 0              | 2
+internal table Side | rows_down: Int | halves_right: Int {
+  left              | 0              | -2
+  lower_left        | 1              | -1
+  upper_left        | -1             | -1
+  lower_right       | 1              | 1
+  upper_right       | -1             | 1
+  right             | 0              | 2
 }
 
 // Returns how many half cells a row is in from the walls, which is 1 if it's short.
@@ -76,7 +78,7 @@ pub fn Point.squared_distance(self, other: Point) -> F64 {
 }
 
 // Returns the next cell on that side, which may be off the board.
-pub fn neighbor(cell: Cell, side: Side, top: TopRow) -> Cell {
+internal fn neighbor(cell: Cell, side: Side, top: TopRow) -> Cell {
   require 0 <= cell.row < 1 << 56, 0 <= cell.column < 64
   claim never panics
 
@@ -84,7 +86,7 @@ pub fn neighbor(cell: Cell, side: Side, top: TopRow) -> Cell {
 }
 
 // Returns the square of the distance between two cells' centers, which is always a whole number.
-pub inline fn squared_spacing(a: Cell, b: Cell, top: TopRow) -> u64 {
+internal inline fn squared_spacing(a: Cell, b: Cell, top: TopRow) -> u64 {
   require a.is_in_range() and b.is_in_range()
 
   // This is (halves² + 3 rows²) / 4, with the division done first so that it fits.

@@ -3,6 +3,9 @@
 // Neighboring angles that match the same berries form a window, even if they land in different
 // cells, since each of them leaves the same board. The search accounts for every angle, but flies
 // only a few. Shadows rule out most, and the spans that are left are tried from the widest down.
+
+pub module
+
 import ./angles { Angles, Index, Span }
 import ./board { Board, Color }
 import ./cell_set { Mask }
@@ -64,7 +67,7 @@ spec fn is_sound(window: Window, flights: Flights) -> Bool {
 }
 
 // The hint has this flight's angle, and its landing.
-pub spec fn is_aimed_at(
+spec fn is_aimed_at(
   hint: Hint,
   index: Index,
   flights: Flights,
@@ -77,7 +80,7 @@ pub spec fn is_aimed_at(
     and hint.landing == flights.landing(index, cluster, top)
 }
 
-pub simd fn best_hint(
+internal simd fn best_hint(
   flights: Flights,
   shadows: Shadows,
   board: Board,
@@ -178,7 +181,12 @@ inline fn width_of(angles: Angles, span: Span) -> Int {
 }
 
 // This is why a span is too narrow if its width is less than twice the best margin.
-pub proof fn margin_fits_twice_in_span(angles: Angles, span: Span, window: Span, index: Index) {
+internal proof fn margin_fits_twice_in_span(
+  angles: Angles,
+  span: Span,
+  window: Span,
+  index: Index,
+) {
   require span.first <= window.first <= index <= window.last <= span.last < angles.size
   claim 2 * angles.margin_of(index, window.first, window.last) <= width_of(angles, span)
 }

@@ -1,4 +1,7 @@
 // What a game calls: previews, throws and hints, all from masks of the flights.
+
+pub module
+
 import ./angles { Angles }
 import ./board { Berry, Board, Color }
 import ./cell_set { Mask }

@@ -1,4 +1,7 @@
 // What a throw did, in the order that a game would show it.
+
+pub module
+
 import ./board { Berry }
 import ./grid { Cell, Point, TopRow }
 import ./ray { BounceCount }
@@ -57,7 +60,7 @@ internal fn Outcome.new(
 }
 
 // Returns how many bounces fit in the limit, beside the berry that sticks and those it removes.
-pub fn room_for_bounces(limit: EffectLimit, removal: Removal) -> BounceCount {
+internal fn room_for_bounces(limit: EffectLimit, removal: Removal) -> BounceCount {
   max(limit - (1 + removal.matched.size + removal.dropped.size), 0)
 }
 

@@ -3,10 +3,13 @@
 // A ray that bounces between two walls is a straight line through mirror images of the board, laid
 // side by side. So nothing here steps along the ray, and a low throw that bounces thousands of
 // times costs no more to trace than a straight one.
+
+pub module
+
 import ./grid { Cell, Grid, Point, Side, TopRow }
 
 // Lengths that are closer than this count as equal, so that rounding doesn't decide a tie.
-pub const tie_tolerance = 1e-9
+internal const tie_tolerance = 1e-9
 
 // Hundredths of a degree from straight up, so 30_00 is 30 degrees to the right, and -30_00 is 30 to
 // the left. A level throw would never arrive.
@@ -18,9 +21,9 @@ pub type Angle = Int where -90_00 < it < 90_00
 pub type Reach = F64 where 0.6 <= it <= 1.0
 
 // No flight is longer than this, even the lowest one on the tallest grid.
-pub const longest_flight = 1e14
+internal const longest_flight = 1e14
 
-pub type BounceCount = Int where it >= 0
+internal type BounceCount = Int where it >= 0
 
 data Direction { sin: F64, cos: F64 }
 
@@ -42,14 +45,14 @@ inline fn direction_of(angle: Angle) -> Direction {
 }
 
 // Returns how far a flight goes to the right as it rises by one diameter.
-pub inline fn slope_of(angle: Angle) -> F32 {
+internal inline fn slope_of(angle: Angle) -> F32 {
   Direction { sin, cos } = direction_of(angle)
   F32((sin / cos).copysign(F64(angle)))
 }
 
 // It's worked out as if it went to the right, and a `sign` of -1 mirrors it. The span is how far
 // the berry's center can move from one wall to the other.
-pub type Ray {
+internal type Ray {
   pub readonly grid: Grid,
   pub readonly start: Point,
   pub readonly span: F64,
@@ -61,7 +64,7 @@ pub type Ray {
   claim is_upward(@sin, @cos) and 1.0 <= @span <= 63.0 and 1.0 <= @start.y <= 5e9
 
 // Every throw starts midway between the walls, one diameter below the last row.
-pub fn Ray.new(grid: Grid, angle: Angle) -> Ray {
+internal fn Ray.new(grid: Grid, angle: Angle) -> Ray {
   last_row = Cell { row: grid.rows - 1, column: 0 }.center().y
   start = Point { x: F64(grid.columns) / 2.0, y: last_row + 1.0 }
   Ray {
@@ -75,13 +78,13 @@ pub fn Ray.new(grid: Grid, angle: Angle) -> Ray {
   }.turned_to(angle)
 }
 
-pub inline fn Ray.turned_to(self, angle: Angle) -> Ray {
+internal inline fn Ray.turned_to(self, angle: Angle) -> Ray {
   Direction { sin, cos } = direction_of(angle)
   Ray { ..self, angle, sign: F64((angle >> 63) | 1), sin, cos }
 }
 
 // Returns where the berry's center is once it has flown this far.
-pub inline fn Ray.point_at(self, distance: F64) -> Point {
+internal inline fn Ray.point_at(self, distance: F64) -> Point {
   @point_after(distance, @bounces_at(distance))
 }
 
@@ -95,7 +98,7 @@ inline fn Ray.point_after(self, distance: F64, bounces: F64) -> Point {
 // Returns where the berry's center is at the start, at each bounce and once it has flown this far,
 // and that last point again. Each is exactly what `point_at` gives, but counts its bounces sooner.
 // Any bounces after the first `most_bounces` are left out, and cost nothing.
-pub inline fn Ray.path(
+internal inline fn Ray.path(
   self,
   distance: F64,
   most_bounces: BounceCount? = none,
@@ -155,14 +158,14 @@ spec fn Ray.are_first_bounces(self, points: [Point], distance: F64) -> Bool {
   }
 }
 
-pub inline fn Ray.distance_to_branch(self) -> F64 {
+internal inline fn Ray.distance_to_branch(self) -> F64 {
   claim 0.0 <= result <= longest_flight
 
   (@start.y - 0.5) / @cos
 }
 
 // Returns how far the berry flies before it first comes within reach of a cell, if it ever does.
-pub fn Ray.distance_to(self, cell: Cell, reach: Reach, top: TopRow) -> F64? {
+internal fn Ray.distance_to(self, cell: Cell, reach: Reach, top: TopRow) -> F64? {
   center = top.center(cell)
   sideways = @sign * (center.x - @start.x)
   height = @start.y - center.y
@@ -173,9 +176,13 @@ pub fn Ray.distance_to(self, cell: Cell, reach: Reach, top: TopRow) -> F64? {
   if distance <= @distance_to_branch() { distance } else { none }
 }
 
-pub inline fn Ray.bounces_at(self, distance: F64) -> F64 { (distance * @sin / @span + 0.5).floor() }
+internal inline fn Ray.bounces_at(self, distance: F64) -> F64 {
+  (distance * @sin / @span + 0.5).floor()
+}
 
-pub inline fn Ray.height_of(self, row: Int) -> F64 { @start.y - Cell { row, column: 0 }.center().y }
+internal inline fn Ray.height_of(self, row: Int) -> F64 {
+  @start.y - Cell { row, column: 0 }.center().y
+}
 
 // Returns 1 if the berry flies to the right after this many bounces, and -1 if to the left.
 inline fn Ray.heading(self, bounces: F64) -> F64 {
@@ -197,14 +204,14 @@ inline fn Ray.distance_to_images(self, sideways: F64, height: F64, reach: F64) -
 }
 
 // Returns where a berry sticks if it reaches the branch at this point. A tie goes to the left.
-pub inline fn branch_cell(field: Grid, point: Point, top: TopRow) -> Cell {
+internal inline fn branch_cell(field: Grid, point: Point, top: TopRow) -> Cell {
   // A berry that's against a wall is on the very edge of a short row's outermost cell.
   along = point.x - 0.5 * F64(top.indent(0)) - tie_tolerance
   Cell { row: 0, column: along.to_int_clamped(0, top.columns_in(field, 0) - 1) }
 }
 
 // Returns the neighbor of a cell that's nearest to a point. A tie goes to the left.
-pub fn nearest_neighbor(field: Grid, cell: Cell, point: Point, top: TopRow) -> Cell {
+internal fn nearest_neighbor(field: Grid, cell: Cell, point: Point, top: TopRow) -> Cell {
   require cell.is_in_range()
   claim result == cell or Side.all.any(side => result == grid.neighbor(cell, side, top))
 

@@ -1,4 +1,7 @@
 // What happens once a berry has landed: its group may match, and what that cuts off drops.
+
+pub module
+
 import ./board { Berry, Board }
 import ./cell_set { Mask, contains }
 import ./connection { hangs_from_branch, is_connected, is_island, is_subset }
@@ -10,9 +13,9 @@ import ./throw_rules { is_cut_off, is_group, is_matched }
 pub type MatchSize = Int where it >= 2
 
 // Both lists are in reading order.
-pub data Removal { matched: List<Berry>, dropped: List<Berry> }
+internal data Removal { matched: List<Berry>, dropped: List<Berry> }
 
-pub fn settle(edit board: Board, thrown: Berry, match_size: MatchSize) -> Removal {
+internal fn settle(edit board: Board, thrown: Berry, match_size: MatchSize) -> Removal {
   require board.has(thrown.cell) and board.get(thrown.cell) is none
   proved require thrown.cell.row <= board.cluster().size
   claim board.top_row == (old board).top_row
@@ -53,7 +56,12 @@ pub fn settle(edit board: Board, thrown: Berry, match_size: MatchSize) -> Remova
 
 // Sets `group` to the landing cell and the cells of `same_color` that it joins, and returns its
 // size. `same_color` mustn't have the landing cell, and is left as it was.
-pub fn find_group(edit group: [Mask], edit same_color: [Mask], landing: Cell, top: TopRow) -> Int {
+internal fn find_group(
+  edit group: [Mask],
+  edit same_color: [Mask],
+  landing: Cell,
+  top: TopRow,
+) -> Int {
   proved require landing.is_in_range() and landing.row < same_color.size == group.size
   claim result == cell_set.count(group)
   claim contains(group, landing)
@@ -87,17 +95,17 @@ pub fn find_group(edit group: [Mask], edit same_color: [Mask], landing: Cell, to
 }
 
 // Sets `hanging` to the occupied cells that are connected to the branch.
-pub fn find_hanging(edit hanging: [Mask], occupied: [Mask], top: TopRow) {
+internal fn find_hanging(edit hanging: [Mask], occupied: [Mask], top: TopRow) {
   proved require hanging.size == occupied.size > 0
 
   flood(edit hanging, occupied, 0, u64.max_value(), top)
 }
 
 // A key that sorts drops. Unlike negating a row, flipping its bits can't overflow.
-pub inline fn lowest_first(berry: Berry) -> Int { ~berry.cell.row }
+internal inline fn lowest_first(berry: Berry) -> Int { ~berry.cell.row }
 
 // Removes the berries that don't hang from the branch, and returns them in reading order.
-pub fn drop_loose(edit board: Board) -> List<Berry> {
+internal fn drop_loose(edit board: Board) -> List<Berry> {
   claim hangs_from_branch(board.occupied, board.top_row)
   claim is_subset(board.occupied, (old board).occupied)
   claim board.berry_count() + result.size == (old board).berry_count()
