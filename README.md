@@ -48,6 +48,38 @@ fn main() {
 
 demo/main.stet plays a whole level with a push in it, and draws each flight. Build it with `stet build demo/main.stet -o tmp/demo`, and run `tmp/demo`.
 
+## In a phone app
+Keep the board and the launcher in a library of your own, and return the package's answers as they are. Create it with `stet new . package empty --name game`, add this package, and put this in game.stet.
+
+```stet
+import games/bankshot
+import games/bankshot { Angle, Board, Cell, Color, Grid, Hint, Launcher, Outcome, Preview, Push }
+
+pub type Game { board: Board, launcher: Launcher } where board.grid == launcher.grid
+
+export fn Game.new(level: Str) -> Game fails bankshot.DrawingError {
+  grid = Grid { columns: 4, rows: 5 }
+  angles = List.filled_by(179, step => Angle(1_00 * step - 89_00))
+  Game { board: Board.parse(grid, level), launcher: Launcher(grid, angles) }
+}
+
+export fn Game.hint(self, color: Color) -> Hint? { @launcher.hint(@board, color) }
+
+export fn Game.preview(self, aim: Int) -> Preview { @launcher.preview(@board, aim) }
+
+export fn Game.landing(self, aim: Int) -> Cell? { @launcher.landing(@board, aim) }
+
+export fn Game.play(edit self, aim: Int, color: Color) -> Outcome fails bankshot.NoRoom {
+  @launcher.throw(edit @board, aim, color)
+}
+
+export fn Game.push(edit self, rows: [List<Color?>]) -> Push fails bankshot.PushError {
+  @board.push(rows)
+}
+```
+
+Release it with `stet release game.stet --lib kotlin -o dist/kotlin` for Android, or with `swift` for iPhone or `js` for a web page. The app holds a `Game`, and gets the rest as its own language's records, as in Kotlin's `Game("R R G Y\nB").hint(82u)?.landing?.row`, where 82 is `'R'`. Every type but `Board` and `Launcher` can be passed like that, in either direction, and a failure is thrown.
+
 ## Calls
 | Call | What it does |
 |-|-|
@@ -140,4 +172,5 @@ Most of this is compared with a plain version of the game in tests/.
 - **The geometry:** the line that a berry flies, what it touches first, and that its cell is the nearest one and lies against that. The masks' margins are tried with berries that are only just grazed.
 - **The rest of a hint:** that you get one whenever a match can be made, that its throw has room and does what it promises anywhere in its margin, and that no aim is better. That includes which angles it skips. Hints are compared with a throw at every angle.
 - **The rest of an effect limit:** that it changes no preview's line, no hint, and nothing in the effects that follow the bounces, and that the bounces which are left out take no time.
+- **Phone apps:** test/phone.sh releases the library above for Kotlin, Swift and JavaScript, and reads its answers from Python. test/names.sh releases one that passes every type. No Kotlin or Swift has been compiled, and nothing has been run on a phone.
 - **The order of the effects after the bounces, and of a push's berries,** and reading and writing drawings.

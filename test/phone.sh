@@ -1,34 +1,9 @@
 #!/bin/sh
-# A library can hand the package's own answers to a phone app.
+# The README's library hands the package's own answers to a phone app.
 . test/support/project.sh
 new_project package empty --name game
 
-cat > game.stet <<'END'
-import games/bankshot
-import games/bankshot { Angle, Board, Cell, Color, Grid, Hint, Launcher, Outcome, Preview, Push }
-
-pub type Game { board: Board, launcher: Launcher } where board.grid == launcher.grid
-
-export fn Game.new(level: Str) -> Game fails bankshot.DrawingError {
-  grid = Grid { columns: 4, rows: 5 }
-  angles = List.filled_by(179, step => Angle(1_00 * step - 89_00))
-  Game { board: Board.parse(grid, level), launcher: Launcher(grid, angles) }
-}
-
-export fn Game.hint(self, color: Color) -> Hint? { @launcher.hint(@board, color) }
-
-export fn Game.preview(self, aim: Int) -> Preview { @launcher.preview(@board, aim) }
-
-export fn Game.landing(self, aim: Int) -> Cell? { @launcher.landing(@board, aim) }
-
-export fn Game.play(edit self, aim: Int, color: Color) -> Outcome fails bankshot.NoRoom {
-  @launcher.throw(edit @board, aim, color)
-}
-
-export fn Game.push(edit self, rows: [List<Color?>]) -> Push fails bankshot.PushError {
-  @board.push(rows)
-}
-END
+readme_example 'In a phone app' > game.stet
 
 for language in kotlin swift js python; do
   stet release game.stet --lib $language -o dist/$language
