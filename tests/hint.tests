@@ -276,3 +276,66 @@ test "nor on any board that's mostly gaps" (seed: u32) {
     expect thrower.hint(board, 0) == hint_from_throws(thrower, board, allowed, 0)
   }
 }
+
+// The widest margin of any aim that makes a match, whether or not it's an allowed angle. The angles
+// have to be in order.
+fn widest_margin_of_any_aim(game: Game, allowed: [Angle], color: Color) -> Int? {
+  trials = Map.of(allowed, angle => (Int(angle), try_throw(game, angle, color)))
+  var margins = List<Int>(), start = 0, previous = Trial {}
+  for aim in Int(allowed[0])..=allowed[allowed.size - 1] {
+    trial = trials.get(plain.nearest_angle(allowed, aim)) else panic("that angle is allowed")
+    if trial != previous { (start, previous) = (aim, trial) }
+    if trial.matched.size > 0 { margins.push((aim - start) / 2) }
+  }
+
+  margins.max()
+}
+
+// A slash separates lines.
+fn game_of(drawing: Str) -> Game {
+  board = Board.parse(Grid { columns: 7, rows: 8 }, drawing.replace("/", "\n"))
+  var game = Game { grid: board.grid, rules: Rules {}, top_row: board.top_row, berries: Map() }
+  for row in 0..board.grid.rows {
+    for column in 0..board.columns_in(row) {
+      cell = Cell { row, column }
+      if board.get(cell) is some(color) { game.berries[cell] = color }
+    }
+  }
+
+  game
+}
+
+test "a hint names the best allowed angle, even if an aim between two has more margin" {
+  (step, widest, drawing, angle, margin, column, widest_margin) = each(
+    (3_75, 75_00, "B R Y Y B G R / B R B B G R", -15_00, 9_37, 2, 11_24),
+    (5_00, 70_00, "B B G B G G R / Y G B G G R", 30_00, 7_50, 6, 9_99),
+  )
+  (game, allowed) = (game_of(drawing), every_step_of(step, widest))
+  hint = Launcher(game.grid, allowed).hint(samples.board_of(game), 'R')
+  expect hint
+    == Hint { angle, margin, landing: Cell { row: 2, column }, matched_count: 3, dropped_count: 0 }
+  expect hint == plain_hint(game, allowed, 'R')
+  expect widest_margin_of_any_aim(game, allowed, 'R') == widest_margin
+}
+
+test "with evenly spaced angles, no aim has more than half a step more margin" (seed: u32) {
+  var rng = random.new(seed)
+  game = samples.game(edit rng, each(TopRow.all))
+  (color, step) = (samples.color(edit rng), 1 + rng.below(8_00))
+  first = rng.below(179_99 - 20 * step) - 89_99
+  allowed = List.filled_by(21, index => Angle(first + step * index))
+  hint = Launcher(game.grid, allowed, game.rules).hint(samples.board_of(game), color)
+  widest = widest_margin_of_any_aim(game, allowed, color)
+  expect (hint is none) == (widest is none)
+  if hint is some(best) and widest is some(margin) { expect 0 <= margin - best.margin <= step / 2 }
+}
+
+// The match on the right takes 30 degrees of aims, but its one allowed angle is near their edge.
+test "with uneven angles, a hint may name a much narrower match than another" {
+  game = game_of("B R Y Y B G R / B R B B G R")
+  allowed: List<Angle> = [-17_00, -15_00, -13_00, 0, 15_00, 18_75, 75_00]
+  hint = Launcher(game.grid, allowed).hint(samples.board_of(game), 'R')
+  expect hint == plain_hint(game, allowed, 'R')
+  expect hint?.angle == -13_00 and hint?.margin == 4_00
+  expect widest_margin_of_any_aim(game, allowed, 'R') == 14_99
+}
