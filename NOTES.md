@@ -9,7 +9,7 @@
 3. No berry appears or vanishes: those before my throw, plus the one I threw, are those left, matched and dropped. Those that are left keep their cells and colors.
 4. My berry sticks in an empty cell, against the first thing that it touches.
 5. A match takes the whole group of my berry's color that it joins, if that's large enough, and nothing else.
-6. A hint does what it promises anywhere within its margin, no aim has a wider margin, and I get a hint whenever a match can be made.
+6. A hint does what it promises anywhere within its margin, no allowed angle has a wider margin, and I get a hint whenever a match can be made.
 7. A push only lowers my berries: those before it, plus the new ones, are those left and dropped, and berries that touched before still touch.
 8. After a push, every berry that's left hangs from the branch, and none that still hung from it has dropped.
 9. However many rows have come in, my berry lands where the preview showed, and a hint keeps its promise. Rules 1 to 6 hold whether the top row is long or short.
@@ -28,6 +28,7 @@
 - A throw that would stick below the last row is refused, even if it would have matched. Whether that ends the game is up to the caller.
 - Any angle up to 89.99° is allowed. A preview lists every bounce, and so does a throw unless the rules limit its effects.
 - A throw with more effects than the limit loses its last bounces, and no more of them than it has to. It never loses anything else.
+- A hint names the best of the allowed angles, since a launcher can only point at one of those. An aim between two of them may have a wider margin.
 - A hint goes by its margin first, so an easy small match beats a hard large one.
 - A hint's margin ends at the outermost allowed angles.
 - Of hints with equal margins, the one that clears the most berries wins, then the straightest, and then the left one.

@@ -1,6 +1,6 @@
 # bankshot
 
-A Stet package for games about throwing sticky berries into a hanging hexagonal cluster. You supply the board, the colors and the allowed angles. It returns where each throw lands, what matches and drops, and the most forgiving aim that makes a match. It also pushes new rows in from the branch. It does no input or output.
+A Stet package for games about throwing sticky berries into a hanging hexagonal cluster. You supply the board, the colors and the allowed angles. It returns where each throw lands, what matches and drops, and the most forgiving of the allowed angles that make a match. It also pushes new rows in from the branch. It does no input or output.
 
 ## Start here
 Add the package with `stet add PATH/TO/THIS/FOLDER games/bankshot`.
@@ -93,13 +93,14 @@ Release it with `stet release game.stet --lib kotlin -o dist/kotlin` for Android
 | `launcher.landing(board, aim)` | Returns the landing cell, or none if the berry would stick below the last row. |
 | `launcher.preview(board, aim)` | Returns that cell, the angle that the aim selects, and the line to draw. |
 | `launcher.throw(edit board, aim, color)` | Plays the throw, and returns its effects in order. If there's no landing cell, it fails with `NoRoom`. |
-| `launcher.hint(board, color)` | Returns the angle that you can miss by the most and still match the same berries, with that margin and what it clears. It's none if no angle makes a match. |
+| `launcher.hint(board, color)` | Returns the allowed angle that you can miss by the most and still match the same berries, with that margin and what it clears. It's none if no allowed angle makes a match. |
 
 - **The grid** has 2 to 64 columns. Row 0 hangs from the branch. Long and short rows alternate, and a short one has one cell fewer and is half a cell in from both walls. The launcher is centered just below the last row, so count the empty rows too.
 - **A push** takes any number of rows, top row first. Each lists colors or gaps from the left, and the rest of it is empty. The old berries move straight down, so an odd push switches the top row between long and short. Nothing matches, but whatever then doesn't hang from the branch drops. The new berries are listed in reading order, and the dropped ones from the lowest row up, all at their cells after the move.
 - **`grid.columns_in(row)`, `grid.has(cell)` and `cell.center()` are for a long top row only.** They don't apply to a board whose top row is short, so a game that pushes rows should ask the board instead.
 - **Points** are in berry diameters, from the left wall and down from the branch.
 - **Angles** are hundredths of a degree from straight up, and positive to the right. An aim can be any Int, and selects the nearest allowed angle.
+- **A hint is the best of the allowed angles,** since a launcher can only point at one of those. With evenly spaced angles, an aim between two of them can have up to half a step more margin. With uneven ones, the hint may point at a match that's much narrower than another.
 - **Rules** are optional. By default, a match takes three berries (`match_size`), and berries stick when their centers come within 0.8 diameters (`reach`, from 0.6 to 1). There's no `effect_limit`.
 - **Effects** come in this order: the bounces, the berry sticking, the match from that berry outward, and the drops from the lowest row up.
 - **An effect limit,** as in `Rules { effect_limit: 32 }`, is the most effects that a throw lists, from 1 up. A throw that has more loses its last bounces, and only as many as it has to. Previews still give the whole line, and nothing else changes.
@@ -170,7 +171,7 @@ These hold for every board of either kind, and every launcher and aim, in each c
 ## What's only tested
 Most of this is compared with a plain version of the game in tests/.
 - **The geometry:** the line that a berry flies, what it touches first, and that its cell is the nearest one and lies against that. The masks' margins are tried with berries that are only just grazed.
-- **The rest of a hint:** that you get one whenever a match can be made, that its throw has room and does what it promises anywhere in its margin, and that no aim is better. That includes which angles it skips. Hints are compared with a throw at every angle.
+- **The rest of a hint:** that you get one whenever a match can be made, that its throw has room and does what it promises anywhere in its margin, and that no allowed angle has a wider margin. That includes which angles it skips. Hints are compared with a throw at every allowed angle. The limit of half a step is only tested too.
 - **The rest of an effect limit:** that it changes no preview's line, no hint, and nothing in the effects that follow the bounces, and that the bounces which are left out take no time.
 - **Phone apps:** test/phone.sh releases the library above for Kotlin, Swift and JavaScript, and reads its answers from Python. test/names.sh releases one that passes every type. No Kotlin or Swift has been compiled, and nothing has been run on a phone.
 - **The order of the effects after the bounces, and of a push's berries,** and reading and writing drawings.

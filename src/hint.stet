@@ -1,4 +1,4 @@
-// The search for the most forgiving aim that makes a match.
+// The search for the most forgiving allowed angle that makes a match.
 //
 // Neighboring angles that match the same berries form a window, even if they land in different
 // cells, since each of them leaves the same board. The search accounts for every angle, but flies
