@@ -1,7 +1,7 @@
 # Notes
 
 ## Open questions about the spec
-**What should a throw list when its sticking, matches and drops alone are more than the effect limit?** The ticket that added the limit says that a throw is cut down to it, but none of its cases gets past the bounces. Cutting further would make berries vanish, against rule 3: the effects are the only record of what matched and dropped, and the counts come from them. So such a throw lists no bounces and all of its berries, and is over the limit. On `R R G Y / B`, a red throw 75° left lists 5 effects at any limit from 1 to 5. A game with a fixed queue still has to allow for that. If the limit should be strict, rule 3 has to change, or an outcome needs another place for those berries.
+None.
 
 ## Rules that must always hold
 1. My berry lands in the cell that the preview showed.
@@ -26,8 +26,9 @@
 - A berry that sticks only to berries that are cut off drops with them, unless it matches.
 - A board may have berries that are already cut off. The next throw or push drops them, even if nothing matches.
 - A throw that would stick below the last row is refused, even if it would have matched. Whether that ends the game is up to the caller.
-- Any angle up to 89.99° is allowed. A preview lists every bounce, and so does a throw unless the rules limit its effects.
+- Any angle up to 89.99° is allowed. A preview always lists every bounce, and so does a throw unless the rules limit its effects.
 - A throw with more effects than the limit loses its last bounces, and no more of them than it has to. It never loses anything else.
+- A throw whose sticking, matches and drops alone are over the effect limit lists them all, with no bounces.
 - A hint names the best of the allowed angles, since a launcher can only point at one of those. An aim between two of them may have a wider margin.
 - A hint goes by its margin first, so an easy small match beats a hard large one.
 - A hint's margin ends at the outermost allowed angles.
