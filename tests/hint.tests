@@ -2,12 +2,11 @@ import bankshot { Angle, Board, Cell, Color, Effect, Grid, Hint, Launcher, Rules
 import random
 import ./plain { Game }
 import ./samples
+import ./shorthand { drawn, evenly_spaced, every_step_of }
 
 const grid = Grid { columns: 7, rows: 5 }
 
-fn launcher() -> Launcher {
-  Launcher(grid, List.filled_by(91, step => Angle(100 * step - 45_00)))
-}
+fn launcher() -> Launcher { Launcher(grid, every_step_of(1_00, 45_00)) }
 
 test "there's no hint if nothing can be matched" {
   drawing = each(
@@ -109,12 +108,7 @@ test "the hint is the best that the plain version can find" (seed: u32, is_even:
   var rng = random.new(seed)
   game = samples.game(edit rng, each(TopRow.all))
   color = samples.color(edit rng)
-  allowed = if is_even {
-    List.filled_by(21, step => Angle(7_00 * step - 70_00))
-  } else {
-    samples.angles(edit rng, 21)
-  }
-
+  allowed = if is_even { every_step_of(7_00, 70_00) } else { samples.angles(edit rng, 21) }
   hint = Launcher(game.grid, allowed, game.rules).hint(samples.board_of(game), color)
   expect hint == plain_hint(game, allowed, color)
 }
@@ -201,13 +195,9 @@ test "a throw anywhere in the margin does what the hint promised" (seed: u32) {
 
 test "the best of hundreds of tiny windows wins" {
   tall = Grid { columns: 8, rows: 400 }
-  allowed = List.filled_by(2000, step => Angle(70_00 + step))
+  allowed = evenly_spaced(first: 70_00, step: 1, count: 2000)
   (thrower, board) = (Launcher(tall, allowed), Board.parse(tall, "R R G R R R G G\n . . . . B"))
   expect thrower.hint(board, 'R') == hint_from_throws(thrower, board, allowed, 'R')
-}
-
-fn every_step_of(step: Int, widest: Int = 85_00) -> List<Angle> {
-  List.filled_by(2 * widest / step + 1, index => Angle(step * index - widest))
 }
 
 // Far below the cluster, each bounce is another way to reach a cell, so there are many more spans
@@ -215,7 +205,7 @@ fn every_step_of(step: Int, widest: Int = 85_00) -> List<Angle> {
 test "the best window is found among hundreds of spans" (seed: u32) {
   var rng = random.new(seed)
   game = samples.tall_game(edit rng, each(TopRow.all))
-  allowed = every_step_of(2 + rng.below(9))
+  allowed = every_step_of(2 + rng.below(9), 85_00)
   (thrower, board) = (Launcher(game.grid, allowed, game.rules), samples.board_of(game))
   for color in samples.colors {
     expect thrower.hint(board, color) == hint_from_throws(thrower, board, allowed, color)
@@ -228,7 +218,7 @@ test "the older spans are still tried when all the newest are too narrow" {
     (5, 130, "R R R G .\n G G R G", 1_80, 54),
     (5, 180, "R . R G .\n R G G G", -79_40, 55),
   )
-  (tall, allowed) = (Grid { columns, rows }, every_step_of(10))
+  (tall, allowed) = (Grid { columns, rows }, every_step_of(10, 85_00))
   (thrower, board) = (Launcher(tall, allowed), Board.parse(tall, drawing))
   hint = thrower.hint(board, 'R') else panic("a match can be made")
   expect hint.angle == angle and hint.margin == margin
@@ -291,27 +281,14 @@ fn widest_margin_of_any_aim(game: Game, allowed: [Angle], color: Color) -> Int? 
   margins.max()
 }
 
-// A slash separates lines.
-fn game_of(drawing: Str) -> Game {
-  board = Board.parse(Grid { columns: 7, rows: 8 }, drawing.replace("/", "\n"))
-  var game = Game { grid: board.grid, rules: Rules {}, top_row: board.top_row, berries: Map() }
-  for row in 0..board.grid.rows {
-    for column in 0..board.columns_in(row) {
-      cell = Cell { row, column }
-      if board.get(cell) is some(color) { game.berries[cell] = color }
-    }
-  }
-
-  game
-}
-
 test "a hint names the best allowed angle, even if an aim between two has more margin" {
   (step, widest, drawing, angle, margin, column, widest_margin) = each(
     (3_75, 75_00, "B R Y Y B G R / B R B B G R", -15_00, 9_37, 2, 11_24),
     (5_00, 70_00, "B B G B G G R / Y G B G G R", 30_00, 7_50, 6, 9_99),
   )
-  (game, allowed) = (game_of(drawing), every_step_of(step, widest))
-  hint = Launcher(game.grid, allowed).hint(samples.board_of(game), 'R')
+  board = drawn(Grid { columns: 7, rows: 8 }, drawing)
+  (game, allowed) = (samples.game_of(board), every_step_of(step, widest))
+  hint = Launcher(board.grid, allowed).hint(board, 'R')
   expect hint
     == Hint { angle, margin, landing: Cell { row: 2, column }, matched_count: 3, dropped_count: 0 }
   expect hint == plain_hint(game, allowed, 'R')
@@ -323,7 +300,7 @@ test "with evenly spaced angles, no aim has more than half a step more margin" (
   game = samples.game(edit rng, each(TopRow.all))
   (color, step) = (samples.color(edit rng), 1 + rng.below(8_00))
   first = rng.below(179_99 - 20 * step) - 89_99
-  allowed = List.filled_by(21, index => Angle(first + step * index))
+  allowed = evenly_spaced(first, step, count: 21)
   hint = Launcher(game.grid, allowed, game.rules).hint(samples.board_of(game), color)
   widest = widest_margin_of_any_aim(game, allowed, color)
   expect (hint is none) == (widest is none)
@@ -332,9 +309,10 @@ test "with evenly spaced angles, no aim has more than half a step more margin" (
 
 // The match on the right takes 30 degrees of aims, but its one allowed angle is near their edge.
 test "with uneven angles, a hint may name a much narrower match than another" {
-  game = game_of("B R Y Y B G R / B R B B G R")
+  board = drawn(Grid { columns: 7, rows: 8 }, "B R Y Y B G R / B R B B G R")
+  game = samples.game_of(board)
   allowed: List<Angle> = [-17_00, -15_00, -13_00, 0, 15_00, 18_75, 75_00]
-  hint = Launcher(game.grid, allowed).hint(samples.board_of(game), 'R')
+  hint = Launcher(board.grid, allowed).hint(board, 'R')
   expect hint == plain_hint(game, allowed, 'R')
   expect hint?.angle == -13_00 and hint?.margin == 4_00
   expect widest_margin_of_any_aim(game, allowed, 'R') == 14_99

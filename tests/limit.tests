@@ -1,34 +1,15 @@
-import bankshot {
-  Angle, Berry, Board, Cell, EffectLimit, Grid, Launcher, NoRoom, Outcome, Rules, TopRow,
-}
+import bankshot { Board, Cell, EffectLimit, Grid, Launcher, NoRoom, Rules, TopRow }
 import random
 import sim
 import tasks
 import ./samples
+import ./shorthand { describe, drawn, every_step_of, story }
 
 const grid = Grid { columns: 4, rows: 5 }
 
-// A slash separates lines.
-fn board_of(drawing: Str, size: Grid = grid) -> Board {
-  Board.parse(size, drawing.replace("/", "\n"))
-}
-
 fn launcher_with(effect_limit: EffectLimit?, size: Grid = grid) -> Launcher {
-  Launcher(size, List.filled_by(179, step => Angle(1_00 * step - 89_00)), Rules { effect_limit })
+  Launcher(size, every_step_of(1_00, 89_00), Rules { effect_limit })
 }
-
-fn story(outcome: Outcome) -> Text {
-  outcome.effects
-    .map(effect => match effect {
-      :bounced(point) => "bounced {point.x.to_fixed(3)} {point.y.to_fixed(3)}"
-      :stuck(berry) => "stuck {describe(berry)}"
-      :matched(berry) => "matched {describe(berry)}"
-      :dropped(berry) => "dropped {describe(berry)}"
-    })
-    .join(", ")
-}
-
-fn describe(berry: Berry) -> Text { "{Char(berry.color)}{berry.cell.row}{berry.cell.column}" }
 
 test "a throw that fits in the limit lists everything" {
   var board = Board(grid)
@@ -46,7 +27,7 @@ test "a throw that doesn't fit loses its last bounces" {
 }
 
 test "matches and drops count toward the limit, and the preview stays whole" {
-  var board = board_of("R R G Y / B")
+  var board = drawn(grid, "R R G Y / B")
   (limit, bounces) = each((7, "bounced 0.500 4.562, bounced 3.500 3.758, "), (5, ""))
   launcher = launcher_with(limit)
   preview = launcher.preview(board, -75_00)
@@ -55,33 +36,33 @@ test "matches and drops count toward the limit, and the preview stays whole" {
   outcome = launcher.throw(edit board, -75_00, 'R')
   expect story(outcome) == "{bounces}stuck R11, matched R11, matched R01, matched R00, dropped B10"
   expect outcome.matched_count() == 3 and outcome.dropped_count() == 1
-  expect board == board_of(". . G Y")
+  expect board == drawn(grid, ". . G Y")
 }
 
 test "no berry vanishes from the effects, even if the berries alone are over the limit" {
-  var board = board_of("R R G Y / B")
+  var board = drawn(grid, "R R G Y / B")
   outcome = launcher_with(each(1..5)).throw(edit board, -75_00, 'R')
   expect story(outcome) == "stuck R11, matched R11, matched R01, matched R00, dropped B10"
   expect outcome.matched_count() == 3 and outcome.dropped_count() == 1
-  expect board == board_of(". . G Y")
+  expect board == drawn(grid, ". . G Y")
 }
 
 test "the limit works under a short top row" {
-  var board = board_of("short / G G Y / B")
+  var board = drawn(grid, "short / G G Y / B")
   expect story(launcher_with(6).throw(edit board, -75_00, 'G'))
     == "bounced 0.500 4.562, stuck G11, matched G11, matched G00, matched G01, dropped B10"
-  expect board == board_of("short / . . Y")
+  expect board == drawn(grid, "short / . . Y")
 }
 
 test "a push isn't limited, and the throw after it is" {
   launcher = launcher_with(2)
-  var board = board_of("R R G Y / B")
-  expect board.push([['G', 'G', 'G']]).added.map(describe) == ["G00", "G01", "G02"]
+  var board = drawn(grid, "R R G Y / B")
+  expect describe(board.push([['G', 'G', 'G']]).added) == "G00 G01 G02"
   expect story(launcher.throw(edit board, -80_00, 'R')) == "bounced 0.500 4.700, stuck R31"
 }
 
 test "a limited throw with no room is still refused" {
-  full = board_of("R G B Y / R G B", Grid { columns: 4, rows: 2 })
+  full = drawn(Grid { columns: 4, rows: 2 }, "R G B Y / R G B")
   var board = copy full
   expect launcher_with(1, full.grid).throw(edit board, 80_00, 'Y') fails NoRoom {}
   expect board == full

@@ -1,30 +1,17 @@
-import bankshot { Angle, Berry, Board, Cell, Color, Grid, Launcher, Point, Push, TopRow }
+import bankshot { Board, Cell, Color, Grid, Launcher, Point, Push, TopRow }
 import random
 import ./samples
+import ./shorthand { describe, drawn, every_step_of, rows_of }
 
 const grid = Grid { columns: 4, rows: 5 }
 
-// A slash separates lines.
-fn board_of(drawing: Str, size: Grid = grid) -> Board {
-  Board.parse(size, drawing.replace("/", "\n"))
-}
-
-fn rows_of(drawing: Str) -> List<List<Color?>> {
-  drawing.split('/')
-    .map(line => line.words().map(word => if word == "." { none } else { some(word[0]) }))
-}
-
-fn describe(berries: [Berry]) -> Text {
-  berries.map(berry => "{Char(berry.color)}{berry.cell.row}{berry.cell.column}").join(" ")
-}
-
 test "an odd push makes the top row short, and nothing matches" {
-  var board = board_of("R G B Y / R . B")
+  var board = drawn(grid, "R G B Y / R . B")
   expect board.room() == 3
 
   push = board.push([['R', 'R', 'G']])
   expect describe(push.added) == "R00 R01 G02" and push.dropped.is_empty()
-  expect board == board_of("short / R R G / R G B Y / R . B") and board.room() == 2
+  expect board == drawn(grid, "short / R R G / R G B Y / R . B") and board.room() == 2
   expect board.get(Cell { row: 1, column: 0 }) == 'R'
   expect board.center(Cell { row: 1, column: 0 }).x == 0.5
   expect board.center(Cell { row: 0, column: 0 }) == Point { x: 1.0, y: 0.5 }
@@ -32,8 +19,8 @@ test "an odd push makes the top row short, and nothing matches" {
 }
 
 test "a launcher from before a push serves the board after it" {
-  launcher = Launcher(grid, List.filled_by(141, step => Angle(1_00 * step - 70_00)))
-  var board = board_of("R G B Y / R . B")
+  launcher = Launcher(grid, every_step_of(1_00, 70_00))
+  var board = drawn(grid, "R G B Y / R . B")
   _ = board.push(rows_of("R R G"))
   expect launcher.preview(board, 0).landing == Cell { row: 2, column: 1 }
 
@@ -41,25 +28,25 @@ test "a launcher from before a push serves the board after it" {
   effects = launcher.throw(edit board, hint.angle, 'R').effects
   matched = effects.filter_map(effect => if effect is :matched(berry) { some(berry) } else { none })
   expect describe(matched) == "R31 R20 R10 R00 R01"
-  expect board == board_of("short / . . G / . G B Y / . . B")
+  expect board == drawn(grid, "short / . . G / . G B Y / . . B")
 }
 
 test "what the new row doesn't hold drops, lowest first" {
-  var board = board_of("R . . Y / G . B / . . . B")
+  var board = drawn(grid, "R . . Y / G . B / . . . B")
   push = board.push(rows_of("P"))
   expect describe(push.added) == "P00" and describe(push.dropped) == "B33 B22 Y13"
-  expect board == board_of("short / P . . / R . . . / G . .")
+  expect board == drawn(grid, "short / P . . / R . . . / G . .")
 }
 
 test "nothing drops until all the rows are in, and then new berries may too" {
-  var board = board_of("R . . Y / G . B")
+  var board = drawn(grid, "R . . Y / G . B")
   push = board.push(rows_of(". . . P / Q . Q"))
   expect describe(push.added) == "P03 Q10 Q12" and describe(push.dropped) == "G30 R20 Q10"
-  expect board.top_row == :long and board == board_of(". . . P / . . Q / . . . Y / . . B")
+  expect board.top_row == :long and board == drawn(grid, ". . . P / . . Q / . . . Y / . . B")
 }
 
 test "a push that's refused says why, and changes nothing" {
-  before = board_of("R G B Y / R", Grid { columns: 4, rows: 3 })
+  before = drawn(Grid { columns: 4, rows: 3 }, "R G B Y / R")
   var board = copy before
   expect board.room() == 1
   expect board.push([[], []]) fails :no_room
@@ -83,10 +70,10 @@ test "a refusal can be shown" {
 }
 
 test "a push of no rows only drops what's loose" {
-  var board = board_of("R . . . / . . B")
+  var board = drawn(grid, "R . . . / . . B")
   push = board.push([])
   expect push.added.is_empty() and describe(push.dropped) == "B12"
-  expect board.top_row == :long and board == board_of("R")
+  expect board.top_row == :long and board == drawn(grid, "R")
 }
 
 test "an empty board has room for all of its rows" {
@@ -96,7 +83,7 @@ test "an empty board has room for all of its rows" {
   expect board == Board(grid, :short)
 
   _ = board.push(rows_of("R / R / R / R / R"))
-  expect board == board_of("R / R / R / R / R") and board.room() == 0
+  expect board == drawn(grid, "R / R / R / R / R") and board.room() == 0
 }
 
 // Some rows are too long, and some pushes have too many.

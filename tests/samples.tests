@@ -2,6 +2,7 @@
 import bankshot { Angle, Board, Cell, Grid, Rules, TopRow }
 import random { Rng }
 import ./plain { Game }
+import ./shorthand { evenly_spaced }
 
 // The cluster may be empty, ragged, solid or down to the last row, and parts of it may be cut off.
 pub fn game(edit rng: Rng, top_row: TopRow) -> Game {
@@ -80,13 +81,27 @@ pub fn dense_angles(edit rng: Rng) -> List<Angle> {
   if rng.chance(0.3) { return Set.of(angles(edit rng, count)).keys().sorted() }
   step = if rng.chance(0.3) { 1 + rng.below(10) } else { 179_98 / count }
   first = rng.below(179_99 - step * count) - 89_99
-  List.filled_by(count, index => Angle(first + step * index))
+  evenly_spaced(first, step, count)
 }
 
+// Returns the package's board with the same berries as a plain game.
 pub fn board_of(sample: Game) -> Board {
   var board = Board(sample.grid, sample.top_row)
   for cell, berry in sample.berries { board.set(cell, berry) }
   board
+}
+
+// Returns a plain game with the same berries as the package's board, and the default rules.
+pub fn game_of(board: Board) -> Game {
+  var sample = Game { grid: board.grid, rules: Rules {}, top_row: board.top_row, berries: Map() }
+  for row in 0..board.grid.rows {
+    for column in 0..board.columns_in(row) {
+      cell = Cell { row, column }
+      if board.get(cell) is some(berry) { sample.berries[cell] = berry }
+    }
+  }
+
+  sample
 }
 
 // Most of its berries float, so flights slip between them, and one often hides another.

@@ -1,30 +1,17 @@
-import bankshot { Board, Cell, Effect, Grid, Launcher, NoRoom, Outcome, Rules, TopRow }
+import bankshot { Board, Effect, Grid, Launcher, NoRoom, Rules, TopRow }
 import random
 import ./plain
 import ./samples
+import ./shorthand { story }
 
 const grid = Grid { columns: 5, rows: 6 }
-
-fn story(outcome: Outcome) -> Text {
-  outcome.effects
-    .map(effect => match effect {
-      :bounced(point) => "bounced {point.x.to_fixed(1)}"
-      :stuck(berry) => "stuck {describe(berry)}"
-      :matched(berry) => "matched {describe(berry)}"
-      :dropped(berry) => "dropped {describe(berry)}"
-    })
-    .join(", ")
-}
-
-fn describe(berry: bankshot.Berry) -> Text {
-  "{Char(berry.color)}{berry.cell.row}{berry.cell.column}"
-}
 
 test "a match spreads outward, and then what hung from it drops, lowest first" {
   var board = Board.parse(grid, "Y . R\n . . R\n. . G\n . . B")
   outcome = Launcher(grid, [30_00]).throw(edit board, 30_00, 'R')
   expect story(outcome)
-    == "bounced 4.5, stuck R13, matched R13, matched R12, matched R02, dropped B32, dropped G22"
+    == "bounced 4.500 2.366, stuck R13, matched R13, matched R12, matched R02, "
+      + "dropped B32, dropped G22"
   expect outcome.matched_count() == 3 and outcome.dropped_count() == 2
   expect board == Board.parse(grid, "Y")
 }
