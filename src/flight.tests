@@ -39,13 +39,13 @@ test "no board could make a berry land on another" (
   expect lands_only_where_it_passed(field, angle, reach, each(TopRow.all))
 }
 
-test "nor at any angle, on the narrowest boards" {
+test "no angle makes a berry land on another, on the narrowest boards" {
   field = Grid { columns: each(2, 3), rows: 4 }
   (reach, top) = (each(0.6, 1.0), each(TopRow.all))
   for angle in -89_99..=89_99 { expect lands_only_where_it_passed(field, angle, reach, top) }
 }
 
-test "nor on a tall board, where rounding is at its worst" {
+test "no berry lands on another on a tall board, where rounding is at its worst" {
   field = Grid { columns: each(2, 64), rows: 1000 }
   expect lands_only_where_it_passed(
     field,

@@ -162,7 +162,7 @@ test "a window doesn't jump a gap between berries that float" {
   expect thrower.hint(board, 'R') == hint_from_throws(thrower, board, allowed, 'R')
 }
 
-test "nor on any board that's mostly gaps" (seed: u32) {
+test "a window doesn't jump a gap on any board that's mostly gaps" (seed: u32) {
   var rng = random.new(seed)
   sparse = Grid { columns: 4 + rng.below(30), rows: 4 + rng.below(20) }
   allowed = samples.dense_angles(edit rng)
