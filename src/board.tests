@@ -57,6 +57,7 @@ test "every color reads back as it was drawn" {
 
 test "a bad drawing is refused, with the place" {
   (drawing, message) = each(
+    ("R . . .", "row 0, column 3 is outside the grid"),
     ("R R R\nR R R", "row 1, column 2 is outside the grid"),
     ("\n\n\nR", "row 3, column 0 is outside the grid"),
     ("RGB", "row 0, column 0 isn't a period, a letter or a number from 0 to 255"),

@@ -52,6 +52,47 @@ test "a lone angle has no margin" {
   }
 }
 
+// The hint that matches two reds at the left end of row 1.
+const left_pair = Hint {
+  angle: -28_00,
+  margin: 17_00,
+  landing: Cell { row: 2, column: 2 },
+  matched_count: 3,
+  dropped_count: 0,
+}
+
+test "of two hints that mirror each other, the left one wins" {
+  expect launcher().hint(drawn(grid, "B G G Y G G B / R R G G R R"), 'R') == left_pair
+}
+
+test "at equal margins, the hint that clears more wins" {
+  expect launcher().hint(drawn(grid, "B G G Y G G R / R R G G R R"), 'R') == Hint {
+    angle: 28_00,
+    margin: 17_00,
+    landing: Cell { row: 2, column: 4 },
+    matched_count: 4,
+    dropped_count: 0,
+  }
+}
+
+test "an easy small match beats a hard large one" {
+  var board = drawn(grid, "B G G Y G R R / R R G G G R")
+  expect launcher().hint(board, 'R') == left_pair
+
+  larger = launcher().throw(edit board, 37_00, 'R')
+  expect larger.landing == Cell { row: 2, column: 5 } and larger.matched_count() == 4
+}
+
+test "a hint counts a berry that's already cut off" {
+  expect launcher().hint(drawn(grid, "G R R / / . . . . . . Y"), 'R') == Hint {
+    angle: -19_00,
+    margin: 25_50,
+    landing: Cell { row: 1, column: 1 },
+    matched_count: 3,
+    dropped_count: 1,
+  }
+}
+
 // Evenly spaced angles make ties common.
 test "the hint is the best that the plain version can find" (seed: u32, is_even: Bool) {
   var rng = random.new(seed)

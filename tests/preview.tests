@@ -1,5 +1,7 @@
-import bankshot { Board, Cell, Grid, Launcher, Rules, TopRow }
+import bankshot { Angle, Board, Cell, Grid, Launcher, Rules, TopRow }
 import random
+import sim
+import tasks
 import ./plain
 import ./samples
 
@@ -51,6 +53,19 @@ test "any aim selects the nearest allowed angle" {
     (Int.max_value(), 10_00),
   )
   expect launcher.preview(Board(grid), aim).angle == angle
+}
+
+test "a launcher with no angles, or with a level one, is a caller's mistake" {
+  degrees: List<Int> = each([], [90], [-90])
+  sim.allow_panics(1)
+  expect tasks.isolated(() => Launcher(grid, degrees.map(whole => Angle(1_00 * whole)))) fails _
+}
+
+test "a board with another grid than the launcher's is a caller's mistake" {
+  launcher = Launcher(Grid { columns: 3, rows: 3 }, [0])
+  board = Board(Grid { columns: 3, rows: 4 })
+  sim.allow_panics(1)
+  expect tasks.isolated(() => launcher.landing(board, 0)) fails _
 }
 
 test "the lowest throws arrive, after thousands of bounces" {

@@ -38,6 +38,13 @@ test "what the new row doesn't hold drops, lowest first" {
   expect board == drawn(grid, "short / P . . / R . . . / G . .")
 }
 
+test "a row of gaps cuts everything off" {
+  var board = drawn(grid, "R G B Y / R . B")
+  push = board.push(rows_of(". . ."))
+  expect push.added.is_empty() and describe(push.dropped) == "R20 B22 R10 G11 B12 Y13"
+  expect board == Board(grid, :short) and board.room() == 5
+}
+
 test "nothing drops until all the rows are in, and then new berries may too" {
   var board = drawn(grid, "R . . Y / G . B")
   push = board.push(rows_of(". . . P / Q . Q"))

@@ -2,7 +2,7 @@ import bankshot { Board, Effect, Grid, Launcher, NoRoom, Rules, TopRow }
 import random
 import ./plain
 import ./samples
-import ./shorthand { story }
+import ./shorthand { drawn, every_step_of, story }
 
 const grid = Grid { columns: 5, rows: 6 }
 
@@ -33,6 +33,21 @@ test "a berry that sticks to a loose one drops with it" {
   var board = Board.parse(grid, "\n\n. . G")
   expect story(Launcher(grid, [0]).throw(edit board, 0, 'R'))
     == "stuck R31, dropped R31, dropped G22"
+}
+
+test "berries that are cut off can still match" {
+  wide = Grid { columns: 7, rows: 5 }
+  var board = drawn(wide, "G / / . . R R B")
+  expect story(Launcher(wide, every_step_of(1_00, 45_00)).throw(edit board, 0, 'R'))
+    == "stuck R32, matched R32, matched R22, matched R23, dropped B24"
+  expect board == drawn(wide, "G")
+}
+
+test "a throw's refusal can be shown" {
+  var board = drawn(Grid { columns: 3, rows: 3 }, "R G B / R G / R G B")
+  launcher = Launcher(board.grid, [0])
+  shown = story(launcher.throw(edit board, 0, 'R')) catch error { "{error}" }
+  expect shown == "there's no room on the board for that throw"
 }
 
 test "a throw with no room changes nothing, even if it would match" {
