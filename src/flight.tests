@@ -85,8 +85,8 @@ test "the shortcuts change nothing, whichever berry is in the way" (angle: Angle
       expect flights.first_contact(index, ray, occupied, top) == contact
       expect flights.careful_contact(index, occupied, top) == contact
 
-      (_, end) = ray.path(contact.distance)
-      expect end == ray.point_at(contact.distance)
+      end = ray.point_at(contact.distance)
+      expect ray.path(contact.distance).last() == end
       landing = nearest_neighbor(field, contact.cell(), end, top)
       expect flights.cell_beside(contact, end, top) == landing
       expect flights.landing_at(contact, end, occupied, top) == landing

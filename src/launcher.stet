@@ -6,7 +6,7 @@ import ./angles { Angles }
 import ./board { Berry, Board, Color }
 import ./cell_set { Mask }
 import ./connection { hangs_from_branch }
-import ./flight { Flights, bad_landing }
+import ./flight { Flight, Flights, bad_landing }
 import ./grid { Cell, Grid, Point, Side, neighbor }
 import ./hint { Hint, best_hint }
 import ./outcome { EffectLimit, Outcome, room_for_bounces }
@@ -95,19 +95,13 @@ pub simd fn Launcher.preview(self, board: Board, aim: Int) -> Preview {
     cell.row == 0 or any side: Side { board.get(neighbor(cell, side, board.top_row)) is not none }
   }
 
-  index = @flights.angles.nearest(aim)
-  ray = @flights.ray(index)
-  contact = @flights.first_contact(index, ray, board.cluster(), board.top_row)
-  (path, end) = ray.path(contact.distance)
-  Preview {
-    angle: ray.angle,
-    path,
-    landing: @on_board(@flights.landing_at(contact, end, board.cluster(), board.top_row)),
-  }
+  Flight { ray, path, landing, .. } = @fly(board, aim, with_path: true)
+  Preview { angle: ray.angle, path, landing: @on_board(landing) }
 }
 
 // Throws a berry, and removes what it matches and whatever no longer hangs from the branch.
-pub fn Launcher.throw(self, edit board: Board, aim: Int, color: Color) -> Outcome fails NoRoom {
+pub simd fn Launcher.throw(self, edit board: Board, aim: Int, color: Color) -> Outcome
+    fails NoRoom {
   require board.grid == @grid
   claim never panics except [bad_landing]
   claim terminates
@@ -169,27 +163,15 @@ pub fn Launcher.throw(self, edit board: Board, aim: Int, color: Color) -> Outcom
     result.effects.size == listed + others and result.bounces_only(line[1..1 + listed])
   }
 
-  // How many bounces fit in a limit isn't known until the berry has settled, so they're traced
-  // last.
-  if @effect_limit is some(limit) {
-    index = @flights.angles.nearest(aim)
-    ray = @flights.ray(index)
-    contact = @flights.first_contact(index, ray, board.cluster(), board.top_row)
-    end = ray.point_at(contact.distance)
-    landing = @flights.landing_at(contact, end, board.cluster(), board.top_row)
-    cell = @on_board(landing) else fail NoRoom {}
-    thrown = Berry { cell, color }
-    removal = settle(edit board, thrown, @match_size)
-    (path, _) = ray.path(contact.distance, room_for_bounces(limit, removal))
-    return Outcome(path[1..path.size - 1], thrown, removal, board.top_row)
-  }
-
-  // With no limit, it's quicker to share the preview's code, which a game has just been running.
-  Preview { path, landing, .. } = @preview(board, aim)
-  cell = landing else fail NoRoom {}
+  Flight { ray, contact, landing, .. } = @fly(board, aim)
+  cell = @on_board(landing) else fail NoRoom {}
   thrown = Berry { cell, color }
   removal = settle(edit board, thrown, @match_size)
-  Outcome(path[1..path.size - 1], thrown, removal, board.top_row)
+
+  // How many bounces fit in a limit isn't known until the berry has settled, so they're traced
+  // last.
+  bounce_count = ray.bounce_count(contact.distance, room_for_bounces(@effect_limit, removal))
+  Outcome(ray, bounce_count, thrown, removal, board.top_row)
 }
 
 // Of all the allowed angles, returns the most forgiving one that makes a match, if any does.
@@ -207,6 +189,12 @@ pub fn Launcher.hint(self, board: Board, color: Color) -> Hint? {
   }
 
   best_hint(@flights, @shadows, board, color, @match_size)
+}
+
+inline fn Launcher.fly(self, board: Board, aim: Int, with_path: Bool = false) -> Flight {
+  proved require board.grid == @grid
+
+  @flights.fly(@flights.angles.nearest(aim), board.cluster(), board.top_row, with_path)
 }
 
 inline fn Launcher.on_board(self, landing: Cell) -> Cell? {

@@ -4,7 +4,7 @@ pub module
 
 import ./board { Berry }
 import ./grid { Cell, Point, TopRow }
-import ./ray { BounceCount }
+import ./ray { BounceCount, Ray }
 import ./settle { Removal }
 
 pub type Effect = bounced(Point) | stuck(Berry) | matched(Berry) | dropped(Berry)
@@ -20,17 +20,20 @@ pub data Outcome {
   effects: List<Effect>,
 }
 
+// Lists the first of the ray's bounces, and then what became of the berries.
 internal fn Outcome.new(
-  bounces: [Point],
+  ray: Ray,
+  bounce_count: BounceCount,
   thrown: Berry,
   take removal: Removal,
   top: TopRow,
 ) -> Outcome {
   require thrown.cell.is_in_range()
+  proved require bounce_count <= 1 << 50
   proved require removal.matched.all(berry => berry.cell.is_in_range())
   claim result.landing == thrown.cell and result.sticks_only(thrown)
-  claim result.bounces_only(bounces)
-  claim result.effects.size == bounces.size + 1 + result.matched_count() + result.dropped_count()
+  claim result.bounces_only(range_list(0, bounce_count).map(index => ray.bounce(index)))
+  claim result.effects.size == bounce_count + 1 + result.matched_count() + result.dropped_count()
   claim result.matched_count() == (old removal).matched.size
   claim result.dropped_count() == (old removal).dropped.size
   claim every berry: Berry {
@@ -51,17 +54,24 @@ internal fn Outcome.new(
   dropped.sort_by_int(settle.lowest_first)
 
   var effects = List<Effect>()
-  effects.reserve(bounces.size + 1 + matched.size + dropped.size)
-  for point in bounces { effects.push(:bounced(point)) }
+  effects.reserve(bounce_count + 1 + matched.size + dropped.size)
+  for index in 0..bounce_count { effects.push(:bounced(ray.bounce(index))) }
   effects.push(:stuck(thrown))
   for berry in matched { effects.push(:matched(berry)) }
-  for berry in dropped { effects.push(:dropped(berry)) }
+  prove effects.all(effect => effect is not :dropped(_))
+  for index, berry in dropped {
+    invariant every other: Berry { effects.has(:dropped(other)) == dropped[..index].has(other) }
+
+    effects.push(:dropped(berry))
+  }
+
   Outcome { landing: thrown.cell, effects }
 }
 
-// Returns how many bounces fit in the limit, beside the berry that sticks and those it removes.
-internal fn room_for_bounces(limit: EffectLimit, removal: Removal) -> BounceCount {
-  max(limit - (1 + removal.matched.size + removal.dropped.size), 0)
+// Returns how many bounces fit beside the berry that sticks and those it removes, or none if
+// there's no limit.
+internal fn room_for_bounces(limit: EffectLimit?, removal: Removal) -> BounceCount? {
+  max((try limit) - (1 + removal.matched.size + removal.dropped.size), 0)
 }
 
 // A match includes the berry that was thrown.

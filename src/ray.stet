@@ -95,28 +95,22 @@ inline fn Ray.point_after(self, distance: F64, bounces: F64) -> Point {
   }
 }
 
-// Returns where the berry's center is at the start, at each bounce and once it has flown this far,
-// and that last point again. Each is exactly what `point_at` gives, but counts its bounces sooner.
-// Any bounces after the first `most_bounces` are left out, and cost nothing.
-internal inline fn Ray.path(
-  self,
-  distance: F64,
-  most_bounces: BounceCount? = none,
-) -> (List<Point>, Point) {
+// Returns where the berry's center is at the start, at each bounce and once it has flown this far.
+internal inline fn Ray.path(self, distance: F64) -> List<Point> {
   // With a `proved require`, a program that adds the package couldn't prove that the loop ends.
   require distance <= longest_flight
   claim terminates
-  claim result.0.size >= 2 and identical(result.1, @point_at(distance))
+  claim result.size >= 2 and identical(result[result.size - 1], @point_at(distance))
 
-  // The bounces are the flight's first, and go on until it ends or there are `most_bounces`.
-  claim @are_first_bounces(result.0[1..result.0.size - 1], distance)
-  claim if most_bounces is some(most) { result.0.size - 2 <= most }
-  claim most_bounces == result.0.size - 2 or not @meets_wall(result.0.size - 2, distance)
+  // The bounces are the flight's first, and go on until it ends.
+  claim @are_first_bounces(result[1..result.size - 1], distance)
+  claim not @meets_wall(result.size - 2, distance)
 
+  // This repeats the loop in `bounce_count`, since counting first makes a preview 4% slower.
   var points = List<Point>(), count = 0
   points.reserve(8)
   points.push(@start)
-  while @meets_wall(count, distance) and most_bounces != count {
+  while @meets_wall(count, distance) {
     // The walls keep coming, even after rounding, so the loop ends at the flight's length.
     invariant 0 <= count <= 1 << 50
     invariant points.size == count + 1 and @are_first_bounces(points[1..], distance)
@@ -126,15 +120,33 @@ internal inline fn Ray.path(
     count += 1
   }
 
-  // At a wall, `point_at` may round up to the next bounce. That's rare, so the processor runs ahead
-  // with the loop's count, and doesn't wait for the division that confirms it. The count also
-  // falls short if bounces were left out.
-  bounces = F64(count)
-  var end = @point_after(distance, bounces)
-  if @bounces_at(distance).bits() != bounces.bits() { end = @point_at(distance) }
+  // This is `point_at`, but sooner. At a wall, that may round up to the next bounce. That's rare,
+  // so the processor runs ahead with the count, and doesn't wait for the division that confirms it.
+  var end = @point_after(distance, F64(count))
+  if @bounces_at(distance).bits() != F64(count).bits() { end = @point_at(distance) }
 
   points.push(end)
-  (points, end)
+  points
+}
+
+// Counts the berry's bounces until it has flown this far. It stops at `most`, so any others cost
+// nothing.
+internal inline fn Ray.bounce_count(self, distance: F64, most: BounceCount?) -> BounceCount {
+  require distance <= longest_flight
+  claim terminates
+  claim result <= 1 << 50 and every index in 0..result { @meets_wall(index, distance) }
+  claim if most is some(limit) { result <= limit }
+  claim most == result or not @meets_wall(result, distance)
+
+  var count = 0
+  while @meets_wall(count, distance) and most != count {
+    invariant 0 <= count <= 1 << 50
+    decreases (1 << 50) - count
+
+    count += 1
+  }
+
+  count
 }
 
 // Returns how far sideways the wall is that the berry meets after this many bounces.
@@ -143,7 +155,7 @@ inline fn Ray.wall(self, count: Int) -> F64 { (F64(count) + 0.5) * @span }
 inline fn Ray.meets_wall(self, count: Int, distance: F64) -> Bool { @wall(count) < distance * @sin }
 
 // Returns where the berry meets that wall.
-inline fn Ray.bounce(self, count: Int) -> Point {
+internal inline fn Ray.bounce(self, count: Int) -> Point {
   flown = @wall(count) / @sin
   sideways = flown * @sin
   before = sideways - F64(count) * @span

@@ -4,9 +4,9 @@ fn is_near(a: Point, b: Point) -> Bool { a.squared_distance(b) < 1e-18 }
 
 test "a berry bounces when its edge meets a wall" {
   ray = Ray(field, 45_00)
-  (path, _) = ray.path(ray.distance_to_branch())
+  path = ray.path(ray.distance_to_branch())
   bounces = path[1..path.size - 1]
-  expect bounces.size == 2
+  expect bounces.size == 2 and ray.bounce_count(ray.distance_to_branch(), none) == 2
   expect is_near(bounces[0], Point { x: 4.5, y: ray.start.y - 2.0 })
   expect is_near(bounces[1], Point { x: 0.5, y: ray.start.y - 6.0 })
 }

@@ -5,7 +5,7 @@
 // cell. As the aim turns, the stop slides along these arcs, so many flights land alike.
 import ./angles { Index }
 import ./cell_set { Mask }
-import ./flight { Flights, close_call }
+import ./flight { Flight, Flights, close_call }
 import ./grid { Cell, Point, TopRow, row_height }
 import ./ray { Ray }
 
@@ -32,9 +32,7 @@ pub simd fn Stop.new(flights: Flights, index: Index, occupied: [Mask], top: TopR
   proved require index < flights.angles.size and flights.can_hold(occupied, top)
   claim result.index == index
 
-  ray = flights.ray(index)
-  touch = flights.first_contact(index, ray, occupied, top)
-  cell = flights.landing_at(touch, ray.point_at(touch.distance), occupied, top)
+  Flight { ray, contact: touch, landing: cell, .. } = flights.fly(index, occupied, top)
   copies = (ray.sign * ray.bounces_at(touch.distance)).to_int(-(1 << 45), 1 << 45)
     else panic("a grid has fewer than 2^32 rows")
   landing = Image(ray, copies, cell, top)
