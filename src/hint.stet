@@ -30,9 +30,20 @@ pub data Hint {
   dropped_count: Int,
 }
 
-// The index of a window's safest angle, and one of the cells that the window lands in. Most windows
-// win or lose on their margin alone, so what one clears is only counted when it's needed.
-type Window { safest: Index, cell: Cell, counts: Counts? = none }
+type Window {
+  // The angle that an aim can stray furthest from and stay in the window, and how far that is.
+  safest: Index,
+  margin: Index,
+  // One of the cells that the window lands in.
+  cell: Cell,
+  // Most windows win or lose on their margin alone, so these are only counted when they're needed.
+  counts: Counts? = none,
+}
+
+// Its angle is one of the flights', and its cell is one that a grid could have.
+spec fn Window.is_in_range(self, flights: Flights) -> Bool {
+  @safest < flights.angles.size and @cell.is_in_range()
+}
 
 type Counts { matched: Int, dropped: Int }
   // They can be added without overflowing.
@@ -51,20 +62,18 @@ type Search {
   // No window that could be the best runs past an end of one of these.
   untried: List<Untried> = [],
   best: Window? = none,
-  best_margin: Index = 0,
 }
+  // Every program that adds the package has to prove these claims, even if it asks for no hint. So
+  // they can't mention `Flights.landing`, whose claims are only proved in a program that calls it.
   claim @flights.can_hold(@cluster, @top)
   claim every waiting in @untried {
     waiting.span.is_within(@flights.angles.size)
       and waiting.width == width_of(@flights.angles, waiting.span)
   }
-  claim if @best is some(window) { is_sound(window, @flights) }
+  claim if @best is some(window) { window.is_in_range(@flights) }
 
-// Every program that adds the package has to prove the claims above, even if it asks for no hint.
-// So they can't mention `Flights.landing`, whose claims are only proved in a program that calls it.
-spec fn is_sound(window: Window, flights: Flights) -> Bool {
-  window.safest < flights.angles.size and window.cell.is_in_range()
-}
+// A window needs at least this margin to be the best.
+inline fn Search.best_margin(self) -> Index { @best?.margin else 0 }
 
 // The hint has this flight's angle, and its landing.
 spec fn is_aimed_at(
@@ -127,7 +136,7 @@ internal simd fn best_hint(
   counts = search.counts_for(best)
   Hint {
     angle: flights.angles.at(best.safest),
-    margin: search.best_margin,
+    margin: best.margin,
     landing: flights.landing(best.safest, board.cluster(), board.top_row),
     matched_count: counts.matched,
     dropped_count: counts.dropped,
@@ -141,10 +150,10 @@ inline fn Search.add(edit self, span: Span) {
   // It leaves out only a span that's too narrow.
   spec added = Untried { span, width: width_of((old @flights).angles, span) }
   claim @untried == old @untried + [added]
-    or @untried == old @untried and added.width < 2 * @best_margin
+    or @untried == old @untried and added.width < 2 * @best_margin()
 
   width = width_of(@flights.angles, span)
-  if width >= 2 * @best_margin { @untried.push(Untried { span, width }) }
+  if width >= 2 * @best_margin() { @untried.push(Untried { span, width }) }
 }
 
 // Takes the widest of the newest spans. Returns none once no span could hold the best window.
@@ -155,7 +164,7 @@ inline fn Search.take_widest(edit self) -> Span? {
   // It gives up only on spans that are too narrow.
   claim result is not none or @untried.is_empty()
   claim every waiting in old @untried {
-    waiting.width < 2 * @best_margin or result == waiting.span or @untried.has(waiting)
+    waiting.width < 2 * @best_margin() or result == waiting.span or @untried.has(waiting)
   }
 
   while not @untried.is_empty() {
@@ -164,7 +173,7 @@ inline fn Search.take_widest(edit self) -> Span? {
     start = max(@untried.size - spans_compared, 0)
     index = try @untried[start..].find_max_by(untried => untried.width)
     widest = @untried.swap_remove(start + index)
-    if widest.width >= 2 * @best_margin { return widest.span }
+    if widest.width >= 2 * @best_margin() { return widest.span }
     spec rest = @untried
     @untried.truncate(start)
     prove angles_in(rest) == angles_in(rest[..start]) + angles_in(rest[start..])
@@ -202,19 +211,19 @@ inline fn Search.probe(edit self, span: Span) -> Span {
     // What's left at each end can go untried, if it's too narrow to hold the best window.
     angles = @flights.angles
     return Span {
-      first: @walk(middle, -1, angles.nearest(angles.first_aim(span.first) + 2 * @best_margin)),
-      last: @walk(middle, 1, angles.nearest(angles.last_aim(span.last) - 2 * @best_margin)),
+      first: @walk(middle, -1, angles.nearest(angles.first_aim(span.first) + 2 * @best_margin())),
+      last: @walk(middle, 1, angles.nearest(angles.last_aim(span.last) - 2 * @best_margin())),
     }
   }
 
   first = @walk(middle, -1, span.first)
-  if width_of(@flights.angles, Span { ..span, first }) < 2 * @best_margin {
+  if width_of(@flights.angles, Span { ..span, first }) < 2 * @best_margin() {
     return Span { ..span, first }
   }
 
   last = @walk(middle, 1, span.last)
   (safest, margin) = @flights.angles.safest(first, last)
-  @offer(Window { safest, cell: middle.cell }, margin)
+  @offer(Window { safest, margin, cell: middle.cell })
   Span { first, last }
 }
 
@@ -273,11 +282,11 @@ spec fn is_on_the_way(index: Int, start: Int, turn: Turn, limit: Int) -> Bool {
   if turn > 0 { start <= index <= max(start, limit) } else { min(start, limit) <= index <= start }
 }
 
-fn Search.offer(edit self, window: Window, margin: Index) {
-  proved require is_sound(window, @flights)
+fn Search.offer(edit self, window: Window) {
+  proved require window.is_in_range(@flights)
 
-  if margin < @best_margin { return }
-  if margin == @best_margin and @best is some(best) {
+  if window.margin < @best_margin() { return }
+  if @best is some(best) and window.margin == best.margin {
     (held, offered) = (@counts_for(best), @counts_for(window))
     angles = @flights.angles
     @best = if rank(offered, angles.at(window.safest)) > rank(held, angles.at(best.safest)) {
@@ -286,7 +295,7 @@ fn Search.offer(edit self, window: Window, margin: Index) {
       Window { ..best, counts: held }
     }
   } else {
-    (@best, @best_margin) = (window, margin)
+    @best = window
   }
 }
 
