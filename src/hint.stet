@@ -15,7 +15,7 @@ import ./matcher { Matcher, Targets }
 import ./ray { Angle }
 import ./settle { MatchSize }
 import ./shadow { Shadows }
-import ./stop { Stop, Turn }
+import ./stop { Estimate, Stop, Turn }
 
 // A tall board can have thousands of spans, and comparing them all each time would be quadratic.
 const spans_compared = 64
@@ -235,46 +235,74 @@ simd fn Search.walk(edit self, start: Stop, turn: Turn, limit: Index) -> Index {
   claim never panics except [bad_landing, Stop.new]
   claim is_on_the_way(result, start.index, turn, limit)
 
-  var inner = start
-  while (limit - inner.index) * turn > 0 {
-    decreases (limit - inner.index).abs()
+  // Every angle from `start` to this stop is known to match alike.
+  var known = start
+  while (limit - known.index) * turn > 0 {
+    decreases (limit - known.index).abs()
 
-    // If this were a `spec`, a program that adds the package couldn't prove that the loop ends.
-    from = inner.index
-    end = inner.arc_end(@flights, turn)
-    var edge = inner.last_before(@flights, turn, end)
-    steps = ((edge - inner.index) * turn + 1).clamp(1, (limit - inner.index) * turn)
-    var outer = Stop(@flights, inner.index + turn * steps, @cluster, @top)
-    if inner.ends_at(@flights, turn, end, outer) and not @matcher.is_alike(outer.cell) {
-      return outer.index - turn
+    // Estimate the last angle on this arc, and fly the one after it.
+    arc_end = known.arc_end(@flights, turn)
+    estimate = known.last_before(@flights, turn, arc_end)
+    steps = ((estimate - known.index) * turn + 1).clamp(1, (limit - known.index) * turn)
+    ahead = Stop(@flights, known.index + turn * steps, @cluster, @top)
+
+    // If the estimate was exact and the next arc doesn't match alike, no more flights are needed.
+    if known.ends_at(@flights, turn, arc_end, ahead) and not @matcher.is_alike(ahead.cell) {
+      return ahead.index - turn
     }
 
-    // Narrow the gap until nothing can hide in it.
-    while not inner.meets(outer) or not @matcher.is_alike(outer.cell) {
-      invariant if turn > 0 {
-        from <= inner.index < outer.index <= limit
-      } else {
-        limit <= outer.index < inner.index <= from
-      }
-
-      decreases (outer.index - inner.index).abs()
-
-      gap = (outer.index - inner.index) * turn
-      if gap == 1 { return inner.index }
-      if inner.index != edge and outer.hides(inner) {
-        edge = outer.last_before(@flights, turn, outer.near_edge(@flights, turn))
-      }
-
-      to_edge = (edge - inner.index) * turn
-      to_next = if -1 <= to_edge <= gap { to_edge.clamp(1, gap - 1) } else { gap >> 1 }
-      next = Stop(@flights, inner.index + turn * to_next, @cluster, @top)
-      if inner.meets(next) and @matcher.is_alike(next.cell) { inner = next } else { outer = next }
+    match @cross_gap(known, ahead, turn, estimate) {
+      :reached(stop) => known = stop
+      :ended(last) => return last
     }
-
-    inner = outer
   }
 
-  inner.index
+  known.index
+}
+
+// How far the angles match alike: at least up to a stop, or up to this angle and no further.
+type Crossing = reached(Stop) | ended(Index)
+
+// Flies angles between `start` and `end` to narrow the gap, until nothing can hide in it. A stop
+// that it reaches is past `start`, but may be short of `end`.
+inline fn Search.cross_gap(
+  edit self,
+  start: Stop,
+  end: Stop,
+  turn: Turn,
+  first_estimate: Estimate,
+) -> Crossing {
+  proved require start.index < @flights.angles.size and end.index < @flights.angles.size
+  proved require (end.index - start.index) * turn > 0
+  claim never panics except [bad_landing, Stop.new]
+
+  // The angles up to `known` match alike, and those between it and `ahead` are the gap.
+  var known = start, ahead = end, estimate = first_estimate
+  while not known.meets(ahead) or not @matcher.is_alike(ahead.cell) {
+    invariant if turn > 0 {
+      start.index <= known.index < ahead.index <= end.index
+    } else {
+      end.index <= ahead.index < known.index <= start.index
+    }
+
+    decreases (ahead.index - known.index).abs()
+
+    gap = (ahead.index - known.index) * turn
+    if gap == 1 { return :ended(known.index) }
+
+    // A nearer berry may cut the arc short, and then the landing changes at that berry's edge.
+    if known.index != estimate and ahead.hides(known) {
+      estimate = ahead.last_before(@flights, turn, ahead.near_edge(@flights, turn))
+    }
+
+    // Fly as near to the estimate as the gap allows, or halve the gap if the estimate is well off.
+    to_estimate = (estimate - known.index) * turn
+    steps = if -1 <= to_estimate <= gap { to_estimate.clamp(1, gap - 1) } else { gap >> 1 }
+    next = Stop(@flights, known.index + turn * steps, @cluster, @top)
+    if known.meets(next) and @matcher.is_alike(next.cell) { known = next } else { ahead = next }
+  }
+
+  :reached(ahead)
 }
 
 // The index is from `start` to `limit`, or is `start` if the limit is behind it.

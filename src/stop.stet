@@ -28,6 +28,9 @@ pub type Stop {
 // The aim turns left for -1, and right for 1.
 pub type Turn = Int where -1 <= it <= 1 and it != 0
 
+// A guess at a flight's index, which may be just past either end of them.
+pub type Estimate = Int where -1 <= it < 180_00
+
 pub simd fn Stop.new(flights: Flights, index: Index, occupied: [Mask], top: TopRow) -> Stop {
   proved require index < flights.angles.size and flights.can_hold(occupied, top)
   claim result.index == index
@@ -103,7 +106,7 @@ inline fn seen_from(ray: Ray, point: Point) -> (F64, F64) {
 }
 
 // Estimates the last flight before the aim passes a point that's near this one.
-pub inline fn Stop.last_before(self, flights: Flights, turn: Turn, point: Point) -> Int {
+pub inline fn Stop.last_before(self, flights: Flights, turn: Turn, point: Point) -> Estimate {
   ray = flights.ray(@index)
   (aside, along) = seen_from(ray, point)
 
