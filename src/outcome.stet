@@ -4,7 +4,7 @@ pub module
 
 import ./board { Berry }
 import ./grid { Cell, Point, TopRow }
-import ./ray { BounceCount, Ray }
+import ./ray { BounceCount, Ray, too_many_bounces }
 import ./settle { Removal }
 
 pub type Effect = bounced(Point) | stuck(Berry) | matched(Berry) | dropped(Berry)
@@ -29,7 +29,7 @@ internal fn Outcome.new(
   top: TopRow,
 ) -> Outcome {
   require thrown.cell.is_in_range()
-  proved require bounce_count <= 1 << 50
+  proved require bounce_count <= too_many_bounces
   proved require removal.matched.all(berry => berry.cell.is_in_range())
   claim result.landing == thrown.cell and result.sticks_only(thrown)
   claim result.bounces_only(range_list(0, bounce_count).map(index => ray.bounce(index)))

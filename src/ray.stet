@@ -23,6 +23,10 @@ pub type Reach = F64 where 0.6 <= it <= 1.0
 // No flight is longer than this, even the lowest one on the tallest grid.
 internal const longest_flight = 1e14
 
+// Even the longest flight ends before this many. Loops count up to it so that a program that adds
+// the package can tell that they end, and the claims on them show that it never cuts one short.
+internal const too_many_bounces = 1 << 50
+
 internal type BounceCount = Int where it >= 0
 
 data Direction { sin: F64, cos: F64 }
@@ -97,8 +101,7 @@ inline fn Ray.point_after(self, distance: F64, bounces: F64) -> Point {
 
 // Returns where the berry's center is at the start, at each bounce and once it has flown this far.
 internal inline fn Ray.path(self, distance: F64) -> List<Point> {
-  // With a `proved require`, a program that adds the package couldn't prove that the loop ends.
-  require distance <= longest_flight
+  proved require distance <= longest_flight
   claim terminates
   claim result.size >= 2 and identical(result[result.size - 1], @point_at(distance))
 
@@ -106,19 +109,14 @@ internal inline fn Ray.path(self, distance: F64) -> List<Point> {
   claim @are_first_bounces(result[1..result.size - 1], distance)
   claim not @meets_wall(result.size - 2, distance)
 
-  // This repeats the loop in `bounce_count`, since counting first makes a preview 4% slower.
-  var points = List<Point>(), count = 0
+  var points = List<Point>()
   points.reserve(8)
   points.push(@start)
-  while @meets_wall(count, distance) {
-    // The walls keep coming, even after rounding, so the loop ends at the flight's length.
-    invariant 0 <= count <= 1 << 50
-    invariant points.size == count + 1 and @are_first_bounces(points[1..], distance)
-    decreases (1 << 50) - count
+  count = @each_bounce(distance, none, index => {
+    invariant points.size == index + 1 and @are_first_bounces(points[1..], distance)
 
-    points.push(@bounce(count))
-    count += 1
-  }
+    points.push(@bounce(index))
+  })
 
   // This is `point_at`, but sooner. At a wall, that may round up to the next bounce. That's rare,
   // so the processor runs ahead with the count, and doesn't wait for the division that confirms it.
@@ -132,17 +130,21 @@ internal inline fn Ray.path(self, distance: F64) -> List<Point> {
 // Counts the berry's bounces until it has flown this far. It stops at `most`, so any others cost
 // nothing.
 internal inline fn Ray.bounce_count(self, distance: F64, most: BounceCount?) -> BounceCount {
-  require distance <= longest_flight
+  proved require distance <= longest_flight
   claim terminates
-  claim result <= 1 << 50 and every index in 0..result { @meets_wall(index, distance) }
+  claim result <= too_many_bounces and every index in 0..result { @meets_wall(index, distance) }
   claim if most is some(limit) { result <= limit }
   claim most == result or not @meets_wall(result, distance)
 
-  var count = 0
-  while @meets_wall(count, distance) and most != count {
-    invariant 0 <= count <= 1 << 50
-    decreases (1 << 50) - count
+  @each_bounce(distance, most, _ => {})
+}
 
+// Gives `visit` the number of each bounce up to `most`, and returns how many there were.
+inline fn Ray.each_bounce(self, distance: F64, most: BounceCount?, visit: fn(Int)) -> BounceCount {
+  limit = min(most else too_many_bounces, too_many_bounces)
+  var count = 0
+  while @meets_wall(count, distance) and count < limit {
+    visit(count)
     count += 1
   }
 
