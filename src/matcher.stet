@@ -41,13 +41,20 @@ pub inline fn Targets.new(board: Board, color: Color, match_size: MatchSize) -> 
 
 inline fn beside(cells: Mask) -> Mask { (cells <<% 1) | (cells >> 1) }
 
+// Returns the cells of a row that touch at least two berries, given that row's berries and those of
+// the rows above and below it.
 inline fn next_to_two(above: Mask, here: Mask, below: Mask, row: Int, top: TopRow) -> Mask {
-  either = above | below
-  shifted = if top.indent(row) == 0 { either <<% 1 } else { either >> 1 }
-  across(above & below, row, top)
-    | (either & shifted)
-    | ((here <<% 1) & (here >> 1))
-    | (beside(here) & (either | shifted))
+  // In the rows above and below, a cell touches its own column on one side, and the next on the
+  // other.
+  one_side = above | below
+  other_side = if top.indent(row) == 0 { one_side <<% 1 } else { one_side >> 1 }
+
+  // The two are both in other rows, both in this row, or one in each.
+  above_and_below_on_a_side = across(above & below, row, top)
+  slanting_on_each_side = one_side & other_side
+  level_on_each_side = (here <<% 1) & (here >> 1)
+  level_and_slanting = beside(here) & (one_side | other_side)
+  above_and_below_on_a_side | slanting_on_each_side | level_on_each_side | level_and_slanting
 }
 
 // Compares landings with the one that's selected. Its groups leave out the berry that's thrown.
@@ -88,8 +95,9 @@ pub fn Matcher.select(edit self, landing: Cell) -> Bool {
   if not @is_match and @try_landing(landing) {
     @is_match = true
     swap(edit @group, edit @scratch)
-    around = ring(@group, landing, @top)
-    @is_in_one_piece = (around & ~((around << 1) | (around >> 5))).count_ones() <= 1
+
+    // Neighbors that follow one another around the landing touch, so they don't need it as a link.
+    @is_in_one_piece = is_unbroken(ring(@group, landing, @top))
     @alike.fill(0)
     @alike[landing.row] = cell_set.bit(landing.column)
   }
@@ -141,19 +149,27 @@ inline fn Matcher.try_landing(edit self, landing: Cell) -> Bool {
   size >= @targets.match_size
 }
 
-// Returns a bit for each of a cell's neighbors that's in the set, in order around it.
+// Returns a bit for each of a cell's neighbors that's in the set, clockwise from the upper left.
 inline fn ring(set: [Mask], cell: Cell, top: TopRow) -> u64 {
   require 0 <= cell.row < set.size, 0 <= cell.column < 64
 
   left = cell.column - 1 + top.indent(cell.row)
   (above, here, below) = (
-    three_from(set.get(cell.row - 1) else 0, left),
-    three_from(set[cell.row], cell.column - 1),
-    three_from(set.get(cell.row + 1) else 0, left),
+    from_column(set.get(cell.row - 1) else 0, left),
+    from_column(set[cell.row], cell.column - 1),
+    from_column(set.get(cell.row + 1) else 0, left),
   )
   (above & 3) | (here & 4) | ((below & 2) << 2) | ((below & 1) << 4) | ((here & 1) << 5)
 }
 
-inline fn three_from(cells: Mask, column: Int) -> Mask {
+// Says whether a ring's bits are all in one run, which may wrap around.
+inline fn is_unbroken(around: u64) -> Bool {
+  // Rotating the six bits by one marks each neighbor that follows another. The rest begin a run.
+  following = (around << 1) | (around >> 5)
+  (around & ~following).count_ones() <= 1
+}
+
+// Shifts a row so that this column, which may be -1, is at bit 0. The later columns follow it.
+inline fn from_column(cells: Mask, column: Int) -> Mask {
   if column < 0 { cells <<% 1 } else { cells >> column }
 }
