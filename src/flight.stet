@@ -27,13 +27,35 @@ pub const close_call = 1e-4
 const dividers_x = [1.0, -0.5, 0.5, 1.0]
 const dividers_y = [0.0, row_height, row_height, 0.0]
 
-// A place packs a cell into one number: its row times this, plus how many half cells along it is.
-// There's room to spare, so that a step through a wall doesn't reach a cell of another row.
-const places_per_row = 256
-const branch = -places_per_row
+// A place packs a cell into one number. Its low bits say how many half cells along the cell is, and
+// the rest are its row. There's room to spare, so that a step through a wall doesn't reach a cell
+// of another row.
+const halves_bits = 8
+const places_per_row = 1 << halves_bits
+const branch = place_of(-1, 0)
 
-// The way to the neighbor's place, by which side of each divider it's on.
-const steps: [i16; 8] = [-257, -255, -2, 0, 0, 2, 255, 257]
+inline fn place_of(row: Int, halves: Int) -> Int { places_per_row * row + halves }
+
+inline fn halves_at(place: Int) -> Int { place & (places_per_row - 1) }
+
+inline fn cell_at(place: Int) -> Cell {
+  Cell { row: place >> halves_bits, column: halves_at(place) >> 1 }
+}
+
+// The way to the neighbor's place, by which side of each divider it's on. No point is on the sides
+// that the two zeros stand for.
+const steps: [i16; 8] = [
+  step_to(:upper_left),
+  step_to(:upper_right),
+  step_to(:left),
+  0,
+  0,
+  step_to(:right),
+  step_to(:lower_left),
+  step_to(:lower_right),
+]
+
+fn step_to(side: Side) -> i16 { i16(place_of(side.rows_down, side.halves_right)) }
 
 pub type Flights {
   pub readonly angles: Angles,
@@ -169,7 +191,11 @@ pub inline fn Flights.first_contact(
   claim result.place == branch or is_berry_at(occupied, result.place, top)
 
   passed = @passed_by(index)[..occupied.size]
-  var nearest = F64.infinity(), place = 0, clearances = [1.0; 2]
+  var nearest = F64.infinity(), place = 0
+
+  // These fall to nearly 0 if an image is only just in or out of reach, where rounding may decide a
+  // touch. There's one for each of a cell's two images, so that both are measured in one vector.
+  var clearances = [1.0; 2]
   for row in reverse 0..occupied.size {
     invariant nearest == F64.infinity() or is_berry_at(occupied, place, top)
 
@@ -177,6 +203,9 @@ pub inline fn Flights.first_contact(
     if berries == 0 { continue }
 
     height = @rows[row].height
+
+    // Most flights pass this row before they can reach any image of a cell but its first two.
+    // For the others, each image is moved on by whole laps, to the first that they could touch.
     is_first_lap = height * ray.sin + (@reach + close_call) < 1.5 * ray.span * ray.cos
     while berries != 0 {
       invariant nearest == F64.infinity() or is_berry_at(occupied, place, top)
@@ -203,7 +232,7 @@ pub inline fn Flights.first_contact(
       }
 
       distance = least(distances[1], least(distances[0], nearest))
-      if distance < nearest { place = places_per_row * row + halves }
+      if distance < nearest { place = place_of(row, halves) }
       nearest = distance
       berries &= berries - 1
     }
@@ -245,7 +274,7 @@ fn Flights.careful_contact(self, index: Index, occupied: [Mask], top: TopRow) ->
       prove has_bit(mask, berries.trailing_zeros())
       cell = Cell { row, column: berries.trailing_zeros() }
       if ray.distance_to(cell, @reach, top) is some(distance) and distance < nearest {
-        (nearest, place) = (distance, places_per_row * row + cell.halves(top))
+        (nearest, place) = (distance, place_of(row, cell.halves(top)))
       }
 
       berries &= berries - 1
@@ -289,7 +318,7 @@ pub inline fn is_free(grid: Grid, occupied: [Mask], cell: Cell, top: TopRow) -> 
 // Returns the contact's neighbor that's nearest to `end`.
 inline fn Flights.cell_beside(self, contact: Contact, end: Point, top: TopRow) -> Cell {
   if contact.place == branch { return branch_cell(@grid(), end, top) }
-  across = end.x - 0.5 * F64((contact.place & (places_per_row - 1)) + 1)
+  across = end.x - 0.5 * F64(halves_at(contact.place) + 1)
   down = end.y - @rows[contact.cell().row].y
   var beyond: u32 = 0, nearly_beyond: u32 = 0
   for k in 0..4 {
@@ -304,8 +333,6 @@ inline fn Flights.cell_beside(self, contact: Contact, end: Point, top: TopRow) -
 
 // The branch is in row -1.
 pub inline fn Contact.cell(self) -> Cell { cell_at(@place) }
-
-inline fn cell_at(place: Int) -> Cell { Cell { row: place >> 8, column: (place >> 1) & 127 } }
 
 // This is one instruction, since unlike `min` it returns `b` if `a` is NaN.
 inline fn least(a: F64, b: F64) -> F64 {

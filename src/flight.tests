@@ -9,7 +9,7 @@ fn contacts_in_order(field: Grid, ray: Ray, reach: Reach, top: TopRow) -> List<C
     for column in 0..top.columns_in(field, row) {
       cell = Cell { row, column }
       if ray.distance_to(cell, reach, top) is some(distance) {
-        contacts.push(Contact { distance, place: places_per_row * row + cell.halves(top) })
+        contacts.push(Contact { distance, place: place_of(row, cell.halves(top)) })
       }
     }
   }
@@ -97,7 +97,7 @@ test "the shortcuts change nothing, whichever berry is in the way" (angle: Angle
 // No flight is known to get here, so the berry is made to stop in the middle of the cluster.
 test "a flight that went through a berry isn't quietly given another cell" {
   field = Grid { columns: 4, rows: 3 }
-  contact = Contact { distance: 1.0, place: 2 }
+  contact = Contact { distance: 1.0, place: place_of(0, 2) }
   end = Point { x: 2.0, y: 1.2 }
   flights = Flights(field, Angles([0]), 0.8)
   expect flights.landing_at(contact, end, [0b1111, 0b101], :long) == Cell { row: 1, column: 1 }

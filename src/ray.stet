@@ -160,6 +160,9 @@ inline fn Ray.meets_wall(self, count: Int, distance: F64) -> Bool { @wall(count)
 internal inline fn Ray.bounce(self, count: Int) -> Point {
   flown = @wall(count) / @sin
   sideways = flown * @sin
+
+  // Rounding puts `sideways` just before the wall or just after it, so either offset is about half
+  // a span. This picks the one that `point_at` would, so that both give the same point to the bit.
   before = sideways - F64(count) * @span
   offset = if sideways / @span + 0.5 < F64(count) + 1.0 { before } else { @span - before }
   heading = if count & 1 == 0 { @sign } else { -@sign }
