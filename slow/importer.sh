@@ -41,8 +41,7 @@ END
 
 stet prove
 
-# A game that proves its guards may check a cell against the grid, as games did before there were
-# short top rows, or against the board.
+# A game that proves its guards may check a cell against either the grid or the board.
 cat > src/main.stet <<'END'
 must terminate
 must only panic explicitly

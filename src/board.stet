@@ -92,8 +92,8 @@ pub spec fn Board.holds(self, berry: Berry) -> Bool { @get(berry.cell) == berry.
 // Puts a berry in a cell, or empties it. Nothing matches or drops until the next throw
 // or push.
 pub fn Board.set(edit self, cell: Cell, berry: Color?) {
-  // A game that has to prove its guards may check the cell against the grid, as it could before
-  // there were short top rows. So this allows that, and the exact check is the panic below.
+  // A game that has to prove its guards may check the cell against either the board or the grid.
+  // The grid's answer can be wrong under a short top row, so the exact check is the panic below.
   require @has(cell) or @grid.has(cell)
   claim @grid == old @grid and @top_row == old @top_row
   claim cell_set.gains_only(old @occupied, @occupied, cell)

@@ -3,7 +3,7 @@
 import ./angles { Angles, Index }
 import ./beam { Beam, Strip }
 import ./cell_set { Mask }
-import ./grid { Cell, Grid, Point, Side, TopRow, neighbor, row_height }
+import ./grid { Cell, Grid, Point, Side, TopRow, neighbor, row_height, row_y }
 import ./ray { Ray, Reach, branch_cell, longest_flight, nearest_neighbor, slope_of, tie_tolerance }
 
 // With more flights than this, neighbors share their masks.
@@ -99,11 +99,7 @@ pub fn Flights.new(grid: Grid, take angles: Angles, reach: Reach) -> Flights {
 
   upward = Ray(grid, 0)
   laps_per_diameter = 0.5 / upward.span
-  rows = List.filled_by(grid.rows, row => Row {
-    y: Cell { row, column: 0 }.center().y,
-    height: upward.height_of(row),
-  })
-
+  rows = List.filled_by(grid.rows, row => Row { y: row_y(row), height: upward.height_of(row) })
   images = List.filled_by(2 * (2 * grid.columns - 1), index => {
     direct = (if index % 2 == 0 { 0.5 } else { -0.5 }) * (F64(index / 2) - upward.span)
     [direct, upward.span - direct]

@@ -54,11 +54,11 @@ internal inline fn TopRow.has(self, grid: Grid, cell: Cell) -> Bool {
 }
 
 internal inline fn TopRow.center(self, cell: Cell) -> Point {
-  Point {
-    x: 0.5 + F64(cell.column) + 0.5 * F64(@indent(cell.row)),
-    y: 0.5 + row_height * F64(cell.row),
-  }
+  Point { x: 0.5 + F64(cell.column) + 0.5 * F64(@indent(cell.row)), y: row_y(cell.row) }
 }
+
+// Returns how far a row's centers are below the branch, which is the same for either top row.
+internal inline fn row_y(row: Int) -> F64 { 0.5 + row_height * F64(row) }
 
 // This is for a long top row. `Board.columns_in` is for either kind.
 pub fn Grid.columns_in(self, row: Int) -> Int { TopRow.long.columns_in(self, row) }

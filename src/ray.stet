@@ -6,7 +6,7 @@
 
 pub module
 
-import ./grid { Cell, Grid, Point, Side, TopRow }
+import ./grid { Cell, Grid, Point, Side, TopRow, row_y }
 
 // Lengths that are closer than this count as equal, so that rounding doesn't decide a tie.
 internal const tie_tolerance = 1e-9
@@ -69,8 +69,7 @@ internal type Ray {
 
 // Every throw starts midway between the walls, one diameter below the last row.
 internal fn Ray.new(grid: Grid, angle: Angle) -> Ray {
-  last_row = Cell { row: grid.rows - 1, column: 0 }.center().y
-  start = Point { x: F64(grid.columns) / 2.0, y: last_row + 1.0 }
+  start = Point { x: F64(grid.columns) / 2.0, y: row_y(grid.rows - 1) + 1.0 }
   Ray {
     grid,
     start,
@@ -197,9 +196,7 @@ internal inline fn Ray.bounces_at(self, distance: F64) -> F64 {
   (distance * @sin / @span + 0.5).floor()
 }
 
-internal inline fn Ray.height_of(self, row: Int) -> F64 {
-  @start.y - Cell { row, column: 0 }.center().y
-}
+internal inline fn Ray.height_of(self, row: Int) -> F64 { @start.y - row_y(row) }
 
 // Returns 1 if the berry flies to the right after this many bounces, and -1 if to the left.
 inline fn Ray.heading(self, bounces: F64) -> F64 {

@@ -1,5 +1,6 @@
 // The plain game agrees with the package only up to rounding. This pins the last bit of each point,
-// and each tie that rounding decides, by trying every berry with the first version's arithmetic.
+// and each tie that rounding decides, by trying every berry with the same floating-point steps that
+// define a flight in src/ray.stet, and none of the package's masks or shortcuts.
 import bankshot { Angle, Board, Cell, Grid, Launcher, Point, Preview, Reach, Rules, TopRow }
 import random
 import ./plain { Game }
@@ -158,7 +159,7 @@ test "a berry that's only just grazed stops the flight" (seed: u32) {
   expect_exact_grazes(Board(Grid { columns: 64, rows }, each(TopRow.all)), angle, 1e-8)
 }
 
-test "a graze that rounding decides is decided as it always was" (seed: u32) {
+test "a graze that rounding decides goes as a search of every berry finds" (seed: u32) {
   var rng = random.new(seed)
   grid = Grid { columns: 2 + rng.below(8), rows: 2 + rng.below(20) }
   empty = Board(grid, each(TopRow.all))
