@@ -9,7 +9,7 @@ import ./grid { Cell, Grid, Point, Side, TopRow, neighbor }
 import ./cell_set { Mask }
 import ./connection
 import ./settle
-import ./throw_rules
+import ./play_rules
 
 // What each color means is up to the game. A letter such as 'R' will do.
 pub type Color = u8

@@ -14,7 +14,7 @@ import ./ray { Angle, Reach }
 import ./settle { MatchSize, settle }
 import ./shadow { Shadows }
 import ./stop { Stop }
-import ./throw_rules { is_cut_off, is_group, is_matched }
+import ./play_rules { is_cut_off, is_group, is_matched }
 
 // With no `effect_limit`, a throw lists all of its effects.
 pub data Rules { reach: Reach = 0.8, match_size: MatchSize = 3, effect_limit: EffectLimit? = none }

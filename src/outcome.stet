@@ -44,14 +44,13 @@ internal fn Outcome.new(
     result.has_dropped(berry) == (old removal).dropped.has(berry)
   }
 
-  var matched = removal.matched, dropped = removal.dropped
+  var matched = removal.matched
+  dropped = removal.dropped
 
   // On the tallest grids a spacing needs all 64 bits, so the keys start from the lowest Int.
   matched.sort_by_int(
     berry => Int.wrap(grid.squared_spacing(thrown.cell, berry.cell, top) ^ (1 << 63))
   )
-
-  dropped.sort_by_int(settle.lowest_first)
 
   var effects = List<Effect>()
   effects.reserve(bounce_count + 1 + matched.size + dropped.size)

@@ -73,7 +73,7 @@ pub fn Board.push(edit self, rows: [List<Color?>]) -> Push fails PushError {
   // No berry is left floating, and none drops that touches the branch or a berry that stays.
   claim if succeeds { connection.hangs_from_branch(@occupied, @top_row) }
   claim if succeeds {
-    every berry in result.dropped { throw_rules.is_cut_off(berry.cell, self) }
+    every berry in result.dropped { play_rules.is_cut_off(berry.cell, self) }
   }
 
   top = @top_row.after_push(rows.size)
@@ -85,9 +85,7 @@ pub fn Board.push(edit self, rows: [List<Color?>]) -> Push fails PushError {
 
   @lower(rows.size)
   added = @fill(rows)
-  var dropped = settle.drop_loose(edit self)
-  dropped.sort_by_int(settle.lowest_first)
-  Push { added, dropped }
+  Push { added, dropped: settle.drop_loose(edit self) }
 }
 
 // This many of the new rows have no more cells than fit. They carry on the pattern of long and

@@ -1,4 +1,5 @@
-// What happens once a berry has landed: its group may match, and what that cuts off drops.
+// How berries leave the board. A thrown berry's group may match, and after a throw or a push,
+// whatever doesn't hang from the branch drops.
 
 pub module
 
@@ -7,14 +8,15 @@ import ./cell_set { Mask, contains }
 import ./connection { hangs_from_branch, is_connected, is_island, is_subset }
 import ./flood { flood }
 import ./grid { Cell, Side, TopRow, neighbor }
-import ./throw_rules { is_cut_off, is_group, is_matched }
+import ./play_rules { is_cut_off, is_group, is_matched }
 
 // How many berries of one color make a match, counting the one that's thrown.
 pub type MatchSize = Int where it >= 2
 
-// Both lists are in reading order.
+// The matches are in reading order, and the drops are as `drop_loose` lists them.
 internal data Removal { matched: List<Berry>, dropped: List<Berry> }
 
+// Puts a thrown berry on the board, and removes what it matches and what then drops.
 internal fn settle(edit board: Board, thrown: Berry, match_size: MatchSize) -> Removal {
   require board.has(thrown.cell) and board.get(thrown.cell) is none
   proved require thrown.cell.row <= board.cluster().size
@@ -101,10 +103,8 @@ internal fn find_hanging(edit hanging: [Mask], occupied: [Mask], top: TopRow) {
   flood(edit hanging, occupied, 0, u64.max_value(), top)
 }
 
-// A key that sorts drops. Unlike negating a row, flipping its bits can't overflow.
-internal inline fn lowest_first(berry: Berry) -> Int { ~berry.cell.row }
-
-// Removes the berries that don't hang from the branch, and returns them in reading order.
+// Removes the berries that don't hang from the branch, and returns them from the lowest row up,
+// with each row from left to right.
 internal fn drop_loose(edit board: Board) -> List<Berry> {
   claim hangs_from_branch(board.occupied, board.top_row)
   claim is_subset(board.occupied, (old board).occupied)
@@ -121,7 +121,10 @@ internal fn drop_loose(edit board: Board) -> List<Berry> {
   var hanging = cell_set.empty(board.grid.rows)
   find_hanging(edit hanging, board.occupied, board.top_row)
   if hanging == board.occupied { return [] }
-  dropped = board.remove_all(hanging.map(mask => ~mask))
+  var dropped = board.remove_all(hanging.map(mask => ~mask))
+
+  // Unlike negating a row, flipping its bits can't overflow.
+  dropped.sort_by_int(berry => ~berry.cell.row)
   prove board.occupied == hanging
   prove every berry in dropped { is_cut_off(berry.cell, board) } by {
     prove contains((old board).occupied, berry.cell) and not contains(hanging, berry.cell)

@@ -1,4 +1,5 @@
-// What a throw has to do, berry by berry. These definitions are only for claims.
+// What may match in a throw, and what may drop in a throw or a push. These definitions are only for
+// claims.
 import ./board { Berry, Board }
 import ./cell_set { Mask, contains }
 import ./connection { is_connected }
