@@ -2,6 +2,8 @@
 
 pub module
 
+part proofs/launcher
+
 import ./angles { Angles }
 import ./board { Berry, Board, Color }
 import ./cell_set { Mask }
@@ -199,28 +201,4 @@ inline fn Launcher.fly(self, board: Board, aim: Int, with_path: Bool = false) ->
 
 inline fn Launcher.on_board(self, landing: Cell) -> Cell? {
   if landing.row == @grid.rows { none } else { landing }
-}
-
-// This is only here for its claim. Whatever the limit is changed to, a throw lands in the same cell
-// or is refused alike, and leaves the same board.
-pub fn limit_changes_no_play(
-  allowed: [Angle],
-  rules: Rules,
-  effect_limit: EffectLimit?,
-  board: Board,
-  aim: Int,
-  color: Color,
-) -> Bool {
-  require allowed.size > 0
-  claim result
-
-  launcher = Launcher(board.grid, allowed, rules)
-  other = Launcher(board.grid, allowed, Rules { ..rules, effect_limit })
-  prove identical(other.flights, launcher.flights)
-  prove launcher.preview(board, aim).landing == other.preview(board, aim).landing
-  var played = copy board, replayed = copy board
-  landing = some(launcher.throw(edit played, aim, color).landing) catch _ { none }
-  other_landing = some(other.throw(edit replayed, aim, color).landing) catch _ { none }
-  prove landing == other_landing
-  landing == other_landing and played == replayed
 }
