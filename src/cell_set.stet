@@ -44,7 +44,8 @@ pub spec fn fits(mask: Mask, columns: Int) -> Bool {
   every column in 0..64 { column < columns or not has_bit(mask, column) }
 }
 
-// Apart from this cell, `after` has nothing that `before` didn't.
+// Apart from this cell, `after` has nothing that `before` didn't. Games rely on `Launcher.throw` to
+// claim this, and its proof needs the same of `settle`, `removal_gains_nothing` and `Board.set`.
 pub spec fn gains_only(before: [Mask], after: [Mask], cell: Cell) -> Bool {
   before.size == after.size and 0 <= cell.column < 64 and every row in 0..after.size {
     after[row] & ~before[row] & ~(if row == cell.row { bit(cell.column) } else { u64(0) }) == 0

@@ -112,12 +112,13 @@ pub simd fn Launcher.throw(self, edit board: Board, aim: Int, color: Color) -> O
   // The berry lands where the preview showed. If that showed no room, nothing changes.
   claim @preview(old board, aim).landing == if succeeds { some(result.landing) } else { none }
   claim if succeeds { result.sticks_only(Berry { cell: result.landing, color }) }
+  claim if fails { board == old board }
 
+  // The claim about every berry below implies this. But a game's prover can't tell, and needs it to
+  // reason about whole rows, as in test/games.sh.
   claim if succeeds {
     cell_set.gains_only((old board).occupied, board.occupied, result.landing)
   }
-
-  claim if fails { board == old board }
 
   // A match is the thrown berry's whole group, if that's large enough, and nothing else.
   claim if succeeds {

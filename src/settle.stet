@@ -139,6 +139,7 @@ internal fn drop_loose(edit board: Board) -> List<Berry> {
   dropped
 }
 
+// This carries `gains_only` past the drops, which the prover can't do in the middle of `settle`.
 proof fn removal_gains_nothing(before: [Mask], during: [Mask], after: [Mask], cell: Cell) {
   require cell_set.gains_only(before, during, cell), is_subset(after, during)
   claim cell_set.gains_only(before, after, cell)

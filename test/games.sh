@@ -69,6 +69,25 @@ fn main() {
 END
 grep -x 'Cell { row: 0, column: 3 }' printed.txt
 
+# It proves a claim of its own about whole rows, which takes the `gains_only` claim on a throw.
+ship <<'END'
+import games/bankshot { Board, Grid, Launcher }
+
+fn play(launcher: Launcher, edit board: Board) {
+  require board.grid == launcher.grid
+  claim if succeeds { board.room() >= (old board).room() - 1 }
+
+  _ = launcher.throw(edit board, 0, 'R')
+}
+
+fn main() {
+  var board = Board(Grid { columns: 7, rows: 8 })
+  play(Launcher(board.grid, [0]), edit board)
+  Console.print("{board.room()} rows free")
+}
+END
+grep -x '7 rows free' printed.txt
+
 # It's the README's example, with a fixed aim in place of the hint.
 readme_example 'Start here' | sed 's/hint = launcher.hint.*/aim = 10_00/; s/hint\.angle/aim/g' | ship
 grep '^Aim at 1000,' printed.txt
