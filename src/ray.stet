@@ -108,14 +108,19 @@ internal inline fn Ray.path(self, distance: F64) -> List<Point> {
   claim @are_first_bounces(result[1..result.size - 1], distance)
   claim not @meets_wall(result.size - 2, distance)
 
-  var points = List<Point>()
+  // This repeats the loop in `bounce_count`. Counting first would make a preview 4% slower, and if
+  // they shared the loop through a closure, a game's own claims couldn't mention a preview.
+  var points = List<Point>(), count = 0
   points.reserve(8)
   points.push(@start)
-  count = @each_bounce(distance, none, index => {
-    invariant points.size == index + 1 and @are_first_bounces(points[1..], distance)
+  while @meets_wall(count, distance) and count < too_many_bounces {
+    // A game needs this one to use a preview in its own claims, as test/games.sh does.
+    invariant 0 <= count <= too_many_bounces
+    invariant points.size == count + 1 and @are_first_bounces(points[1..], distance)
 
-    points.push(@bounce(index))
-  })
+    points.push(@bounce(count))
+    count += 1
+  }
 
   // This is `point_at`, but sooner. At a wall, that may round up to the next bounce. That's rare,
   // so the processor runs ahead with the count, and doesn't wait for the division that confirms it.
@@ -132,21 +137,12 @@ internal inline fn Ray.bounce_count(self, distance: F64, most: BounceCount?) -> 
   proved require distance <= longest_flight
   claim terminates
   claim result <= too_many_bounces and every index in 0..result { @meets_wall(index, distance) }
-  claim if most is some(limit) { result <= limit }
+  claim if most is some(wanted) { result <= wanted }
   claim most == result or not @meets_wall(result, distance)
 
-  @each_bounce(distance, most, _ => {})
-}
-
-// Gives `visit` the number of each bounce up to `most`, and returns how many there were.
-inline fn Ray.each_bounce(self, distance: F64, most: BounceCount?, visit: fn(Int)) -> BounceCount {
   limit = min(most else too_many_bounces, too_many_bounces)
   var count = 0
-  while @meets_wall(count, distance) and count < limit {
-    visit(count)
-    count += 1
-  }
-
+  while @meets_wall(count, distance) and count < limit { count += 1 }
   count
 }
 

@@ -69,20 +69,22 @@ fn main() {
 END
 grep -x 'Cell { row: 0, column: 3 }' printed.txt
 
-# It proves a claim of its own about whole rows, which takes the `gains_only` claim on a throw.
+# It proves claims of its own from a throw's. The one on its room takes `gains_only`, and the other
+# fails unless the game's prover can follow `Ray.path`.
 ship <<'END'
-import games/bankshot { Board, Grid, Launcher }
+import games/bankshot { Board, Cell, Grid, Launcher }
 
-fn play(launcher: Launcher, edit board: Board) {
+fn play(launcher: Launcher, edit board: Board) -> Cell {
   require board.grid == launcher.grid
   claim if succeeds { board.room() >= (old board).room() - 1 }
+  claim if succeeds { launcher.preview(old board, 0).landing == result }
 
-  _ = launcher.throw(edit board, 0, 'R')
+  launcher.throw(edit board, 0, 'R').landing
 }
 
 fn main() {
   var board = Board(Grid { columns: 7, rows: 8 })
-  play(Launcher(board.grid, [0]), edit board)
+  _ = play(Launcher(board.grid, [0]), edit board)
   Console.print("{board.room()} rows free")
 }
 END
