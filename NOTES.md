@@ -25,7 +25,8 @@ They hold whether the top row is long or short, and however many rows have come 
 - A hint goes by its margin first, so an easy small match beats a hard large one. Of equal margins, the one that clears the most berries wins, then the straightest, and then the left one.
 - A hint's margin ends at the outermost allowed angles.
 - A push of more rows than there's room for is refused, even if the berries that wouldn't fit would have dropped.
-- A new row with more cells than fit is refused, even if the extra ones are gaps.
+- A new row with more cells than fit is refused, even if the extra ones are gaps. The refusal names the topmost such row, and comes before one for lack of room. A row with fewer cells is empty on the right.
+- A push lists its new berries in reading order and its drops from the lowest row up, all at their cells after the move.
 - Berries drop only once all of a push's rows are in. A new berry that drops at once is listed both as new and as dropped.
 - A drawing is refused if it has a cell outside the grid, even an empty one.
 - Only a drawing's first line can be `short`, alone but for spaces. That line isn't counted as a row in errors.

@@ -4,19 +4,24 @@ set -eu
 
 package=$PWD
 
-# Takes the arguments of `stet new`, and moves to a project that's removed when the script ends.
-new_project() {
+# Moves to an empty folder that's removed when the script ends.
+new_folder() {
   project=$(mktemp -d)
   trap 'rm -rf "$project"' EXIT
   cd "$project"
+}
+
+# Takes the arguments of `stet new`, and makes a project in such a folder.
+new_project() {
+  new_folder
   stet new . "$@"
   rm -f src/main.tests
   stet add "$package" games/bankshot
 }
 
-# Prints the Stet code under one of the README's headings.
+# Prints the block of code under one of the README's headings, in Stet unless a language is given.
 readme_example() {
-  sed -n "/^## $1\$/,/^\`\`\`\$/p" "$package/README.md" | sed '1,/^```stet$/d; $d'
+  sed -n "/^## $1\$/,/^## /p" "$package/README.md" | sed -n "/^\`\`\`${2:-stet}\$/,/^\`\`\`\$/p" | sed '1d; $d'
 }
 
 # Proves, releases and runs the game on standard input, with and without a promise to terminate.
