@@ -21,6 +21,8 @@ internal fn limit_changes_no_play(
   var played = copy board, replayed = copy board
   landing = some(launcher.throw(edit played, aim, color).landing) catch _ { none }
   other_landing = some(other.throw(edit replayed, aim, color).landing) catch _ { none }
+
+  // Both land where their previews show, and the claims on a throw then fix each berry's fate.
   prove landing == other_landing
   landing == other_landing and played == replayed
 }
