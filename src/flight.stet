@@ -173,7 +173,7 @@ pub simd fn Flights.landing(self, index: Index, occupied: [Mask], top: TopRow) -
 
 // Returns exactly what `careful_contact` does. It only rounds differently where a berry is grazed,
 // and then it hands over. `occupied` may leave out the empty rows at the bottom.
-pub inline fn Flights.first_contact(
+inline fn Flights.first_contact(
   self,
   index: Index,
   ray: Ray,
@@ -281,7 +281,7 @@ fn Flights.careful_contact(self, index: Index, occupied: [Mask], top: TopRow) ->
 }
 
 // Returns the free cell that's nearest to `end`, which is where the contact stopped the berry.
-pub inline fn Flights.landing_at(
+inline fn Flights.landing_at(
   self,
   contact: Contact,
   end: Point,

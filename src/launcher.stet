@@ -12,11 +12,11 @@ import ./flight { Flight, Flights, bad_landing }
 import ./grid { Cell, Grid, Point, Side, neighbor }
 import ./hint { Hint, best_hint }
 import ./outcome { EffectLimit, Outcome, room_for_bounces }
+import ./play_rules { is_cut_off, is_group, is_matched }
 import ./ray { Angle, Reach }
 import ./settle { MatchSize, settle }
 import ./shadow { Shadows }
 import ./stop { Stop }
-import ./play_rules { is_cut_off, is_group, is_matched }
 
 // With no `effect_limit`, a throw lists all of its effects.
 pub data Rules { reach: Reach = 0.8, match_size: MatchSize = 3, effect_limit: EffectLimit? = none }
